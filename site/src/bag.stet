@@ -1,0 +1,60 @@
+// Paying for new letters. A bag and a bill are both lists of letters, in which order doesn't
+// matter.
+import ./edits { Edit, is_shortest, shortest_scripts }
+
+// The letters that a script brings in. Kept letters are free, and dropped ones earn nothing back.
+pub fn bill_for(script: [Edit]) -> List<u8> {
+  script.filter_map(step => match step {
+    :swap(_, letter) | :add(letter) => some(letter)
+    :keep(_) | :drop(_) => none
+  })
+}
+
+pub fn can_pay(bag: [u8], bill: [u8]) -> Bool {
+  claim result == every letter: u8 { bill.count_of(letter) <= bag.count_of(letter) }
+
+  bill.all(letter => copies(bill, letter) <= copies(bag, letter))
+}
+
+pub fn copies(letters: [u8], letter: u8) -> Int {
+  claim result == letters.count_of(letter)
+
+  letters.count(other => other == letter)
+}
+
+// The letters that are left when each of `taken` has been taken out, if it's there.
+pub fn minus(letters: [u8], taken: [u8]) -> List<u8> {
+  claim every letter: u8 {
+    result.count_of(letter) == max(letters.count_of(letter) - taken.count_of(letter), 0)
+  }
+
+  var left: List<u8> = letters
+  for letter in taken {
+    if left.find(letter) is some(at) { left.remove(at) }
+  }
+
+  left
+}
+
+// Of the shortest scripts that the bag can pay for, this is the one that takes the fewest letters.
+pub fn cheapest_script(from: [u8], to: [u8], bag: [u8]) -> List<Edit>? {
+  claim if result is some(chosen) {
+    is_shortest(chosen, from, to) and can_pay(bag, bill_for(chosen))
+  }
+
+  // Nobody is refused, or charged more, while an equally short script would have done.
+  claim every script: List<Edit> {
+    if is_shortest(script, from, to) and can_pay(bag, bill_for(script)) {
+      result is some(chosen) and bill_for(chosen).size <= bill_for(script).size
+    }
+  }
+
+  affordable = shortest_scripts(from, to).filter(script => can_pay(bag, bill_for(script)))
+  affordable.min_by(script => bill_for(script).size)
+}
+
+// The fewest letters that the bag would need in order to pay for a shortest script.
+pub fn shortfall(from: [u8], to: [u8], bag: [u8]) -> List<u8> {
+  missing = shortest_scripts(from, to).map(script => minus(bill_for(script), bag))
+  missing.min_by(letters => letters.size) else panic("there's always a shortest script")
+}
