@@ -1,0 +1,112 @@
+// The rules of a round trip.
+import ./bag { bill_for, can_pay, cheapest_script, minus }
+import ./distance { distance, fewest_edits }
+import ./edits { Edit, is_shortest }
+import ./words { is_word }
+
+// A round trip takes three leaps at least, since the second can't undo the first.
+pub type LeapCount = Int where it >= 3
+
+pub data Puzzle { home: Text, leap_count: LeapCount, bag: List<u8> }
+pub data Leap { from: Text, to: Text, script: List<Edit> }
+pub type Refusal = finished | not_home | not_a_word | too_low | too_high | unpaid
+
+// A trip so far. Other files can't write its fields, so no handler can break these rules.
+pub type Trip {
+  pub readonly puzzle: Puzzle,
+  pub readonly leaps: List<Leap>,
+  pub readonly bag: List<u8>,
+}
+  // Each leap starts where the one before it landed, and lands on a built-in word.
+  claim every i, leap in @leaps {
+    leap.from == (if i == 0 { @puzzle.home } else { @leaps[i - 1].to }) and is_word(leap.to)
+  }
+  // The first leap is one edit high, the second is two, and so on.
+  claim every i, leap in @leaps {
+    fewest_edits(leap.from, leap.to) == i + 1 and is_shortest(leap.script, leap.from, leap.to)
+  }
+  // The last leap lands on the starting word, and there's none after it.
+  claim @leaps.size <= @puzzle.leap_count
+  claim if @leaps.size == @puzzle.leap_count { @leaps[@leaps.size - 1].to == @puzzle.home }
+  // Every letter of the puzzle's bag is still in the bag, or has paid for one new letter.
+  claim every letter: u8 {
+    @bag.count_of(letter) + @leaps.sum(leap => bill_for(leap.script).count_of(letter))
+      == @puzzle.bag.count_of(letter)
+  }
+
+pub fn Trip.new(puzzle: Puzzle) -> Trip {
+  claim result.puzzle == puzzle and result.leaps.is_empty()
+
+  Trip { puzzle, leaps: [], bag: puzzle.bag }
+}
+
+// The word that the jumper is standing on.
+pub fn Trip.word(self) -> Str {
+  if @leaps.last() is some(leap) { leap.to } else { @puzzle.home }
+}
+
+pub fn Trip.next_height(self) -> Int { @leaps.size + 1 }
+
+pub fn Trip.is_last_leap(self) -> Bool { @next_height() == @puzzle.leap_count }
+
+pub fn Trip.is_complete(self) -> Bool { @leaps.size == @puzzle.leap_count }
+
+// The words that the jumper has landed on.
+pub fn Trip.route(self) -> List<Text> { @leaps.map(leap => leap.to) }
+
+pub fn Trip.letters_spent(self) -> Int { @puzzle.bag.size - @bag.size }
+
+pub spec fn Trip.allows(self, word: Str) -> Bool {
+  height = @leaps.size + 1
+  is_word(word)
+    and (height < @puzzle.leap_count or (height == @puzzle.leap_count and word == @puzzle.home))
+    and fewest_edits(@word(), word) == height
+    and any script: List<Edit> {
+      is_shortest(script, @word(), word) and can_pay(@bag, bill_for(script))
+    }
+}
+
+// Works out the leap to this word without making it.
+pub fn Trip.plan(self, word: Str) -> Leap fails Refusal {
+  claim succeeds == @allows(word)
+  claim if succeeds {
+    result.from == @word()
+      and result.to == word
+      and result.script == cheapest_script(@word(), word, @bag)
+  }
+
+  if @is_complete() { fail Refusal.finished }
+  if @is_last_leap() and word != @puzzle.home { fail Refusal.not_home }
+  if not is_word(word) { fail Refusal.not_a_word }
+  height = distance(@word(), word)
+  if height < @next_height() { fail Refusal.too_low }
+  if height > @next_height() { fail Refusal.too_high }
+  script = cheapest_script(@word(), word, @bag) else fail Refusal.unpaid
+  Leap { from: @word(), to: word, script }
+}
+
+pub fn Trip.leap(edit self, word: Str) fails Refusal {
+  claim succeeds == (old self).allows(word)
+  claim if fails { identical(self, old self) }
+  claim if succeeds {
+    @puzzle == old @puzzle and @route() == (old self).route() + [word]
+  }
+
+  leap = @plan(word)
+  @bag = minus(@bag, bill_for(leap.script))
+  @leaps.push(leap)
+}
+
+// Leaps to each word in turn, and stops at the first that the rules refuse.
+pub fn replay(puzzle: Puzzle, route: [Text]) -> Trip {
+  claim result.puzzle == puzzle and result.route().is_prefix_of(route)
+
+  var trip = Trip(puzzle)
+  for at, word in route {
+    invariant trip.puzzle == puzzle and trip.route() == route[..at]
+
+    trip.leap(word) catch _ { break }
+  }
+
+  trip
+}
