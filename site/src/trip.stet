@@ -97,6 +97,13 @@ pub fn Trip.leap(edit self, word: Str) fails Refusal {
   @leaps.push(leap)
 }
 
+// The trip as it would be after this leap, or none if the leap would be refused.
+pub fn Trip.after(self, word: Str) -> Trip? {
+  var further = copy self
+  further.leap(word) catch _ { return none }
+  further
+}
+
 // Leaps to each word in turn, and stops at the first that the rules refuse.
 pub fn replay(puzzle: Puzzle, route: [Text]) -> Trip {
   claim result.puzzle == puzzle and result.route().is_prefix_of(route)

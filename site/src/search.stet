@@ -1,0 +1,60 @@
+// Looks for a way home from the middle of a trip, for hints.
+import ./bag { can_pay, minus }
+import ./daily { Daily }
+import ./distance { distance }
+import ./trip { Trip }
+import ./words
+
+pub type Way = found(List<Text>) | dead_end | unknown
+
+// A search that has looked at this many words gives up, so that the page doesn't freeze.
+const patience = 1_500_000
+
+type OutOfPatience {}
+
+// Returns the words that would finish the trip, which are everyday ones if that's possible.
+pub fn way_home(daily: Daily, trip: Trip) -> Way {
+  done = trip.leaps.size
+  if daily.route.starts_with(trip.route()) { return :found(daily.route[done..]) }
+  if search(trip, words.everyday, patience / 3) is :found(route) { return :found(route) }
+  search(trip, words.all, patience)
+}
+
+// The letters of home that are no longer in the bag or underfoot. No leap can bring one back.
+pub fn lost_letters(trip: Trip) -> List<u8> { minus(trip.puzzle.home, letters_in_reach(trip)) }
+
+fn letters_in_reach(trip: Trip) -> List<u8> { concat([trip.bag, trip.word()]) }
+
+fn search(trip: Trip, vocabulary: [Text], limit: Int) -> Way {
+  var looks_left = limit
+  finished = finish(trip, vocabulary, edit looks_left) catch OutOfPatience {} { return :unknown }
+  if finished is some(whole) { :found(whole.route()[trip.leaps.size..]) } else { :dead_end }
+}
+
+// Every leap is made by the trip's own rules, so a trip that's returned is one that can be played.
+fn finish(trip: Trip, vocabulary: [Text], edit looks_left: Int) -> Trip? {
+  if trip.is_complete() { return trip }
+  if not lost_letters(trip).is_empty() { return none }
+  if trip.is_last_leap() { return trip.after(trip.puzzle.home) }
+
+  looks_left -= vocabulary.size
+  if looks_left < 0 { fail OutOfPatience {} }
+
+  // The letters in reach only ever dwindle, so later leaps need only look at these words.
+  letters = letters_in_reach(trip)
+  in_reach = vocabulary.filter(word => can_pay(letters, word))
+  for word in in_reach {
+    if not is_worth_trying(trip, word) { continue }
+    further = trip.after(word) else continue
+    if finish(further, in_reach, edit looks_left) is some(whole) { return whole }
+  }
+
+  none
+}
+
+// These tests are much quicker than a leap, and rule out most words.
+fn is_worth_trying(trip: Trip, word: Str) -> Bool {
+  (height, last_height) = (trip.next_height(), trip.puzzle.leap_count)
+  distance(trip.word(), word) == height
+    and (height + 1 < last_height or distance(word, trip.puzzle.home) == last_height)
+}

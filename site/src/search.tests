@@ -1,0 +1,67 @@
+import random
+import time { Date }
+import ./daily { Course }
+import ./trip { Puzzle, replay }
+
+fn daily_on(day: Int, course: Course) -> Daily {
+  daily.daily(Date.of(2027, 3, day) else panic("March has no such day"), course)
+}
+
+// A trip of random leaps, which is shorter than asked if it gets stuck.
+fn wandered(puzzle: Puzzle, leaps: Int, seed: Int) -> Trip {
+  var rng = random.new(seed), trip = Trip(puzzle)
+  for _ in 0..leaps {
+    near = words.all.filter(
+      word => distance(trip.word(), word) == trip.next_height()
+        and can_pay(letters_in_reach(trip), word)
+    )
+    trip = rng.choice(near.filter_map(word => trip.after(word))) else break
+  }
+
+  trip
+}
+
+// Tries every word at every turn, with none of the real search's shortcuts.
+fn can_finish(trip: Trip, vocabulary: [Text]) -> Bool {
+  trip.is_complete()
+    or vocabulary.any(word => trip.after(word) is some(further) and can_finish(further, vocabulary))
+}
+
+test "a way home can be played, and the search doesn't give up on a real puzzle" {
+  set_time_limit(2m)
+  course = each(Course.hop, Course.vault, Course.moonshot)
+  leaps = each(0..course.leap_count)
+  for day in 1..=6 {
+    made = daily_on(day, course)
+    trip = wandered(made.puzzle, leaps, day)
+    way = way_home(made, trip)
+    expect way is not :unknown
+    if way is :found(rest) {
+      expect replay(made.puzzle, trip.route() + rest).is_complete()
+    }
+  }
+}
+
+test "a dead end is one that a plain search can't get out of either" {
+  set_time_limit(2m)
+  var dead_ends = 0
+  for day in 1..=28 {
+    trip = wandered(daily_on(day, :hop).puzzle, 2, day)
+    vocabulary = words.everyday.filter(word => word.size <= 4)
+    is_dead_end = search(trip, vocabulary, patience) is :dead_end
+    expect is_dead_end == not can_finish(trip, vocabulary)
+    if is_dead_end { dead_ends += 1 }
+  }
+
+  expect 0 < dead_ends < 28
+}
+
+test "a search that runs out of patience doesn't call it a dead end" {
+  expect search(Trip(daily_on(1, :hop).puzzle), words.all, 100) is :unknown
+}
+
+test "a letter of home is lost once it's neither in the bag nor underfoot" {
+  puzzle = Puzzle { home: "cat", leap_count: 3, bag: "adgo".bytes }
+  expect lost_letters(replay(puzzle, ["cot"])) == ""
+  expect lost_letters(replay(puzzle, ["cot", "dog"])) == "ct"
+}
