@@ -1,0 +1,38 @@
+import ./trip { Puzzle, replay }
+
+fn trip_from_cat(leap_count: Int, bag: Str, route: [Text]) -> Trip {
+  replay(Puzzle { home: "cat", leap_count, bag: bag.bytes }, route)
+}
+
+fn from_cot(word: Str) -> (Outlook, Text) {
+  Forecast { outlook, message, .. } = forecast(trip_from_cat(3, "acdgot", ["cot"]), word)
+  (outlook, message)
+}
+
+test from_cot {
+  "dog"     => (:clear, "Just right! It costs D and G.")
+  "dot"     => (:refused, "Too low. DOT is 1 edit from COT, and this leap has to be 2.")
+  "dad"     => (:refused, "Too high. DAD is 3 edits from COT, and this leap has to be 2.")
+  "log"     => (:refused, "Right height, but the bag is short of L.")
+  "tat"     => (:risky, "It costs T and A, but home is then 1 edit away, and the last leap has to be 3.")
+  "dgo"     => (:waiting, "DGO isn't in the word list.")
+  "do"      => (:waiting, "Words have 3 to 6 letters.")
+  "cottage" => (:waiting, "Words have 3 to 6 letters.")
+  "café"    => (:waiting, "Use only the letters A to Z.")
+}
+
+test "a leap that strands the jumper is flagged, however many leaps are left" {
+  trip = trip_from_cat(each(3, 5), "adgot", ["cot"])
+  expect forecast(trip, "dog").message
+    == "It costs D and G, but you'd be short of C for getting home."
+}
+
+test "a leap that only drops letters is free" {
+  trip = Trip(Puzzle { home: "cart", leap_count: 4, bag: "c".bytes })
+  expect forecast(trip, "art").message == "Just right! It costs nothing."
+}
+
+test "any text gets a forecast, which has a script only if the leap is allowed" (text: Text) {
+  trip = trip_from_cat(3, "acdgot", ["cot"])
+  expect forecast(trip, text).script.is_empty() == (trip.after(text) is none)
+}
