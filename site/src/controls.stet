@@ -1,0 +1,81 @@
+// The panel in which a player picks the next word.
+import icons { Icon }
+import ./forecast
+import ./game
+import ./script_view { ScriptView }
+import ./wording { capitals, edit_count }
+
+pub view Controls() {
+  <section class="controls" aria-label="Your next leap">
+    <Prompt/>
+    <WordForm/>
+    <Verdict/>
+    <div class="actions">
+      <button class="ghost" disabled={game.trip.leaps.is_empty()} on.click={game.undo()}>
+        <Icon name={icons.undo_2}/>"Undo"
+      </button>
+      <button class="ghost" disabled={game.trip.leaps.is_empty()} on.click={game.start_over()}>
+        <Icon name={icons.rotate_ccw}/>"Start over"
+      </button>
+    </div>
+  </section>
+}
+
+view Prompt() {
+  live height = game.trip.next_height()
+  live leap_count = game.trip.puzzle.leap_count
+  live home = capitals(game.trip.puzzle.home)
+
+  <hgroup>
+    <p class="eyebrow">"Leap {@height} of {@leap_count}"</p>
+    <h2 aria-live="polite">
+      if game.trip.is_last_leap() { "Land on {@home}, " } else { "Find a word " }
+      <strong>{edit_count(@height)}</strong>
+      " from {capitals(game.trip.word())}"
+    </h2>
+    if @height == @leap_count - 1 {
+      <p class="muted">
+        "It also has to be {edit_count(@leap_count)} from {@home}, for the leap home."
+      </p>
+    }
+  </hgroup>
+}
+
+view WordForm() {
+  live is_last = game.trip.is_last_leap()
+
+  <form class.refused={game.was_refused} on.submit={game.leap()}>
+    <input
+      id="word"
+      aria-label="Your word"
+      aria-describedby="verdict"
+      placeholder="Your word"
+      maxlength="12"
+      autocomplete="off"
+      autocapitalize="none"
+      spellcheck="false"
+      enterkeyhint="go"
+      readonly={@is_last}
+      value={if @is_last { game.target } else { game.draft }}
+      on.input={game.set_draft(value)}
+    />
+    <button class="primary">
+      if @is_last { "Leap home" } else { "Leap" }
+    </button>
+  </form>
+}
+
+view Verdict() {
+  live outcome = game.outcome
+
+  // A word that's half typed isn't a mistake until the player tries to leap to it.
+  live outlook = if game.was_refused { forecast.Outlook.refused } else { @outcome.outlook }
+
+  <div class="verdict {@outlook.name}">
+    if not @outcome.script.is_empty() { <ScriptView script={@outcome.script}/> }
+    <p id="verdict" role="status">
+      {@outcome.message}
+      if game.trip.is_last_leap() and @outlook == :refused { " Undo a leap, and try another word." }
+    </p>
+  </div>
+}

@@ -1,0 +1,56 @@
+// The state of the game, and the things that a player can do to it.
+import locale
+import time { Date }
+import ./daily { Course, daily }
+import ./forecast { forecast }
+import ./trip { replay }
+
+pub var date = local_today()
+pub var course = Course.hop
+var route: List<Text> = []
+
+// What's in the word field.
+pub var draft = ""
+
+// Whether the player has tried to leap to the draft, and been refused.
+pub var was_refused = false
+
+pub live todays = daily(@date, @course)
+pub live trip = replay(@todays.puzzle, @route)
+
+// The last leap can only go home, so nobody has to type that.
+pub live target: Text = if @trip.is_last_leap() {
+  @trip.puzzle.home
+} else {
+  @draft.trim().lower_ascii()
+}
+
+pub live outcome = forecast(@trip, @target)
+
+fn local_today() -> Date {
+  now = Clock.now()
+  locale.local_date(now) else time.date(now)
+}
+
+pub fn set_draft(text: Str) {
+  @draft = text
+  @was_refused = false
+}
+
+pub fn leap() {
+  if @trip.after(@target) is some(further) {
+    @route = further.route()
+    set_draft("")
+  } else {
+    @was_refused = true
+  }
+}
+
+pub fn undo() { keep_leaps(max(@trip.leaps.size - 1, 0)) }
+
+pub fn start_over() { keep_leaps(0) }
+
+fn keep_leaps(count: Int) {
+  @route = @trip.route()[..count]
+  set_draft("")
+}

@@ -1,0 +1,23 @@
+// A test's clock starts on 1 March 2027. That day's Hop starts from RUDE, its bag has
+// A B C D E G I L L M O R S U, and the route that it was packed for is RULE, BULL, SOIL, RUDE.
+import test_tabs { BrowserTab, css, wait }
+
+// Leaps to each word, and waits for the jumper to land.
+pub fn leap_to(tab: BrowserTab, words: [Str]) {
+  for word in words {
+    tab.type("Your word", word)
+    tab.click("Leap")
+    wait(3s)
+  }
+}
+
+pub fn leap_home(tab: BrowserTab) {
+  tab.click("Leap home")
+  wait(3s)
+}
+
+pub fn verdict(tab: BrowserTab) -> Text { tab.texts(css("#verdict")).join("") }
+
+pub fn prompt(tab: BrowserTab) -> Text { tab.texts(css(".controls h2")).join("") }
+
+pub fn logged(tab: BrowserTab) -> List<Text> { tab.texts(css(".made b")) }
