@@ -25,7 +25,7 @@
 .risky { --tone: #e08a00; }
 .refused { --tone: #e0443e; }
 
-body { background: var(--paper); }
+html, body { background: var(--paper); }
 main { max-width: 72rem; margin: 0 auto; padding: 0.75rem 1.25rem 1.5rem; }
 .eyebrow { font-size: 0.78rem; font-weight: 700; letter-spacing: 0.1em; text-transform: uppercase; color: var(--muted-foreground); }
 

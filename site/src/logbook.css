@@ -21,4 +21,4 @@ li {
 b { font-size: 0.9rem; white-space: nowrap; }
 small { font-size: 0.78rem; color: var(--muted-foreground); }
 .made { background: var(--card); }
-.ahead { color: var(--muted-foreground); border-style: dashed; }
+.ahead { color: var(--muted-foreground); border: 1px dashed color-mix(in srgb, currentcolor 40%, transparent); }
