@@ -2,6 +2,7 @@
 import icons { Icon }
 import ./forecast
 import ./game
+import ./keys { Keys }
 import ./script_view { ScriptView }
 import ./wording { capitals, edit_count }
 
@@ -10,6 +11,7 @@ pub view Controls() {
     <Prompt/>
     <WordForm/>
     <Verdict/>
+    <Keys/>
     <div class="actions">
       <button class="ghost" disabled={game.trip.leaps.is_empty()} on.click={game.undo()}>
         <Icon name={icons.undo_2}/>"Undo"

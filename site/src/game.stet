@@ -4,6 +4,7 @@ import time { Date }
 import ./daily { Course, daily }
 import ./forecast { forecast }
 import ./trip { replay }
+import ./words
 
 pub var date = local_today()
 pub var course = Course.hop
@@ -36,6 +37,12 @@ pub fn set_draft(text: Str) {
   @draft = text
   @was_refused = false
 }
+
+pub fn type_letter(letter: u8) {
+  if @draft.size < words.longest { set_draft("{@draft}{Char(letter)}") }
+}
+
+pub fn erase_letter() { set_draft(@draft.first_bytes(max(@draft.size - 1, 0))) }
 
 pub fn leap() {
   if @trip.after(@target) is some(further) {

@@ -1,0 +1,46 @@
+// The letters that the next word can be made of. They double as a keyboard, which on a phone
+// leaves the pond in sight.
+import icons { Icon }
+import ./bag { bill_for, copies }
+import ./game
+import ./wording { capitals }
+
+pub view Keys() {
+  live bag = game.trip.bag
+  live due = bill_for(game.outcome.script)
+  live is_typing = not game.trip.is_last_leap()
+
+  <div class="keys" role="group" aria-label="Your word's letters">
+    <p class="eyebrow">"Underfoot " <small>"free to keep in place"</small></p>
+    for i, letter in game.trip.word().bytes key i {
+      <button class="plain key" disabled={not @is_typing} on.click={game.type_letter(letter)}>
+        {capitals([letter])}
+      </button>
+    }
+    <button
+      class="plain key erase"
+      aria-label="Erase a letter"
+      disabled={not @is_typing}
+      on.click={game.erase_letter()}
+    >
+      <Icon name={icons.delete}/>
+    </button>
+  </div>
+  <div class="keys bag" role="group" aria-label="The bag">
+    <p class="eyebrow">"Bag " <small>"{@bag.size.with_noun("letter", "letters")} left"</small></p>
+    for letter in Set.of(game.trip.puzzle.bag) {
+      left = copies(@bag, letter)
+      <button
+        class="plain key"
+        class.due={@due.has(letter)}
+        class.spent={left == 0}
+        aria-label="{capitals([letter])}, {left} in the bag"
+        disabled={left == 0 or not @is_typing}
+        on.click={game.type_letter(letter)}
+      >
+        {capitals([letter])}
+        if left > 1 { <span class="copies">{left}</span> }
+      </button>
+    }
+  </div>
+}

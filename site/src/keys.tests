@@ -1,0 +1,38 @@
+import test_tabs { BrowserTab, css, open_tab }
+import ./helpers { leap_to, logged }
+
+with test_tabs
+
+fn in_bag(tab: BrowserTab) -> Text { tab.texts(css(".bag .key:not(.spent)")).join(" ") }
+
+test "the bag marks what a leap would cost, loses it on the leap, and gets it back on Undo" {
+  tab = open_tab("/")
+  expect in_bag(tab) == "A B C D E G I L 2 M O R S U" and tab.is_visible("14 letters left")
+  leap_to(tab, ["rule"])
+  tab.type("Your word", "bull")
+  expect tab.texts(css(".key.due")) == ["B", "L"] and tab.is_visible("13 letters left")
+  leap_to(tab, ["bull"])
+  expect in_bag(tab) == "A C D E G I M O R S U" and tab.is_visible("11 letters left")
+  expect tab.is_disabled("L, 0 in the bag")
+  tab.click("Undo")
+  expect in_bag(tab) == "A B C D E G I L M O R S U"
+}
+
+test "a word can be tapped out, and a slip erased" {
+  tab = open_tab("/")
+  tab.click("Erase a letter")
+  for label in ["R", "U", "M, 1 in the bag", "Erase a letter", "L, 2 in the bag", "E"] {
+    tab.click(label)
+  }
+
+  expect tab.value("Your word") == "rule"
+  tab.click("Leap")
+  expect logged(tab) == ["RUDE → RULE"]
+}
+
+test "erasing takes a whole character, even one that isn't English" {
+  tab = open_tab("/")
+  tab.type("Your word", "café")
+  tab.click("Erase a letter")
+  expect tab.value("Your word") == "caf"
+}
