@@ -1,5 +1,6 @@
 // The panel in which a player picks the next word.
 import icons { Icon }
+import ./flight
 import ./forecast
 import ./game
 import ./keys { Keys }
@@ -61,7 +62,7 @@ view WordForm() {
       value={if @is_last { game.target } else { game.draft }}
       on.input={game.set_draft(value)}
     />
-    <button class="primary">
+    <button class="primary" aria-disabled={flight.is_airborne}>
       if @is_last { "Leap home" } else { "Leap" }
     </button>
   </form>

@@ -22,6 +22,17 @@ pub fn Edit.after(self) -> u8? {
 
 pub fn Edit.is_change(self) -> Bool { self is not :keep(_) }
 
+pub type Fate = kept | swapped | added | dropped
+
+pub fn Edit.fate(self) -> Fate {
+  match self {
+    :keep(_) => :kept
+    :swap(_, _) => :swapped
+    :add(_) => :added
+    :drop(_) => :dropped
+  }
+}
+
 // Whether the script reads `from` and writes `to`.
 pub spec fn turns(script: [Edit], from: [u8], to: [u8]) -> Bool {
   ending = script.last() else return from.size == 0 and to.size == 0

@@ -2,6 +2,7 @@
 import locale
 import time { Date }
 import ./daily { Course, daily }
+import ./flight
 import ./forecast { forecast }
 import ./trip { replay }
 import ./words
@@ -45,9 +46,12 @@ pub fn type_letter(letter: u8) {
 pub fn erase_letter() { set_draft(@draft.first_bytes(max(@draft.size - 1, 0))) }
 
 pub fn leap() {
+  // Otherwise a double press would also take the leap home, before this one had been seen.
+  if flight.is_airborne { return }
   if @trip.after(@target) is some(further) {
     @route = further.route()
     set_draft("")
+    flight.play()
   } else {
     @was_refused = true
   }
@@ -58,6 +62,7 @@ pub fn undo() { keep_leaps(max(@trip.leaps.size - 1, 0)) }
 pub fn start_over() { keep_leaps(0) }
 
 fn keep_leaps(count: Int) {
+  flight.cut_short()
   @route = @trip.route()[..count]
   set_draft("")
 }

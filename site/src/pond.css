@@ -20,6 +20,7 @@ text { fill: white; font-weight: 800; text-anchor: middle; }
 .spark { stroke: #fffbe0; stroke-width: 1.5; stroke-linejoin: round; }
 .head { fill: #3a2f2a; }
 
+.ripple { fill: none; stroke: white; stroke-width: 2; }
 .wake { fill: #ffffff22; }
 .leaf { fill: #2f8f4e; stroke: #7fd184; stroke-width: 2; stroke-linejoin: round; }
 .lotus { fill: #ffc2dc; stroke: #ee7fb0; stroke-width: 1; }

@@ -2,54 +2,99 @@
 import ./daily { Course }
 import ./forecast { Forecast }
 import ./frog { Frog, Mood }
-import ./layout { Point, arc, pad_line, pad_x, rise }
+import ./layout { Arc, Point, arc, hump, pad_line, pad_x, rise }
+import ./motion
 import ./scenery { Scenery }
+import ./tiles { Tiles }
 import ./trip { Trip }
 import ./wording { capitals }
 
-pub view Pond(course: Course, trip: Trip, outcome: Forecast) {
+// While the trip's latest leap is being shown, `progress` says how far it has played.
+pub view Pond(course: Course, trip: Trip, outcome: Forecast, progress: F64?) {
   live leap_count = trip.puzzle.leap_count
-  live landed = trip.leaps.size
-  live mood: Mood = if trip.is_complete() {
-    :glad
-  } else if outcome.outlook is :refused | :risky {
-    :worried
-  } else {
-    :calm
-  }
+
+  // This counts a leap that's under way as a fraction.
+  live flown = F64(trip.leaps.size) - 1.0 + motion.flown(progress else 1.0)
+  live landed = @flown.floor().to_int_clamped(0, @leap_count)
 
   <svg
     class="pond"
     viewBox="0 0 {layout.width} {layout.height}"
     role="img"
-    aria-label="A frog on {capitals(trip.word())}, after {@landed} of {@leap_count} leaps"
+    aria-label="A frog on {capitals(trip.word())}, after {trip.leaps.size} of {@leap_count} leaps"
   >
     <Scenery course={course}/>
-    for number in 1..=@leap_count {
-      <Level edits={number} leap_count={@leap_count} is_next={number == @landed + 1}/>
+    for edits in 1..=@leap_count {
+      <Level edits={edits} leap_count={@leap_count} is_next={edits == @landed + 1}/>
     }
-    for number in 1..=@leap_count {
-      path = arc(number, number, @leap_count)
-      <path class={if number <= @landed { "trail" } else { "ahead" }} d={path.path()}/>
-      <Firefly at={path.at(0.5)} is_caught={number <= @landed} is_next={number == @landed + 1}/>
-    }
-    if outcome.height is some(edits) {
+    if progress is none and outcome.height is some(edits) {
       <path class="aim {outcome.outlook.name}" d={arc(@landed + 1, edits, @leap_count).path()}/>
+    }
+    for number in 1..=@leap_count {
+      <Trail
+        path={arc(number, number, @leap_count)}
+        flown={(@flown - F64(number - 1)).clamp(0.0, 1.0)}
+        is_next={number == @landed + 1}
+      />
     }
     <Pad x={pad_x(0, @leap_count)} word={trip.puzzle.home} is_home={true}/>
     for number in 1..@leap_count {
-      <Pad
-        x={pad_x(number, @leap_count)}
-        word={if number <= @landed { trip.leaps[number - 1].to } else { "" }}
-      />
+      <Pad x={pad_x(number, @leap_count)} word={trip.leaps.get(number - 1)?.to else ""}/>
     }
-    <g
-      class="jumper"
-      transform="translate({Point { x: pad_x(@landed, @leap_count), y: pad_line }.spelled()})"
-    >
-      <Frog mood={@mood}/>
-    </g>
+    if progress is some(so_far) and trip.leaps.last() is some(leap) {
+      <Tiles
+        tiles={motion.leaping_tiles(leap.script, so_far)}
+        caption_opacity={motion.spread(so_far)}
+      />
+      <LeapingFrog path={arc(trip.leaps.size, trip.leaps.size, @leap_count)} progress={so_far}/>
+    } else {
+      <Tiles tiles={motion.resting_tiles(trip.word())}/>
+      <g
+        class="jumper"
+        transform="translate({pad_x(@landed, @leap_count).to_fixed(1)} {pad_line.to_fixed(1)})"
+      >
+        <Frog mood={resting_mood(trip, outcome)}/>
+      </g>
+    }
   </svg>
+}
+
+fn resting_mood(trip: Trip, outcome: Forecast) -> Mood {
+  if trip.is_complete() { return :glad }
+  if outcome.outlook is :refused | :risky { :worried } else { :calm }
+}
+
+view LeapingFrog(path: Arc, progress: F64) {
+  live flown = motion.flown(progress)
+  live is_airborne = 0.0 < @flown < 1.0
+  live squash = 0.25 * motion.crouch(progress)
+  live splash = motion.splash(progress)
+
+  // The frog leans into a leap, and turns a somersault on the one that goes back home.
+  live lean = if path.to_x < path.from_x { -360.0 * @flown } else { 22.0 * hump(@flown) }
+
+  if @splash > 0.0 {
+    <ellipse
+      class="ripple"
+      cx={path.to_x}
+      cy={pad_line + 5.0}
+      rx={48.0 + 50.0 * @splash}
+      ry={15.0 + 16.0 * @splash}
+      opacity={1.0 - @splash}
+    />
+  }
+  <g class="jumper" transform="translate({path.at(@flown).spelled()})">
+    <g transform="rotate({@lean} 0 -24) scale({1.0 + @squash} {1.0 - @squash})">
+      <Frog mood={if @is_airborne { :leaping } else { :calm }}/>
+    </g>
+  </g>
+}
+
+// A leap's path, which is dotted until the frog has flown along it.
+view Trail(path: Arc, flown: F64, is_next: Bool) {
+  if flown < 1.0 { <path class="ahead" d={path.path()}/> }
+  if flown > 0.0 { <path class="trail" d={path.path(fraction: flown)}/> }
+  <Firefly at={path.at(0.5)} is_caught={flown >= 0.5} is_next={is_next}/>
 }
 
 // A line across the sky, at the height of this many edits.

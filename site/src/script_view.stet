@@ -1,17 +1,6 @@
 // A leap's edits as a row of small tiles, with each old letter above its new one.
-import ./edits { Edit }
+import ./edits { Edit, Fate }
 import ./wording { capitals }
-
-pub type Fate = kept | swapped | added | dropped
-
-pub fn fate_of(step: Edit) -> Fate {
-  match step {
-    :keep(_) => :kept
-    :swap(_, _) => :swapped
-    :add(_) => :added
-    :drop(_) => :dropped
-  }
-}
 
 fn spoken(step: Edit) -> Text {
   match step {
@@ -25,7 +14,7 @@ fn spoken(step: Edit) -> Text {
 pub view ScriptView(script: [Edit]) {
   <span class="script" role="img" aria-label={script.map(spoken).join(", ")}>
     for i, step in script key i {
-      <span class="edit {fate_of(step).name}">
+      <span class="edit {step.fate().name}">
         <span class="before">
           if step.before() is some(letter) { {capitals([letter])} }
         </span>
