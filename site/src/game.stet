@@ -1,15 +1,20 @@
 // The state of the game, and the things that a player can do to it.
 import locale
+import storage
 import time { Date }
 import ./daily { Course, daily }
 import ./flight
 import ./forecast { forecast }
+import ./progress { Attempt, Progress }
 import ./trip { replay }
 import ./words
 
 pub var date = local_today()
 pub var course = Course.hop
-var route: List<Text> = []
+
+// If another tab moves the frog, the leap that's being shown here may no longer be the latest.
+live saved = storage.slot("progress", Progress {}, on.outside_change: flight.cut_short())
+live attempt = @saved.value.attempt(@date, @course)
 
 // What's in the word field.
 pub var draft = ""
@@ -18,7 +23,7 @@ pub var draft = ""
 pub var was_refused = false
 
 pub live todays = daily(@date, @course)
-pub live trip = replay(@todays.puzzle, @route)
+pub live trip = replay(@todays.puzzle, @attempt.route)
 
 // The last leap can only go home, so nobody has to type that.
 pub live target: Text = if @trip.is_last_leap() {
@@ -49,7 +54,7 @@ pub fn leap() {
   // Otherwise a double press would also take the leap home, before this one had been seen.
   if flight.is_airborne { return }
   if @trip.after(@target) is some(further) {
-    @route = further.route()
+    save(Attempt { ..@attempt, route: further.route() })
     set_draft("")
     flight.play()
   } else {
@@ -63,6 +68,11 @@ pub fn start_over() { keep_leaps(0) }
 
 fn keep_leaps(count: Int) {
   flight.cut_short()
-  @route = @trip.route()[..count]
+  save(Attempt { ..@attempt, route: @trip.route()[..count] })
   set_draft("")
+}
+
+fn save(changed: Attempt) {
+  (day, chosen) = (@date, @course)
+  @saved.change(it => it.record(day, chosen, changed))
 }

@@ -1,0 +1,53 @@
+import test_tabs { css, open_blank_tab, open_tab, wait }
+import ./helpers { leap_to, logged }
+
+with test_tabs
+
+test "a trip is still there after a reload, even in midair" {
+  tab = open_tab("/")
+  leap_to(tab, ["rule"])
+  tab.type("Your word", "bull")
+  tab.press("enter")
+  tab.reload()
+  expect logged(tab) == ["RUDE → RULE", "RULE → BULL"] and tab.is_visible("11 letters left")
+}
+
+test "two tabs share one trip" {
+  (first, second) = (open_tab("/"), open_tab("/"))
+  leap_to(first, ["rule"])
+  second.type("Your word", "bull")
+  second.press("enter")
+  wait(500ms)
+  expect logged(first).size == 2
+  first.click("Undo")
+  expect logged(second) == ["RUDE → RULE"]
+  expect second.attribute(css(".jumper"), "transform") == "translate(235.3 326.0)"
+}
+
+test "a saved trip is kept only as far as it follows the rules" {
+  tab = open_blank_tab()
+  tab.store(
+    :local,
+    "progress",
+    `{"attempts":{"2027-03-01 hop":{"route":["rule","zebra","soil","rude"]}}}`,
+  )
+  tab.visit("/")
+  expect logged(tab) == ["RUDE → RULE"]
+  leap_to(tab, ["bull"])
+  expect logged(tab) == ["RUDE → RULE", "RULE → BULL"]
+}
+
+test "the game can be played if what's stored is nonsense" {
+  tab = open_blank_tab()
+  tab.store(:local, "progress", "nonsense")
+  tab.visit("/")
+  leap_to(tab, ["rule"])
+  expect logged(tab) == ["RUDE → RULE"]
+}
+
+test "the game can be played if nothing can be stored" {
+  tab = open_tab("/")
+  tab.set_storage_full(true)
+  leap_to(tab, ["rule", "bull"])
+  expect logged(tab) == ["RUDE → RULE", "RULE → BULL"]
+}
