@@ -1,7 +1,7 @@
 // The state of the game, and the things that a player can do to it.
-import locale
 import storage
 import time { Date }
+import ./choice
 import ./daily { Course, daily }
 import ./flight
 import ./forecast { forecast }
@@ -9,12 +9,9 @@ import ./progress { Attempt, Progress }
 import ./trip { replay }
 import ./words
 
-pub var date = local_today()
-pub var course = Course.hop
-
 // If another tab moves the frog, the leap that's being shown here may no longer be the latest.
 live saved = storage.slot("progress", Progress {}, on.outside_change: flight.cut_short())
-live attempt = @saved.value.attempt(@date, @course)
+live attempt = @saved.value.attempt(choice.date, choice.course)
 
 // What's in the word field.
 pub var draft = ""
@@ -22,8 +19,8 @@ pub var draft = ""
 // Whether the player has tried to leap to the draft, and been refused.
 pub var was_refused = false
 
-pub live todays = daily(@date, @course)
-pub live trip = replay(@todays.puzzle, @attempt.route)
+pub live puzzle_of_day = daily(choice.date, choice.course)
+pub live trip = replay(@puzzle_of_day.puzzle, @attempt.route)
 
 // The last leap can only go home, so nobody has to type that.
 pub live target: Text = if @trip.is_last_leap() {
@@ -34,9 +31,11 @@ pub live target: Text = if @trip.is_last_leap() {
 
 pub live outcome = forecast(@trip, @target)
 
-fn local_today() -> Date {
-  now = Clock.now()
-  locale.local_date(now) else time.date(now)
+pub fn open(date: Date, course: Course) {
+  if (date, course) == (choice.date, choice.course) { return }
+  flight.cut_short()
+  set_draft("")
+  choice.open(date, course)
 }
 
 pub fn set_draft(text: Str) {
@@ -73,6 +72,6 @@ fn keep_leaps(count: Int) {
 }
 
 fn save(changed: Attempt) {
-  (day, chosen) = (@date, @course)
+  (day, chosen) = (choice.date, choice.course)
   @saved.change(it => it.record(day, chosen, changed))
 }
