@@ -26,7 +26,8 @@ input::placeholder { font-size: 1.05rem; font-weight: 400; letter-spacing: 0; te
 .verdict p { margin: 0; }
 .verdict.waiting { --tone: var(--muted-foreground); color: var(--muted-foreground); }
 
-.actions { display: flex; justify-content: space-between; margin-top: auto; }
+.hint { min-height: 1.3em; margin: auto 0 -0.6rem; font-size: 0.9rem; font-weight: 600; line-height: 1.3; text-align: center; color: var(--primary-text); }
+.actions { display: flex; justify-content: space-between; }
 
 @media (prefers-reduced-motion: no-preference) {
   form.refused { animation: shake 300ms; }

@@ -13,15 +13,25 @@ pub view Controls() {
     <WordForm/>
     <Verdict/>
     <Keys/>
-    <div class="actions">
-      <button class="ghost" disabled={game.trip.leaps.is_empty()} on.click={game.undo()}>
-        <Icon name={icons.undo_2}/>"Undo"
-      </button>
-      <button class="ghost" disabled={game.trip.leaps.is_empty()} on.click={game.start_over()}>
-        <Icon name={icons.rotate_ccw}/>"Start over"
-      </button>
-    </div>
+    <p class="hint" role="status">{game.current_hint?.message() else ""}</p>
+    <Actions/>
   </section>
+}
+
+view Actions() {
+  live is_at_start = game.trip.leaps.is_empty()
+
+  <div class="actions">
+    <button class="ghost" disabled={@is_at_start} on.click={game.undo()}>
+      <Icon name={icons.undo_2}/>"Undo"
+    </button>
+    <button class="ghost" disabled={not game.can_hint} on.click={game.ask_for_hint()}>
+      <Icon name={icons.lightbulb}/>"Hint"
+    </button>
+    <button class="ghost" disabled={@is_at_start} on.click={game.start_over()}>
+      <Icon name={icons.rotate_ccw}/>"Start over"
+    </button>
+  </div>
 }
 
 view Prompt() {

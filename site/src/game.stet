@@ -5,8 +5,9 @@ import ./choice
 import ./daily { Course, daily }
 import ./flight
 import ./forecast { forecast }
+import ./hint { Hint, first_hint }
 import ./progress { Attempt, Progress }
-import ./trip { replay }
+import ./trip { Trip, replay }
 import ./words
 
 // If another tab moves the frog, the leap that's being shown here may no longer be the latest.
@@ -30,6 +31,18 @@ pub live target: Text = if @trip.is_last_leap() {
 }
 
 pub live outcome = forecast(@trip, @target)
+
+// A hint is kept with the trip that it was for, and shows only while the frog is there.
+var latest_hint: (Trip, Hint)? = none
+
+pub live current_hint: Hint? = if @latest_hint is some((asked_at, given)) and asked_at == @trip {
+  given
+} else {
+  none
+}
+
+pub live can_hint =
+  not @trip.is_last_leap() and (@current_hint is none or @current_hint?.fuller() is not none)
 
 pub fn open(date: Date, course: Course) {
   if (date, course) == (choice.date, choice.course) { return }
@@ -59,6 +72,12 @@ pub fn leap() {
   } else {
     @was_refused = true
   }
+}
+
+pub fn ask_for_hint() {
+  given = @current_hint?.fuller() else first_hint(@puzzle_of_day, @trip)
+  @latest_hint = (@trip, given)
+  save(Attempt { ..@attempt, had_hint: true })
 }
 
 pub fn undo() { keep_leaps(max(@trip.leaps.size - 1, 0)) }

@@ -4,7 +4,7 @@ import json { Json }
 import time { Date }
 import ./daily { Course }
 
-pub data Attempt { route: List<Text> = [] }
+pub data Attempt { route: List<Text> = [], had_hint: Bool = false }
 pub Attempt is Json
 
 pub data Progress { attempts: Map<Text, Attempt> = Map() }

@@ -1,0 +1,34 @@
+// Hints, which spell out a good next word one letter at a time.
+import ./daily { Daily }
+import ./search { way_home }
+import ./trip { Trip }
+import ./wording { capitals }
+
+pub type Hint = spelling(word: Text, shown: Int) | dead_end | unknown
+
+pub fn first_hint(daily: Daily, trip: Trip) -> Hint {
+  match way_home(daily, trip) {
+    :found([next, ..]) => :spelling(next, 1)
+    :found(_) | :unknown => :unknown
+    :dead_end => :dead_end
+  }
+}
+
+// The same hint with one more letter, or none if it has no more to give.
+pub fn Hint.fuller(self) -> Hint? {
+  if self is :spelling(word, shown) and shown < word.size {
+    :spelling(word, shown + 1)
+  } else {
+    none
+  }
+}
+
+pub fn Hint.message(self) -> Text {
+  match self {
+    :spelling(word, shown) if shown == word.size => "Try {capitals(word)}."
+    :spelling(word, shown) =>
+      "Try a word of {word.size} letters that begins with {capitals(word[..shown])}."
+    :dead_end => "There's no way home from here. Undo a leap."
+    :unknown => "No way home has turned up, though there may be one. Try undoing a leap."
+  }
+}

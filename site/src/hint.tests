@@ -1,0 +1,42 @@
+import test_tabs { BrowserTab, css, open_tab }
+import ./helpers { leap_home, leap_to }
+
+with test_tabs
+
+fn hint_shown(tab: BrowserTab) -> Text { tab.texts(css(".hint")).join("") }
+
+// Asks for hints until the whole word is out.
+fn hinted_word(tab: BrowserTab) -> Text {
+  while not tab.is_disabled("Hint") { tab.click("Hint") }
+  hint_shown(tab).replace("Try ", "").replace(".", "")
+}
+
+test "each press gives one more letter, and the hint goes when the frog moves on" {
+  tab = open_tab("/")
+  tab.click("Hint")
+  expect hint_shown(tab) == "Try a word of 4 letters that begins with R."
+  tab.click("Hint")
+  expect hint_shown(tab) == "Try a word of 4 letters that begins with RU."
+  expect hinted_word(tab) == "RULE"
+  leap_to(tab, ["rule"])
+  expect hint_shown(tab) == "" and not tab.is_disabled("Hint")
+}
+
+test "hints lead home from a route of the player's own" {
+  (course, first_word, leaps_between) =
+    each(("hop", "crude", 2), ("vault", "crusty", 3), ("moonshot", "hound", 4))
+  tab = open_tab("/?course={course}")
+  leap_to(tab, [first_word])
+  for _ in 0..leaps_between { leap_to(tab, [hinted_word(tab)]) }
+  expect tab.is_disabled("Hint")
+  leap_home(tab)
+  expect tab.is_visible("Home again!")
+}
+
+test "a hint says so if there's no way home" {
+  tab = open_tab("/")
+  leap_to(tab, ["dude", "dare"])
+  tab.click("Hint")
+  expect hint_shown(tab) == "There's no way home from here. Undo a leap."
+  expect tab.is_disabled("Hint")
+}
