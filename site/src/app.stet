@@ -1,8 +1,10 @@
 import widgets/tabs { Panel }
+import widgets/toasts { ToastList }
 import ./choice
 import ./controls { Controls }
 import ./flight
 import ./game
+import ./homecoming { Homecoming }
 import ./logbook { Logbook }
 import ./masthead { Masthead }
 import ./pond { Pond }
@@ -17,8 +19,9 @@ view Page() {
         outcome={game.outcome}
         progress={flight.progress}
       />
-      if game.trip.is_complete() { <h2>"Home again!"</h2> } else { <Controls/> }
+      if game.trip.is_complete() { <Homecoming/> } else { <Controls/> }
       <Logbook trip={game.trip}/>
     </Panel>
+    <ToastList/>
   </main>
 }

@@ -1,6 +1,7 @@
 .controls { display: flex; flex-direction: column; gap: 0.9rem; }
 
 hgroup p { margin: 0; }
+.tally { display: flex; justify-content: space-between; }
 hgroup .muted { margin-top: 0.2rem; font-size: 0.9rem; }
 h2 { margin: 0; font-size: 1.4rem; line-height: 1.25; }
 h2 strong { font-weight: inherit; color: var(--primary-text); }

@@ -40,7 +40,10 @@ view Prompt() {
   live home = capitals(game.trip.puzzle.home)
 
   <hgroup>
-    <p class="eyebrow">"Leap {@height} of {@leap_count}"</p>
+    <p class="eyebrow tally">
+      <span>"Leap {@height} of {@leap_count}"</span>
+      <span>"Spent {game.current_score.spent} · Par {game.current_score.par}"</span>
+    </p>
     <h2 aria-live="polite">
       if game.trip.is_last_leap() { "Land on {@home}, " } else { "Find a word " }
       <strong>{edit_count(@height)}</strong>

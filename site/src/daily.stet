@@ -21,6 +21,9 @@ pub type Daily { pub readonly puzzle: Puzzle, pub readonly route: List<Text> }
 const useful_letters = "aeioubcdghlmnprst"
 const spare_count = 4
 
+// Without these, a bag can spell very little.
+const staples = "aes"
+
 // A word needs this many everyday neighbors to be a home, so that the first leap is a choice.
 const least_first_leaps = 3
 
@@ -54,7 +57,26 @@ fn try_to_make(course: Course, edit rng: Rng) -> Daily? {
   route = try wander(home, course.leap_count, edit rng)
   var bag = letters_for(home, route)
   bag.append(rng.sample(minus(useful_letters, bag), spare_count))
-  checked(Puzzle { home, leap_count: course.leap_count, bag: bag.sorted() }, route)
+  bag.append(minus(staples, bag))
+  made = try checked(Puzzle { home, leap_count: course.leap_count, bag: bag.sorted() }, route)
+  thriftier(made)
+}
+
+// A random route seldom saves a letter, so its par would be no challenge. This tries other everyday
+// words at each stop in turn.
+fn thriftier(made: Daily) -> Daily {
+  var best = copy made
+  for stop in reverse 0..made.route.size - 1 {
+    previous = if stop == 0 { made.puzzle.home } else { best.route[stop - 1] }
+    for word in words_at(stop + 1, previous) {
+      if distance(word, best.route[stop + 1]) != stop + 2 { continue }
+      var route = copy best.route
+      route[stop] = word
+      if checked(made.puzzle, route) is some(other) and other.par() < best.par() { best = other }
+    }
+  }
+
+  best
 }
 
 // Picks everyday words at ever greater distances, so that the last is the right distance from home.

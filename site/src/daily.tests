@@ -1,13 +1,15 @@
 fn date(text: Str) -> Date { Date.parse(text) else panic("that isn't a date") }
 
-test "no day of a year needs the reserve puzzle, and every bag has letters to spare" {
+test "no day of a year needs the reserve puzzle, and every par takes some thrift" {
   set_time_limit(2m)
   course = each(Course.hop, Course.vault, Course.moonshot)
   for day in date("2027-01-01").through(date("2027-12-31")) {
     made = daily(day, course)
     expect made.puzzle.leap_count == course.leap_count and made.puzzle.home.size == course.home_size
     expect made.route.all(word => words.everyday.has(word))
-    expect made.par() < made.puzzle.bag.size
+
+    // A trip that paid for every edit would spend 1 + 2 + … letters.
+    expect made.par() < min(made.puzzle.bag.size, course.leap_count * (course.leap_count + 1) / 2)
   }
 }
 
@@ -25,5 +27,5 @@ test "a month's puzzles are all different" {
 test "a day's puzzle stays as it was published" {
   made = daily(date("2027-03-01"), :hop)
   expect made.puzzle == Puzzle { home: "rude", leap_count: 4, bag: "abcdegillmorsu".bytes }
-  expect made.route == ["rule", "bull", "soil", "rude"] and made.par() == 10
+  expect made.route == ["rule", "able", "beg", "rude"] and made.par() == 7
 }

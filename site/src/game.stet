@@ -7,6 +7,7 @@ import ./flight
 import ./forecast { forecast }
 import ./hint { Hint, first_hint }
 import ./progress { Attempt, Progress }
+import ./score { Score, StarCount }
 import ./trip { Trip, replay }
 import ./words
 
@@ -22,6 +23,12 @@ pub var was_refused = false
 
 pub live puzzle_of_day = daily(choice.date, choice.course)
 pub live trip = replay(@puzzle_of_day.puzzle, @attempt.route)
+
+pub live current_score = Score {
+  spent: @trip.letters_spent(),
+  par: @puzzle_of_day.par(),
+  had_hint: @attempt.had_hint,
+}
 
 // The last leap can only go home, so nobody has to type that.
 pub live target: Text = if @trip.is_last_leap() {
@@ -43,6 +50,11 @@ pub live current_hint: Hint? = if @latest_hint is some((asked_at, given)) and as
 
 pub live can_hint =
   not @trip.is_last_leap() and (@current_hint is none or @current_hint?.fuller() is not none)
+
+// The most stars that this course has earned on the day that's open.
+pub fn best_stars(course: Course) -> StarCount {
+  @saved.value.attempt(choice.date, course).best_stars
+}
 
 pub fn open(date: Date, course: Course) {
   if (date, course) == (choice.date, choice.course) { return }
@@ -67,6 +79,10 @@ pub fn leap() {
   if flight.is_airborne { return }
   if @trip.after(@target) is some(further) {
     save(Attempt { ..@attempt, route: further.route() })
+    if @trip.is_complete() {
+      save(Attempt { ..@attempt, best_stars: max(@attempt.best_stars, @current_score.stars()) })
+    }
+
     set_draft("")
     flight.play()
   } else {

@@ -1,5 +1,5 @@
 // A test's clock starts on 1 March 2027. That day's Hop starts from RUDE, its bag has
-// A B C D E G I L L M O R S U, and the route that it was packed for is RULE, BULL, SOIL, RUDE.
+// A B C D E G I L L M O R S U, and its par of 7 is set by RULE, ABLE, BEG, RUDE.
 import test_tabs { BrowserTab, css, wait }
 
 // Leaps to each word, and waits for the jumper to land.

@@ -9,6 +9,7 @@ h1 span + span { top: -0.32em; color: var(--primary-text); }
 .courses :global([role="tab"]) { display: flex; flex: 1; flex-direction: column; gap: 0; height: auto; min-width: 6.4rem; margin: 0; padding: 0.25rem 0.6rem; line-height: 1.2; border: 0; border-radius: 11px; }
 .courses :global([aria-selected="true"]) { background: var(--card); box-shadow: 0 1px 3px #0003; }
 .courses small { font-size: 0.75rem; font-weight: 400; }
+.courses .stars { color: light-dark(#b57d00, #ffcf33); }
 
 .days { display: flex; align-items: center; }
 .day { min-width: 7.5rem; padding-inline: 0.25rem; }

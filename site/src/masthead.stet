@@ -5,6 +5,7 @@ import widgets/tabs { Tabs }
 import ./choice
 import ./daily { Course }
 import ./game
+import ./score { star_row }
 
 pub view Masthead() {
   <header>
@@ -19,7 +20,14 @@ pub view Masthead() {
     >
       view label(course) {
         <b>{course.title}</b>
-        <small>"{course.leap_count} leaps"</small>
+        stars = game.best_stars(course)
+        if stars == 0 {
+          <small>"{course.leap_count} leaps"</small>
+        } else {
+          <small class="stars" role="img" aria-label={stars.with_noun("star", "stars")}>
+            {star_row(stars)}
+          </small>
+        }
       }
     </Tabs>
     <DayPicker/>

@@ -3,8 +3,9 @@
 import json { Json }
 import time { Date }
 import ./daily { Course }
+import ./score { StarCount }
 
-pub data Attempt { route: List<Text> = [], had_hint: Bool = false }
+pub data Attempt { route: List<Text> = [], had_hint: Bool = false, best_stars: StarCount = 0 }
 pub Attempt is Json
 
 pub data Progress { attempts: Map<Text, Attempt> = Map() }

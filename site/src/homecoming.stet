@@ -1,0 +1,77 @@
+// What takes the controls' place once the trip is complete.
+import browser
+import icons { Icon }
+import widgets/toasts
+import ./choice
+import ./daily { Course }
+import ./flight
+import ./game
+import ./score { share_text }
+import ./wording { capitals }
+
+pub view Homecoming() {
+  <section class="homecoming" aria-label="Your result">
+    if flight.is_airborne { <h2 class="muted">"Heading home…"</h2> } else { <Result/> }
+  </section>
+}
+
+view Result() {
+  live score = game.current_score
+  live route = [game.trip.puzzle.home] + game.puzzle_of_day.route
+
+  <h2 tabindex="-1" autofocus>"Home again!"</h2>
+  <ul class="awards">
+    <Award is_earned={true}>"{game.trip.leaps.size} leaps, each higher than the last"</Award>
+    <Award is_earned={@score.is_within_par()}>
+      "{@score.spent} letters spent, and par is {@score.par}"
+    </Award>
+    <Award is_earned={not @score.had_hint}>
+      if @score.had_hint { "With a hint" } else { "Without a hint" }
+    </Award>
+  </ul>
+  <div class="choices">
+    <OnwardButton/>
+    <button on.click={copy_result()}><Icon name={icons.share_2}/>"Copy result"</button>
+    <button on.click={game.start_over()}><Icon name={icons.rotate_ccw}/>"Play again"</button>
+  </div>
+  <details>
+    <summary>"See the route that set par"</summary>
+    <p class="par-route">{@route.map(word => capitals(word)).join(" → ")}</p>
+  </details>
+}
+
+view Award(is_earned: Bool, children: view()) {
+  <li class.earned={is_earned}>
+    <span
+      class="star"
+      role="img"
+      aria-label={if is_earned { "Star earned" } else { "Star missed" }}
+    >
+      <Icon name={icons.star}/>
+    </span>
+    children()
+  </li>
+}
+
+// Leads to a course that hasn't been finished on this day, or else to the day before.
+view OnwardButton() {
+  if Course.all.first_where(course => game.best_stars(course) == 0) is some(course) {
+    <button class="primary" on.click={game.open(choice.date, course)}>
+      "Try the {course.title}"<Icon name={icons.arrow_right}/>
+    </button>
+  } else if choice.date.plus_days(-1) is some(day) {
+    <button class="primary" on.click={game.open(day, :hop)}>"Play the day before"</button>
+  }
+}
+
+action copy_result() {
+  skip if running
+
+  summary = share_text(choice.date, choice.course, game.trip, game.current_score)
+  link = "{window.location.origin}{window.location.pathname}?course={choice.course.name}&day={choice.date}"
+  if await Clipboard.write("{summary}\n{link}") {
+    toasts.show("Copied. It doesn't give away your words.", kind: :success)
+  } else {
+    toasts.show("This browser wouldn't copy it.", kind: :error)
+  }
+}

@@ -1,0 +1,85 @@
+import test_tabs { BrowserTab, css, open_tab, wait }
+import ./helpers { leap_home, leap_to, logged, prompt }
+
+with test_tabs
+
+// This costs L, then A and B, then G, and then R, U and D.
+const at_par = ["rule", "able", "beg"]
+
+// This pays for all ten of its edits.
+const over_par = ["rule", "bull", "soil"]
+
+fn finish(tab: BrowserTab, route: [Str]) {
+  leap_to(tab, route)
+  leap_home(tab)
+}
+
+fn earned(tab: BrowserTab) -> List<Text> { tab.texts(css(".awards .earned")) }
+
+fn course_labels(tab: BrowserTab) -> List<Text> { tab.texts(css("[role=tab] small")) }
+
+test "a trip at par with no hint earns three stars, once the frog has landed" {
+  tab = open_tab("/")
+  leap_to(tab, at_par)
+  expect tab.is_visible("Spent 4 · Par 7")
+  tab.click("Leap home")
+  expect tab.is_visible("Heading home…") and not tab.is_visible("Home again!")
+  wait(3s)
+  expect earned(tab)
+    == ["4 leaps, each higher than the last", "7 letters spent, and par is 7", "Without a hint"]
+  expect course_labels(tab) == ["★★★", "5 leaps", "6 leaps"]
+  tab.click("See the route that set par")
+  expect tab.texts(css(".par-route")) == ["RUDE → RULE → ABLE → BEG → RUDE"]
+}
+
+test "a hint costs its star, even after a reload and a fresh start" {
+  tab = open_tab("/")
+  leap_to(tab, ["rule"])
+  tab.click("Hint")
+  tab.reload()
+  tab.click("Start over")
+  finish(tab, at_par)
+  expect earned(tab).size == 2 and tab.is_visible("With a hint")
+  expect course_labels(tab)[0] == "★★☆"
+}
+
+test "going over par costs a star, and the best trip's stars are the ones kept" {
+  tab = open_tab("/")
+  finish(tab, over_par)
+  expect tab.texts(css(".awards li:not(.earned)")) == ["10 letters spent, and par is 7"]
+  expect course_labels(tab)[0] == "★★☆"
+  tab.click("Play again")
+  expect logged(tab).is_empty()
+  finish(tab, at_par)
+  tab.click("Play again")
+  finish(tab, over_par)
+  expect course_labels(tab)[0] == "★★★"
+}
+
+test "the copied result has the trip's shape and a link, but not its words" {
+  tab = open_tab("/")
+  finish(tab, over_par)
+  tab.click("Copy result")
+  lines = (tab.copied() else "").lines()
+  expect lines[..6] == [
+    "Ever Higher Leaps 🐸 Hop, 2027-03-01",
+    "🟩🟩🟨🟩",
+    "🟨🟩🟩🟨",
+    "🟨🟨🟨🟩",
+    "🟨🟨🟨🟨",
+    "★★☆ 10 letters, par 7",
+  ]
+  expect lines[6].ends_with("/?course=hop&day=2027-03-01")
+}
+
+test "each finished course leads on to the next, and the last to the day before" {
+  tab = open_tab("/")
+  finish(tab, at_par)
+  tab.click("Try the Vault")
+  finish(tab, ["rust", "busy", "nut", "sand"])
+  tab.click("Try the Moonshot")
+  finish(tab, ["sound", "son", "loaf", "bent", "needle"])
+  tab.click("Play the day before")
+  expect prompt(tab) == "Find a word 1 edit from NAME"
+  expect course_labels(tab) == ["4 leaps", "5 leaps", "6 leaps"]
+}
