@@ -32,6 +32,13 @@ test "the edits are shown before the leap is made" {
   expect logged(tab) == ["RUDE → CRUDE"]
 }
 
+test "a word at the wrong height shows its edits, and marks nothing in the bag" {
+  tab = open_tab("/")
+  tab.type("Your word", "role")
+  expect tab.name_of(css(".verdict .script")) == "keep R, swap U for O, swap D for L, keep E"
+  expect tab.count(css(".key.due")) == 0
+}
+
 test "a refused word stays in the field, and costs nothing" {
   tab = open_tab("/")
   (word, reason) = each(

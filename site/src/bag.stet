@@ -53,8 +53,13 @@ pub fn cheapest_script(from: [u8], to: [u8], bag: [u8]) -> List<Edit>? {
   affordable.min_by(script => bill_for(script).size)
 }
 
+// The shortest script that the bag comes nearest to paying for, which explains a refusal.
+pub fn nearest_script(from: [u8], to: [u8], bag: [u8]) -> List<Edit> {
+  nearest = shortest_scripts(from, to).min_by(script => minus(bill_for(script), bag).size)
+  nearest else panic("there's always a shortest script")
+}
+
 // The fewest letters that the bag would need in order to pay for a shortest script.
 pub fn shortfall(from: [u8], to: [u8], bag: [u8]) -> List<u8> {
-  missing = shortest_scripts(from, to).map(script => minus(bill_for(script), bag))
-  missing.min_by(letters => letters.size) else panic("there's always a shortest script")
+  minus(bill_for(nearest_script(from, to, bag)), bag)
 }

@@ -1,5 +1,5 @@
 // What would happen if the jumper leapt to the word that's being typed.
-import ./bag { bill_for, shortfall }
+import ./bag { bill_for, nearest_script, shortfall }
 import ./distance { distance }
 import ./edits { Edit }
 import ./search { lost_letters }
@@ -13,10 +13,11 @@ pub type Outlook = waiting | refused | risky | clear
 pub data Forecast {
   outlook: Outlook,
   message: Text,
-  // The leap's height, if it's to a built-in word.
+  // The leap's height and its edits, if it's to a built-in word.
   height: Int? = none,
-  // The edits that the leap would make, if it's allowed.
   script: List<Edit> = [],
+  // What the leap would take from the bag, if it's allowed.
+  bill: List<u8> = [],
 }
 
 pub fn forecast(trip: Trip, word: Str) -> Forecast {
@@ -25,13 +26,14 @@ pub fn forecast(trip: Trip, word: Str) -> Forecast {
 }
 
 fn allowed(trip: Trip, leap: Leap) -> Forecast {
-  price = "It costs {letter_list(bill_for(leap.script))}"
+  bill = bill_for(leap.script)
+  price = "It costs {letter_list(bill)}"
   (outlook, message) = match trouble_after(trip, leap.to) {
     some(trouble) => (Outlook.risky, "{price}, but {trouble}.")
     none => (Outlook.clear, "Just right! {price}.")
   }
 
-  Forecast { outlook, message, height: trip.next_height(), script: leap.script }
+  Forecast { outlook, message, height: trip.next_height(), script: leap.script, bill }
 }
 
 fn trouble_after(trip: Trip, word: Str) -> Text? {
@@ -55,24 +57,28 @@ fn trouble_after(trip: Trip, word: Str) -> Text? {
 }
 
 fn refused(trip: Trip, word: Str, refusal: Refusal) -> Forecast {
-  (here, there) = (capitals(trip.word()), capitals(word))
-  height = distance(trip.word(), word)
-  gap = "{there} is {edit_count(height)} from {here}, and this leap has to be {trip.next_height()}."
   match refusal {
     :finished => Forecast { outlook: :waiting, message: "You're home." }
     :not_home => Forecast { outlook: :refused, message: "The last leap has to land at home." }
     :not_a_word => Forecast { outlook: :waiting, message: why_not_a_word(word) }
-    :too_low => Forecast { outlook: :refused, message: "Too low. {gap}", height }
-    :too_high => Forecast { outlook: :refused, message: "Too high. {gap}", height }
+    :too_low => missed(trip, word, "Too low. {how_far(trip, word)}")
+    :too_high => missed(trip, word, "Too high. {how_far(trip, word)}")
     :unpaid => {
       missing = letter_list(shortfall(trip.word(), word, trip.bag))
-      Forecast {
-        outlook: :refused,
-        message: "Right height, but the bag is short of {missing}.",
-        height,
-      }
+      missed(trip, word, "Right height, but the bag is short of {missing}.")
     }
   }
+}
+
+// Distances are easy to misjudge, so a word that's refused still has its edits shown.
+fn missed(trip: Trip, word: Str, message: Str) -> Forecast {
+  script = nearest_script(trip.word(), word, trip.bag)
+  Forecast { outlook: :refused, message, height: distance(trip.word(), word), script }
+}
+
+fn how_far(trip: Trip, word: Str) -> Text {
+  (here, edits) = (trip.word(), edit_count(distance(trip.word(), word)))
+  "{capitals(word)} is {edits} from {capitals(here)}, and this leap has to be {trip.next_height()}."
 }
 
 fn why_not_a_word(text: Str) -> Text {

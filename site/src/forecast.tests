@@ -32,7 +32,7 @@ test "a leap that only drops letters is free" {
   expect forecast(trip, "art").message == "Just right! It costs nothing."
 }
 
-test "any text gets a forecast, which has a script only if the leap is allowed" (text: Text) {
+test "any text gets a forecast, which is encouraging only if the leap is allowed" (text: Text) {
   trip = trip_from_cat(3, "acdgot", ["cot"])
-  expect forecast(trip, text).script.is_empty() == (trip.after(text) is none)
+  expect (forecast(trip, text).outlook is :clear | :risky) == (trip.after(text) is not none)
 }

@@ -1,13 +1,13 @@
 // The letters that the next word can be made of. They double as a keyboard, which on a phone
 // leaves the pond in sight.
 import icons { Icon }
-import ./bag { bill_for, copies }
+import ./bag { copies }
 import ./game
 import ./wording { capitals }
 
 pub view Keys() {
   live bag = game.trip.bag
-  live due = bill_for(game.outcome.script)
+  live due = game.outcome.bill
   live is_typing = not game.trip.is_last_leap()
 
   <div class="keys" role="group" aria-label="Your word's letters">
