@@ -20,7 +20,7 @@ view Page() {
         progress={flight.progress}
       />
       if game.trip.is_complete() { <Homecoming/> } else { <Controls/> }
-      <Logbook trip={game.trip}/>
+      <Logbook title="Your trip" trip={game.trip}/>
     </Panel>
     <ToastList/>
   </main>

@@ -49,7 +49,9 @@ view Prompt() {
       <strong>{edit_count(@height)}</strong>
       " from {capitals(game.trip.word())}"
     </h2>
-    if @height == @leap_count - 1 {
+    if @height == 1 {
+      <p class="muted">"Each leap is one edit higher than the last, and leap {@leap_count} has to land back on {@home}."</p>
+    } else if @height == @leap_count - 1 {
       <p class="muted">
         "It also has to be {edit_count(@leap_count)} from {@home}, for the leap home."
       </p>

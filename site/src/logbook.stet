@@ -4,8 +4,8 @@ import ./script_view { Legend, ScriptView }
 import ./trip { Trip }
 import ./wording { capitals, edit_count, letter_list }
 
-pub view Logbook(trip: Trip) {
-  <section class="logbook" aria-label="Your trip">
+pub view Logbook(title: Str, trip: Trip) {
+  <section class="logbook" aria-label={title}>
     <ol>
       for i in 0..trip.puzzle.leap_count {
         if trip.leaps.get(i) is some(leap) {

@@ -11,7 +11,7 @@ h1 span + span { top: -0.32em; color: var(--primary-text); }
 .courses small { font-size: 0.75rem; font-weight: 400; }
 .courses .stars { color: light-dark(#b57d00, #ffcf33); }
 
-.days { display: flex; align-items: center; }
+.days, .tools { display: flex; align-items: center; }
 .day { min-width: 7.5rem; padding-inline: 0.25rem; }
 
 @media (max-width: 54rem) {

@@ -5,6 +5,7 @@ import widgets/tabs { Tabs }
 import ./choice
 import ./daily { Course }
 import ./game
+import ./help { HelpButton }
 import ./score { star_row }
 
 pub view Masthead() {
@@ -31,6 +32,7 @@ pub view Masthead() {
       }
     </Tabs>
     <DayPicker/>
+    <div class="tools"><HelpButton/></div>
   </header>
 }
 
