@@ -10,7 +10,7 @@ import ./masthead { Masthead }
 import ./pond { Pond }
 
 view Page() {
-  <main>
+  <main on.keydown={type_anywhere(event)}>
     <Masthead/>
     <Panel id="courses" class="board">
       <Pond
@@ -24,4 +24,17 @@ view Page() {
     </Panel>
     <ToastList/>
   </main>
+}
+
+// A letter goes into the word wherever the focus is, so nobody has to click the field again.
+fn type_anywhere(event: KeyEvent) {
+  if event.in_text_field or event.ctrl or event.alt or event.meta or not game.is_choosing { return }
+  match event.key.lower_ascii().bytes {
+    [letter] if letter is 'a'..='z' => game.type_letter(letter)
+    _ if event.key == "Backspace" => game.erase_letter()
+    else => return
+  }
+
+  event.prevent_default()
+  Window.focus("word")
 }

@@ -31,11 +31,8 @@ pub live current_score = Score {
 }
 
 // The last leap can only go home, so nobody has to type that.
-pub live target: Text = if @trip.is_last_leap() {
-  @trip.puzzle.home
-} else {
-  @draft.trim().lower_ascii()
-}
+pub live is_choosing = @trip.next_height() < @trip.puzzle.leap_count
+pub live target: Text = if @is_choosing { @draft.trim().lower_ascii() } else { @trip.puzzle.home }
 
 pub live outcome = forecast(@trip, @target)
 
@@ -49,7 +46,7 @@ pub live current_hint: Hint? = if @latest_hint is some((asked_at, given)) and as
 }
 
 pub live can_hint =
-  not @trip.is_last_leap() and (@current_hint is none or @current_hint?.fuller() is not none)
+  @is_choosing and (@current_hint is none or @current_hint?.fuller() is not none)
 
 // The most stars that this course has earned on the day that's open.
 pub fn best_stars(course: Course) -> StarCount {

@@ -8,19 +8,18 @@ import ./wording { capitals }
 pub view Keys() {
   live bag = game.trip.bag
   live due = game.outcome.bill
-  live is_typing = not game.trip.is_last_leap()
 
   <div class="keys" role="group" aria-label="Your word's letters">
     <p class="eyebrow">"Underfoot " <small>"free to keep in place"</small></p>
     for i, letter in game.trip.word().bytes key i {
-      <button class="plain key" disabled={not @is_typing} on.click={game.type_letter(letter)}>
+      <button class="plain key" disabled={not game.is_choosing} on.click={game.type_letter(letter)}>
         {capitals([letter])}
       </button>
     }
     <button
       class="plain key erase"
       aria-label="Erase a letter"
-      disabled={not @is_typing}
+      disabled={not game.is_choosing}
       on.click={game.erase_letter()}
     >
       <Icon name={icons.delete}/>
@@ -35,7 +34,7 @@ pub view Keys() {
         class.due={@due.has(letter)}
         class.spent={left == 0}
         aria-label="{capitals([letter])}, {left} in the bag"
-        disabled={left == 0 or not @is_typing}
+        disabled={left == 0 or not game.is_choosing}
         on.click={game.type_letter(letter)}
       >
         {capitals([letter])}

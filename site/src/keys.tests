@@ -36,3 +36,13 @@ test "erasing takes a whole character, even one that isn't English" {
   tab.click("Erase a letter")
   expect tab.value("Your word") == "caf"
 }
+
+test "typing goes into the word wherever the focus is, but a shortcut doesn't" {
+  tab = open_tab("/")
+  tab.press("ctrl+c")
+  tab.press("r")
+  tab.press("u")
+  tab.click("M, 1 in the bag")
+  for key in ["backspace", "l", "e", "enter"] { tab.press(key) }
+  expect logged(tab) == ["RUDE → RULE"]
+}
