@@ -45,8 +45,7 @@ pub live current_hint: Hint? = if @latest_hint is some((asked_at, given)) and as
   none
 }
 
-pub live can_hint =
-  @is_choosing and (@current_hint is none or @current_hint?.fuller() is not none)
+pub live can_hint = @is_choosing and (@current_hint is none or @current_hint?.fuller() is not none)
 
 // The most stars that this course has earned on the day that's open.
 pub fn best_stars(course: Course) -> StarCount {
@@ -77,7 +76,7 @@ pub fn leap() {
   if @trip.after(@target) is some(further) {
     save(Attempt { ..@attempt, route: further.route() })
     if @trip.is_complete() {
-      save(Attempt { ..@attempt, best_stars: max(@attempt.best_stars, @current_score.stars()) })
+      save(Attempt { ..@attempt, best_stars: @current_score.stars() })
     }
 
     set_draft("")

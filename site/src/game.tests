@@ -51,3 +51,12 @@ test "the game can be played if nothing can be stored" {
   leap_to(tab, ["rule", "bull"])
   expect logged(tab) == ["RUDE → RULE", "RULE → BULL"]
 }
+
+test "a tab that slept through another's finish doesn't erase its stars" {
+  tab = open_tab("/")
+  finished = `{"attempts":{"2027-03-01 hop":{"route":["rule","able","beg","rude"],"best_stars":3}}}`
+  tab.store(:local, "progress", finished, is_heard: false)
+  leap_to(tab, ["crude"])
+  tab.reload()
+  expect logged(tab) == ["RUDE → CRUDE"] and tab.texts(css(".stars")) == ["★★★"]
+}

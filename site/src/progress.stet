@@ -15,8 +15,19 @@ pub fn Progress.attempt(self, date: Date, course: Course) -> Attempt {
   @attempts.get(label(date, course)) else Attempt {}
 }
 
+// A tab that has been asleep may be behind, so what it saves is merged with what's there.
 pub fn Progress.record(edit self, date: Date, course: Course, attempt: Attempt) {
-  @attempts[label(date, course)] = attempt
+  spec earlier = (old self).attempt(date, course)
+  claim @attempt(date, course).route == attempt.route
+  claim @attempt(date, course).best_stars == max(earlier.best_stars, attempt.best_stars)
+  claim @attempt(date, course).had_hint == (earlier.had_hint or attempt.had_hint)
+
+  saved = @attempt(date, course)
+  @attempts[label(date, course)] = Attempt {
+    route: attempt.route,
+    had_hint: saved.had_hint or attempt.had_hint,
+    best_stars: max(saved.best_stars, attempt.best_stars),
+  }
 }
 
 fn label(date: Date, course: Course) -> Text { "{date} {course.name}" }
