@@ -50,7 +50,9 @@ view Prompt() {
       " from {capitals(game.trip.word())}"
     </h2>
     if @height == 1 {
-      <p class="muted">"Each leap is one edit higher than the last, and leap {@leap_count} has to land back on {@home}."</p>
+      <p class="muted">
+        "Each leap is one edit higher than the last, and leap {@leap_count} has to land back on {@home}."
+      </p>
     } else if @height == @leap_count - 1 {
       <p class="muted">
         "It also has to be {edit_count(@leap_count)} from {@home}, for the leap home."

@@ -80,7 +80,7 @@ pub fn leap() {
     }
 
     set_draft("")
-    flight.play()
+    flight.play(@trip.leaps.size, @trip.is_complete())
   } else {
     @was_refused = true
   }

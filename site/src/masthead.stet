@@ -7,6 +7,7 @@ import ./daily { Course }
 import ./game
 import ./help { HelpButton }
 import ./score { star_row }
+import ./sound
 
 pub view Masthead() {
   <header>
@@ -32,7 +33,18 @@ pub view Masthead() {
       }
     </Tabs>
     <DayPicker/>
-    <div class="tools"><HelpButton/></div>
+    <div class="tools">
+      <button
+        class="ghost icon"
+        aria-label="Sound"
+        title="Sound"
+        aria-pressed={sound.is_on}
+        on.click={sound.toggle()}
+      >
+        <Icon name={if sound.is_on { icons.volume_2 } else { icons.volume_x }}/>
+      </button>
+      <HelpButton/>
+    </div>
   </header>
 }
 

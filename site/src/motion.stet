@@ -9,7 +9,7 @@ pub const leap_seconds = 2.6
 pub const still = 0.75
 
 const take_off = 0.14
-const landing = 0.54
+pub const landing = 0.54
 const closing = 0.86
 
 const row_y = 446.0

@@ -1,0 +1,14 @@
+import test_tabs { open_tab }
+import ./helpers { leap_home, leap_to }
+
+test "sound is off until it's asked for, is remembered, and doesn't get in a trip's way"
+    with test_tabs {
+  tab = open_tab("/")
+  expect tab.attribute("Sound", "aria-pressed") == "false"
+  tab.click("Sound")
+  tab.reload()
+  expect tab.attribute("Sound", "aria-pressed") == "true"
+  leap_to(tab, ["rule", "able", "beg"])
+  leap_home(tab)
+  expect tab.is_visible("Home again!")
+}
