@@ -9,6 +9,7 @@
   --font-sans: ui-rounded, "SF Pro Rounded", Nunito, "Trebuchet MS", system-ui, sans-serif;
   --font-heading: var(--font-sans);
   --paper: light-dark(#f6f3e8, #101c1b);
+  --card: light-dark(#fffdf7, #1a2927);
   --tile: #fffaea;
   --tile-edge: #d9c9a0;
   --tile-ink: #22302b;

@@ -14,12 +14,8 @@ test "a round trip is played from start to finish, and each leap is logged" {
   leap_home(tab)
   expect tab.is_visible("Home again!")
   expect logged(tab) == ["RUDE → RULE", "RULE → BULL", "BULL → SOIL", "SOIL → RUDE"]
-  expect tab.texts(css(".made small")) == [
-    "1 edit, paid L",
-    "2 edits, paid B and L",
-    "3 edits, paid S, O and I",
-    "4 edits, paid R, U, D and E",
-  ]
+  expect tab.texts(css(".made small"))
+    == ["1 edit, paid L", "2 edits, paid B L", "3 edits, paid S O I", "4 edits, paid R U D E"]
 }
 
 test "the edits are shown before the leap is made" {
@@ -81,4 +77,23 @@ test "Start over takes back every leap" {
   leap_to(tab, ["rule", "bull"])
   tab.click("Start over")
   expect logged(tab).is_empty() and prompt(tab) == "Find a word 1 edit from RUDE"
+}
+
+test "the longest course fits a phone, and the keys stay put whatever the verdict says" {
+  set_time_limit(2m)
+  tab = open_tab("/?course=moonshot&day=2027-02-28")
+  tab.resize(each(360, 390, 1280), 700)
+  tab.set_frame_rate(4)
+  leap_to(tab, ["couch", "mouth", "moon"])
+  top_of_keys = tab.bounding_box(css(".bag")).y - tab.bounding_box(css(".pond")).y
+  for word in ["noodle", "strand", "moo", "hounds"] {
+    tab.type("Your word", word)
+    expect tab.bounding_box(css(".bag")).y - tab.bounding_box(css(".pond")).y == top_of_keys
+    expect not tab.overflows_horizontally(css("html"))
+  }
+}
+
+test "clicking and typing at random breaks nothing" {
+  set_time_limit(2m)
+  open_tab("/").run_random_steps(60)
 }

@@ -55,8 +55,9 @@ pub fn cheapest_script(from: [u8], to: [u8], bag: [u8]) -> List<Edit>? {
 
 // The shortest script that the bag comes nearest to paying for, which explains a refusal.
 pub fn nearest_script(from: [u8], to: [u8], bag: [u8]) -> List<Edit> {
-  nearest = shortest_scripts(from, to).min_by(script => minus(bill_for(script), bag).size)
-  nearest else panic("there's always a shortest script")
+  scripts = shortest_scripts(from, to)
+  scripts.min_by(script => minus(bill_for(script), bag).size)
+    else panic("there's always a shortest script")
 }
 
 // The fewest letters that the bag would need in order to pay for a shortest script.

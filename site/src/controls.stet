@@ -25,7 +25,12 @@ view Actions() {
     <button class="ghost" disabled={@is_at_start} on.click={game.undo()}>
       <Icon name={icons.undo_2}/>"Undo"
     </button>
-    <button class="ghost" disabled={not game.can_hint} on.click={game.ask_for_hint()}>
+    <button
+      class="ghost"
+      title="A hint costs one of the three stars"
+      disabled={not game.can_hint}
+      on.click={game.ask_for_hint()}
+    >
       <Icon name={icons.lightbulb}/>"Hint"
     </button>
     <button class="ghost" disabled={@is_at_start} on.click={game.start_over()}>

@@ -10,6 +10,8 @@ pub live is_airborne = @progress is some(so_far) and motion.flown(so_far) < 1.0
 pub action play(height: Int, is_homecoming: Bool) {
   restart if running
 
+  // On a small screen, the player may have scrolled down to the keys.
+  Window.scroll_into_view("pond")
   sound.spring(height)
   is_still = Window.matches_media("(prefers-reduced-motion: reduce)")
   if not is_still { await run_frames(0.0, motion.landing) }

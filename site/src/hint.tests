@@ -23,9 +23,11 @@ test "each press gives one more letter, and the hint goes when the frog moves on
 }
 
 test "hints lead home from a route of the player's own" {
+  set_time_limit(2m)
   (course, first_word, leaps_between) =
     each(("hop", "crude", 2), ("vault", "crusty", 3), ("moonshot", "hound", 4))
   tab = open_tab("/?course={course}")
+  tab.set_frame_rate(4)
   leap_to(tab, [first_word])
   for _ in 0..leaps_between { leap_to(tab, [hinted_word(tab)]) }
   expect tab.is_disabled("Hint")

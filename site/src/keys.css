@@ -23,7 +23,7 @@
 
 .key:enabled:active { translate: 0 2px; box-shadow: 0 1px 0 var(--tile-edge); }
 .erase { width: 3.25rem; margin-left: auto; }
-.erase:disabled { opacity: 0.4; }
+.key:disabled:not(.due, .spent) { opacity: 0.55; }
 .key.due { --tile-edge: #d69a12; background: #ffd166; translate: 0 -3px; }
 .key.spent { color: var(--muted-foreground); background: none; border: 1px dashed; box-shadow: none; opacity: 0.45; }
 
@@ -38,4 +38,9 @@
   color: white;
   background: #1f6b52;
   border-radius: 50%;
+}
+
+@media (max-width: 54rem) {
+  .keys { gap: 0.45rem 0.28rem; }
+  .key:not(.erase) { width: 2.25rem; }
 }

@@ -4,7 +4,7 @@ ol { display: flex; flex-wrap: wrap; gap: 0.6rem; width: 100%; margin: 0; paddin
 
 li {
   display: flex;
-  flex: 1 1 9.5rem;
+  flex: 1 1 9rem;
   flex-direction: column;
   gap: 0.2rem;
   align-items: center;
@@ -19,6 +19,6 @@ li {
 }
 
 b { font-size: 0.9rem; white-space: nowrap; }
-small { font-size: 0.78rem; color: var(--muted-foreground); }
+small { font-size: 0.75rem; white-space: nowrap; color: var(--muted-foreground); }
 .made { background: var(--card); }
 .ahead { color: var(--muted-foreground); border: 1px dashed color-mix(in srgb, currentcolor 40%, transparent); }

@@ -1,8 +1,8 @@
 // The leaps that have been made, with what became of each letter.
 import ./bag { bill_for }
 import ./script_view { Legend, ScriptView }
-import ./trip { Trip }
-import ./wording { capitals, edit_count, letter_list }
+import ./trip { Leap, Trip }
+import ./wording { capitals, edit_count }
 
 pub view Logbook(title: Str, trip: Trip) {
   <section class="logbook" aria-label={title}>
@@ -12,7 +12,7 @@ pub view Logbook(title: Str, trip: Trip) {
           <li class="made">
             <b>"{capitals(leap.from)} → {capitals(leap.to)}"</b>
             <ScriptView script={leap.script}/>
-            <small>"{edit_count(i + 1)}, paid {letter_list(bill_for(leap.script))}"</small>
+            <small>"{edit_count(i + 1)}, {price(leap)}"</small>
           </li>
         } else {
           <li class="ahead">
@@ -26,4 +26,9 @@ pub view Logbook(title: Str, trip: Trip) {
     </ol>
     <Legend/>
   </section>
+}
+
+fn price(leap: Leap) -> Text {
+  bill = bill_for(leap.script)
+  if bill.is_empty() { "free" } else { "paid {bill.map(letter => capitals([letter])).join(" ")}" }
 }

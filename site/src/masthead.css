@@ -1,7 +1,7 @@
-header { display: flex; flex-wrap: wrap; gap: 0.4rem 1.25rem; align-items: center; margin-bottom: 0.9rem; }
+header { display: flex; flex-wrap: wrap; gap: 0.4rem 0.6rem; align-items: center; margin-bottom: 0.9rem; }
 
 /* Each word of the title stands a little higher than the last. */
-h1 { margin: 0.5rem auto 0 0; font-size: 1.5rem; font-weight: 800; white-space: nowrap; }
+h1 { margin: 0.5rem auto 0 0; font-size: clamp(1.2rem, 2.2vw, 1.5rem); font-weight: 800; white-space: nowrap; }
 h1 span { position: relative; top: -0.16em; }
 h1 span + span { top: -0.32em; color: var(--primary-text); }
 
@@ -16,8 +16,9 @@ h1 span + span { top: -0.32em; color: var(--primary-text); }
 
 @media (max-width: 54rem) {
   header { gap: 0.25rem 0; margin-bottom: 0.6rem; }
-  h1 { font-size: 1.05rem; }
-  .courses { order: 1; width: 100%; }
-  .courses :global([role="tab"]) { min-width: 0; }
+  h1 { flex: 1; font-size: 1.05rem; }
+  .courses { flex: 1 1 70%; order: 1; }
+  .tools { order: 2; margin-left: 0.25rem; }
+  .courses :global([role="tab"]) { min-width: 0; padding-inline: 0.2rem; font-size: 0.85rem; }
   .day { min-width: 0; font-size: 0.85rem; }
 }

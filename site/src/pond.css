@@ -1,4 +1,4 @@
-.pond { display: block; width: 100%; border-radius: 18px; box-shadow: 0 6px 24px #0003; user-select: none; }
+.pond { display: block; width: 100%; border-radius: 18px; box-shadow: 0 6px 24px #0003; user-select: none; scroll-margin: 0.5rem; }
 text { fill: white; font-weight: 800; text-anchor: middle; }
 
 .level line { stroke: #ffffff30; stroke-width: 1; }
@@ -25,6 +25,7 @@ text { fill: white; font-weight: 800; text-anchor: middle; }
 .leaf { fill: #2f8f4e; stroke: #7fd184; stroke-width: 2; stroke-linejoin: round; }
 .lotus { fill: #ffc2dc; stroke: #ee7fb0; stroke-width: 1; }
 .word { font-size: 20px; paint-order: stroke; stroke: #0b2a4555; stroke-width: 4; stroke-linejoin: round; }
+.word.long { font-size: 17px; }
 .home { font-size: 14px; font-weight: 600; fill: #ffe1ee; }
 .empty-pad .leaf, .empty-pad .word { opacity: 0.65; }
 

@@ -18,6 +18,7 @@ pub view Pond(course: Course, trip: Trip, outcome: Forecast, progress: F64?) {
   live landed = @flown.floor().to_int_clamped(0, @leap_count)
 
   <svg
+    id="pond"
     class="pond"
     viewBox="0 0 {layout.width} {layout.height}"
     role="img"
@@ -138,7 +139,7 @@ view Pad(x: F64, word: Str, is_home: Bool = false) {
       </g>
       <text class="home" y="60">"home"</text>
     }
-    <text class="word" y="42">
+    <text class="word" class.long={word.size > 5} y="42">
       if word.is_empty() { "?" } else { {capitals(word)} }
     </text>
   </g>

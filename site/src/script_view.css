@@ -4,7 +4,7 @@
   display: grid;
   grid-template-rows: 1.15rem 1.5rem;
   place-items: center;
-  width: 1.55rem;
+  width: var(--edit-width, 1.55rem);
   line-height: 1;
   color: var(--tile-ink);
   background: var(--fate);
