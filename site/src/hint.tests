@@ -42,3 +42,12 @@ test "a hint says so if there's no way home" {
   expect hint_shown(tab) == "There's no way home from here. Undo a leap."
   expect tab.is_disabled("Hint")
 }
+
+test "a search that's too long gives up, and doesn't say that there's no way home" {
+  set_time_limit(2m)
+  tab = open_tab("/?course=moonshot&day=2027-03-22")
+  leap_to(tab, ["stock", "stoat"])
+  tab.click("Hint")
+  expect hint_shown(tab)
+    == "No way home has turned up, though there may be one. Try undoing a leap."
+}

@@ -7,8 +7,8 @@ import ./words
 
 pub type Way = found(List<Text>) | dead_end | unknown
 
-// A search that has looked at this many words gives up, so that the page doesn't freeze.
-const patience = 1_500_000
+// A search that has looked at this many words gives up, so that the page isn't held up for long.
+const patience = 750_000
 
 type OutOfPatience {}
 

@@ -20,4 +20,11 @@ fn listed_in(text: Str) -> List<Text> {
   found
 }
 
-pub fn is_word(text: Str) -> Bool { all.has(text) }
+pub fn is_word(text: Str) -> Bool {
+  is_among(everyday, text) or is_among(all[everyday.size..], text)
+}
+
+// Each file is in alphabetical order, so this can be a binary search.
+fn is_among(sorted: [Text], text: Str) -> Bool {
+  sorted.get(sorted.partition_point(word => word < text)) == text
+}

@@ -4,6 +4,10 @@ test "every word is three to six small letters" {
   }
 }
 
+test "every word is found, which needs each file to be in order" {
+  for word in all { expect is_word(word) }
+}
+
 test "no word is listed twice" { expect Set.of(all).size == all.size }
 
 test is_word {
