@@ -20,7 +20,6 @@ pub fn distance(from: [u8], to: [u8]) -> Int {
   // The row holds the distances from the letters of `from` so far to each beginning of `to`.
   var row = List.filled_by(to.size + 1, size => Int(size))
   for i, letter in from {
-    invariant row.size == to.size + 1
     invariant every size in 0..=to.size { row[size] == fewest_edits(from[..i], to[..size]) }
 
     var diagonal = row[0]
@@ -28,6 +27,8 @@ pub fn distance(from: [u8], to: [u8]) -> Int {
     for j, other in to {
       invariant row.size == to.size + 1 and diagonal == fewest_edits(from[..i], to[..j])
       invariant every size in 0..=j { row[size] == fewest_edits(from[..i + 1], to[..size]) }
+
+      // The rest of the row is still the previous letter's.
       invariant every size in j + 1..=to.size { row[size] == fewest_edits(from[..i], to[..size]) }
 
       above = row[j + 1]
@@ -59,12 +60,8 @@ pub proof fn no_ladder_is_shorter(rungs: [List<u8>], positions: [Int]) {
     steps = positions.size
     no_ladder_is_shorter(rungs[..steps], positions[..steps - 1])
     one_edit_adds_one_at_most(rungs[0], rungs[steps - 1], rungs[steps], at)
-  } else {
-    is_no_distance_from_itself(rungs[0])
   }
 }
-
-proof fn is_no_distance_from_itself(word: [u8]) { claim fewest_edits(word, word) == 0 }
 
 proof fn one_edit_adds_one_at_most(from: [u8], word: [u8], next: [u8], at: Int) {
   require is_one_edit(word, next, at)

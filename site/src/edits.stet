@@ -71,7 +71,6 @@ pub fn shortest_scripts(from: [u8], to: [u8]) -> List<List<Edit>> {
   endings = last_edits(from, to)
   var scripts = List<List<Edit>>()
   for at, ending in endings {
-    invariant every script in scripts { is_shortest(script, from, to) }
     invariant scripts.size > 0 or every tried in endings[..at] { is_detour(tried, from, to) }
     invariant every script: List<Edit> {
       if is_shortest(script, from, to) and script.last() is some(last) and endings[..at].has(last) {
