@@ -9,6 +9,10 @@ test "a round trip is played from start to finish, and each leap is logged" {
   leap_to(tab, ["rule", "bull"])
   expect prompt(tab) == "Find a word 3 edits from BULL" and tab.is_visible("Leap 3 of 4")
   expect tab.is_visible("It also has to be 4 edits from RUDE, for the leap home.")
+  expect tab.texts(css(".logbook .ahead b")) == ["3 edits", "4 edits"]
+    and tab.is_visible("back to RUDE")
+  expect tab.name_of(css(".made:nth-child(2) .script"))
+    == "swap R for B, keep U, keep L, swap E for L"
   leap_to(tab, ["soil"])
   expect prompt(tab) == "Land on RUDE, 4 edits from SOIL"
   leap_home(tab)

@@ -48,6 +48,8 @@ test "going over par costs a star, and the best trip's stars are the ones kept" 
   finish(tab, over_par)
   expect tab.texts(css(".awards li:not(.earned)")) == ["10 letters spent, and par is 7"]
   expect course_labels(tab)[0] == "★★☆"
+  tab.click("See the route that set par")
+  expect tab.texts(css(".par-route")) == ["RUDE → RULE → ABLE → BEG → RUDE"]
   tab.click("Play again")
   expect logged(tab).is_empty()
   finish(tab, at_par)

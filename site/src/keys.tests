@@ -13,6 +13,7 @@ test "the bag marks what a leap would cost, loses it on the leap, and gets it ba
   expect tab.texts(css(".key.due")) == ["B", "L"] and tab.is_visible("13 letters left")
   leap_to(tab, ["bull"])
   expect in_bag(tab) == "A C D E G I M O R S U" and tab.is_visible("11 letters left")
+  expect tab.texts(css(".keys:not(.bag) .key:not(.erase)")) == ["B", "U", "L", "L"]
   expect tab.is_disabled("L, 0 in the bag")
   tab.click("Undo")
   expect in_bag(tab) == "A B C D E G I L M O R S U"

@@ -103,7 +103,7 @@ view Level(edits: Int, leap_count: Int, is_next: Bool) {
   <g
     class="level"
     class.next={is_next}
-    transform="translate(0 {pad_line - rise(edits, leap_count)})"
+    transform="translate(0 {(pad_line - rise(edits, leap_count)).to_fixed(1)})"
   >
     <line x1="34" x2={layout.width}/>
     <circle cx="18" r="12"/>

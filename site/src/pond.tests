@@ -30,3 +30,12 @@ test "a typed word's arc is as high as its distance, whether or not that's right
   tab.type("Your word", "ball")
   expect tab.attribute(css(".aim.refused"), "d") == "M 235.3 326.0 Q 320.0 -52.0 404.7 326.0"
 }
+
+test "each leap's arc peaks on the line with its number" {
+  tab = open_tab("/")
+  leap_to(tab, ["rule", "bull", "soil"])
+  expect tab.attribute(css(".ahead[d]"), "d") == "M 574.0 326.0 Q 320.0 -178.0 66.0 326.0"
+  expect tab.attribute(css(".firefly.next"), "transform") == "translate(320.0 74.0)"
+  expect tab.attribute(css(".level.next"), "transform") == "translate(0 74.0)"
+  expect tab.count(css(`.trail[d="M 404.7 326.0 Q 489.3 -52.0 574.0 326.0"]`)) == 1
+}
