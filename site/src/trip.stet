@@ -92,6 +92,8 @@ pub fn Trip.leap(edit self, word: Str) fails Refusal {
     @puzzle == old @puzzle and @route() == (old self).route() + [word]
   }
 
+  claim if succeeds { @leaps == (old @leaps) + [(old self).plan(word)] }
+
   leap = @plan(word)
   @bag = minus(@bag, bill_for(leap.script))
   @leaps.push(leap)
