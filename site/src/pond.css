@@ -30,7 +30,7 @@ text { fill: white; font-weight: 800; text-anchor: middle; }
 .empty-pad .leaf, .empty-pad .word { opacity: 0.65; }
 
 @media (prefers-reduced-motion: no-preference) {
-  .aim { animation: march 700ms linear infinite; }
+  .aim { animation: march 700ms linear 6; }
   .next .hover { animation: hover 900ms ease-in-out infinite alternate; }
   .spark { animation: burst 500ms ease-out; }
 }
