@@ -1,13 +1,34 @@
 // Paying for new letters. A bag and a bill are both lists of letters, in which order doesn't
 // matter.
-import ./edits { Edit, is_shortest, shortest_scripts }
+import ./edits {
+  Edit, changes, is_shortest, kept, keeps_only_old_letters, shortest_scripts, turns, written,
+}
 
 // The letters that a script brings in. Kept letters are free, and dropped ones earn nothing back.
 pub fn bill_for(script: [Edit]) -> List<u8> {
+  // Each letter of the new word is either kept or paid for, and nothing else is paid for.
+  claim every letter: u8 {
+    result.count_of(letter) + kept(script, letter) == written(script).count_of(letter)
+  }
+
+  claim result.size <= changes(script)
+
   script.filter_map(step => match step {
     :swap(_, letter) | :add(letter) => some(letter)
     :keep(_) | :drop(_) => none
   })
+}
+
+// No letter comes from nowhere, and none is paid for that the new word doesn't use.
+pub proof fn pays_for_new_letters(script: [Edit], from: [u8], to: [u8]) {
+  require turns(script, from, to)
+  claim every letter: u8 {
+    paid = bill_for(script).count_of(letter)
+    paid == to.count_of(letter) - kept(script, letter)
+      and to.count_of(letter) - from.count_of(letter) <= paid <= to.count_of(letter)
+  }
+
+  keeps_only_old_letters(script, from, to)
 }
 
 pub fn can_pay(bag: [u8], bill: [u8]) -> Bool {
@@ -27,6 +48,8 @@ pub fn minus(letters: [u8], taken: [u8]) -> List<u8> {
   claim every letter: u8 {
     result.count_of(letter) == max(letters.count_of(letter) - taken.count_of(letter), 0)
   }
+
+  claim if can_pay(letters, taken) { result.size == letters.size - taken.size }
 
   var left: List<u8> = letters
   for letter in taken {

@@ -45,7 +45,13 @@ pub fn daily(date: Date, course: Course) -> Daily {
 }
 
 // How many letters the daily route takes from the bag.
-pub fn Daily.par(self) -> Int { replay(@puzzle, @route).letters_spent() }
+pub fn Daily.par(self) -> Int {
+  // Par can always be matched, since it's what the leaps of one whole trip cost.
+  spec whole = replay(@puzzle, @route)
+  claim whole.is_complete() and result == whole.leaps.sum(leap => bill_for(leap.script).size)
+
+  replay(@puzzle, @route).letters_spent()
+}
 
 fn checked(puzzle: Puzzle, route: [Text]) -> Daily? {
   if replay(puzzle, route).is_complete() { Daily { puzzle, route } } else { none }

@@ -53,6 +53,12 @@ fn without(word: [u8], last_letter: u8?) -> [u8] {
 
 pub spec fn changes(script: [Edit]) -> Int { script.count(step => step.is_change()) }
 
+// The word that a script leaves behind.
+pub spec fn written(script: [Edit]) -> [u8] { script.filter_map(step => step.after()) }
+
+// How many copies of a letter the script carries over from the old word.
+pub spec fn kept(script: [Edit], letter: u8) -> Int { script.count_of(:keep(letter)) }
+
 pub spec fn is_shortest(script: [Edit], from: [u8], to: [u8]) -> Bool {
   turns(script, from, to) and changes(script) == fewest_edits(from, to)
 }
@@ -150,6 +156,21 @@ proof fn starts_shortest(script: [Edit], from: [u8], to: [u8]) {
 
   if script.last() is some(ending) {
     no_script_is_shorter(
+      start_of(script),
+      without(from, ending.before()),
+      without(to, ending.after()),
+    )
+  }
+}
+
+// A script writes its new word, and can keep only the letters that the old word had.
+pub proof fn keeps_only_old_letters(script: [Edit], from: [u8], to: [u8]) {
+  require turns(script, from, to)
+  claim written(script) == to
+  claim every letter: u8 { kept(script, letter) <= from.count_of(letter) }
+
+  if script.last() is some(ending) {
+    keeps_only_old_letters(
       start_of(script),
       without(from, ending.before()),
       without(to, ending.after()),

@@ -33,6 +33,8 @@ pub type Trip {
     @bag.count_of(letter) + @leaps.sum(leap => bill_for(leap.script).count_of(letter))
       == @puzzle.bag.count_of(letter)
   }
+  // The same goes for the letters taken together.
+  claim @bag.size + @leaps.sum(leap => bill_for(leap.script).size) == @puzzle.bag.size
 
 pub fn Trip.new(puzzle: Puzzle) -> Trip {
   claim result.puzzle == puzzle and result.leaps.is_empty()
@@ -54,7 +56,11 @@ pub fn Trip.is_complete(self) -> Bool { @leaps.size == @puzzle.leap_count }
 // The words that the jumper has landed on.
 pub fn Trip.route(self) -> List<Text> { @leaps.map(leap => leap.to) }
 
-pub fn Trip.letters_spent(self) -> Int { @puzzle.bag.size - @bag.size }
+pub fn Trip.letters_spent(self) -> Int {
+  claim result == @leaps.sum(leap => bill_for(leap.script).size)
+
+  @puzzle.bag.size - @bag.size
+}
 
 pub spec fn Trip.allows(self, word: Str) -> Bool {
   height = @leaps.size + 1
