@@ -49,6 +49,7 @@ pub fn minus(letters: [u8], taken: [u8]) -> List<u8> {
     result.count_of(letter) == max(letters.count_of(letter) - taken.count_of(letter), 0)
   }
 
+  claim result.size <= letters.size
   claim if can_pay(letters, taken) { result.size == letters.size - taken.size }
 
   var left: List<u8> = letters

@@ -35,6 +35,19 @@ pub type Trip {
   }
   // The same goes for the letters taken together.
   claim @bag.size + @leaps.sum(leap => bill_for(leap.script).size) == @puzzle.bag.size
+  // Nothing is left to chance, so a trip's words are all that has to be saved.
+  claim @bag == bag_after(@puzzle.bag, @leaps)
+  claim every i, leap in @leaps {
+    leap.script == cheapest_script(leap.from, leap.to, bag_after(@puzzle.bag, @leaps[..i]))
+  }
+
+spec fn bag_after(bag: [u8], leaps: [Leap]) -> [u8] {
+  require bag.size <= Size.max_items()
+  claim result.size <= bag.size
+
+  latest = leaps.last() else return bag
+  minus(bag_after(bag, leaps[..leaps.size - 1]), bill_for(latest.script))
+}
 
 pub fn Trip.new(puzzle: Puzzle) -> Trip {
   claim result.puzzle == puzzle and result.leaps.is_empty()
@@ -107,6 +120,11 @@ pub fn Trip.leap(edit self, word: Str) fails Refusal {
 
 // The trip as it would be after this leap, or none if the leap would be refused.
 pub fn Trip.after(self, word: Str) -> Trip? {
+  claim (result is not none) == @allows(word)
+  claim if result is some(further) {
+    further.puzzle == @puzzle and further.leaps == @leaps + [@plan(word)]
+  }
+
   var further = copy self
   further.leap(word) catch _ { return none }
   further
@@ -115,6 +133,7 @@ pub fn Trip.after(self, word: Str) -> Trip? {
 // Leaps to each word in turn, and stops at the first that the rules refuse.
 pub fn replay(puzzle: Puzzle, route: [Text]) -> Trip {
   claim result.puzzle == puzzle and result.route().is_prefix_of(route)
+  claim if route.get(result.leaps.size) is some(next) { not result.allows(next) }
 
   var trip = Trip(puzzle)
   for at, word in route {
@@ -124,4 +143,45 @@ pub fn replay(puzzle: Puzzle, route: [Text]) -> Trip {
   }
 
   trip
+}
+
+// Whether `later` is this trip, with any number of leaps added.
+pub spec fn Trip.leads_to(self, later: Trip) -> Bool {
+  later.puzzle == @puzzle and @leaps.is_prefix_of(later.leaps)
+}
+
+// Trips that have landed on the same words have made the same edits, and paid the same letters.
+pub proof fn words_decide_the_trip(trip: Trip, later: Trip) {
+  require trip.puzzle == later.puzzle and trip.route().is_prefix_of(later.route())
+  claim trip.leads_to(later)
+  claim if trip.leaps.size == later.leaps.size { trip == later }
+
+  same_leaps(trip, later, trip.leaps.size)
+}
+
+proof fn same_leaps(trip: Trip, later: Trip, count: Int) {
+  require trip.puzzle == later.puzzle and trip.route().is_prefix_of(later.route())
+  require 0 <= count <= trip.leaps.size
+  claim trip.leaps[..count] == later.leaps[..count]
+
+  if count > 0 { same_leaps(trip, later, count - 1) }
+}
+
+// Each leap of any trip is one that a player would be allowed to make.
+pub proof fn next_leap_is_allowed(trip: Trip, later: Trip) {
+  require trip.leads_to(later) and trip.leaps.size < later.leaps.size
+  claim trip.allows(later.leaps[trip.leaps.size].to)
+}
+
+// A trip that's saved as its words comes back just as it was. Undo saves fewer of them, which takes
+// back just the later leaps.
+pub proof fn replays_unchanged(trip: Trip, count: Int) {
+  require 0 <= count <= trip.leaps.size
+
+  spec replayed = replay(trip.puzzle, trip.route()[..count])
+  claim replayed.leaps == trip.leaps[..count]
+  claim if count == trip.leaps.size { replayed == trip }
+
+  words_decide_the_trip(replayed, trip)
+  if replayed.leaps.size < count { next_leap_is_allowed(replayed, trip) }
 }
