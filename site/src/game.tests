@@ -60,3 +60,35 @@ test "a tab that slept through another's finish doesn't erase its stars" {
   tab.reload()
   expect logged(tab) == ["RUDE → CRUDE"] and tab.texts(css(".stars")) == ["★★★"]
 }
+
+test "a tab that slept through play on other days and courses leaves their trips and stars alone" {
+  tab = open_tab("/")
+  elsewhere = """
+    \{"attempts":\{
+      "2027-03-01 vault":\{"route":["rust"],"had_hint":true,"best_stars":2},
+      "2027-03-01 moonshot":\{"route":["sound","son"],"best_stars":1},
+      "2027-02-28 hop":\{"route":["same"],"best_stars":3}
+    }}
+    """
+  tab.store(:local, "progress", elsewhere, is_heard: false)
+  leap_to(tab, ["rule"])
+  tab.click("Hint")
+  tab.click("Start over")
+
+  tab.visit("/?course=vault")
+  expect logged(tab) == ["CRUST → RUST"]
+  expect tab.texts(css("[role=tab] small")) == ["4 leaps", "★★☆", "★☆☆"]
+  tab.visit("/?course=moonshot")
+  expect logged(tab) == ["MOUND → SOUND", "SOUND → SON"]
+  tab.visit("/?day=2027-02-28")
+  expect logged(tab) == ["NAME → SAME"]
+  expect tab.texts(css("[role=tab] small")) == ["★★★", "5 leaps", "6 leaps"]
+}
+
+test "tabs that leap in different courses at once each keep their own trip" {
+  tabs = [open_tab("/"), open_tab("/?course=vault"), open_tab("/?day=2027-02-28")]
+  for i, word in ["rule", "rust", "same"] { tabs[i].type("Your word", word) }
+  for tab in tabs { tab.press_in("Your word", "enter") }
+  for tab in tabs { tab.reload() }
+  expect tabs.flat_map(tab => logged(tab)) == ["RUDE → RULE", "CRUST → RUST", "NAME → SAME"]
+}

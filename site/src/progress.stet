@@ -8,8 +8,22 @@ import ./score { StarCount }
 pub data Attempt { route: List<Text> = [], had_hint: Bool = false, best_stars: StarCount = 0 }
 pub Attempt is Json
 
-pub data Progress { attempts: Map<Text, Attempt> = Map() }
+// Other files can't write the attempts, so no handler can take away what was earned.
+pub type Progress { attempts: Map<Text, Attempt> = Map() }
+  claim every method { forgets_nothing(old self, self) }
+
 pub Progress is Json
+
+// No course of any day has lost a star, or the mark of a hint.
+spec fn forgets_nothing(was: Progress, now: Progress) -> Bool {
+  every name, earlier in was.attempts {
+    now.attempts.get(name) is some(later)
+      and later.best_stars >= earlier.best_stars
+      and (later.had_hint or not earlier.had_hint)
+  }
+}
+
+pub fn Progress.new() -> Progress { Progress {} }
 
 pub fn Progress.attempt(self, date: Date, course: Course) -> Attempt {
   @attempts.get(label(date, course)) else Attempt {}
@@ -21,6 +35,14 @@ pub fn Progress.record(edit self, date: Date, course: Course, attempt: Attempt) 
   claim @attempt(date, course).route == attempt.route
   claim @attempt(date, course).best_stars == max(earlier.best_stars, attempt.best_stars)
   claim @attempt(date, course).had_hint == (earlier.had_hint or attempt.had_hint)
+
+  // Every other day and course keeps its trip, its hint and its stars.
+  claim every other_date: Date {
+    every other_course: Course {
+      (other_date == date and other_course == course)
+        or @attempt(other_date, other_course) == (old self).attempt(other_date, other_course)
+    }
+  }
 
   saved = @attempt(date, course)
   @attempts[label(date, course)] = Attempt {
