@@ -21,10 +21,15 @@ fn listed_in(text: Str) -> List<Text> {
 }
 
 pub fn is_word(text: Str) -> Bool {
-  is_among(everyday, text) or is_among(all[everyday.size..], text)
+  // words.tests has the other half, since it looks up every word in the list.
+  claim if result { all.has(text) }
+
+  is_among(all[..everyday.size], text) or is_among(all[everyday.size..], text)
 }
 
 // Each file is in alphabetical order, so this can be a binary search.
 fn is_among(sorted: [Text], text: Str) -> Bool {
+  claim if result { sorted.has(text) }
+
   sorted.get(sorted.partition_point(word => word < text)) == text
 }
