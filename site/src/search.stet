@@ -2,7 +2,7 @@
 import ./bag { can_pay, minus }
 import ./daily { Daily }
 import ./distance { distance }
-import ./trip { Trip }
+import ./trip { Trip, letters_only_dwindle }
 import ./words
 
 pub type Way = found(List<Text>) | dead_end | unknown
@@ -21,9 +21,34 @@ pub fn way_home(daily: Daily, trip: Trip) -> Way {
 }
 
 // The letters of home that are no longer in the bag or underfoot. No leap can bring one back.
-pub fn lost_letters(trip: Trip) -> List<u8> { minus(trip.puzzle.home, letters_in_reach(trip)) }
+pub fn lost_letters(trip: Trip) -> List<u8> {
+  claim every letter: u8 {
+    in_reach = trip.bag.count_of(letter) + trip.word().bytes.count_of(letter)
+    result.count_of(letter) == max(trip.puzzle.home.bytes.count_of(letter) - in_reach, 0)
+  }
 
-fn letters_in_reach(trip: Trip) -> List<u8> { concat([trip.bag, trip.word()]) }
+  claim if not result.is_empty() { trip.is_stranded() }
+
+  lost = minus(trip.puzzle.home, letters_in_reach(trip))
+  prove every whole: Trip {
+    if trip.could_end_as(whole) { lost.is_empty() }
+  } by {
+    if lost.first() is some(letter) {
+      prove lost.count_of(letter) > 0
+      if not trip.is_complete() {
+        letters_only_dwindle(trip, whole, whole.leaps.size - 1, letter)
+      }
+    }
+  }
+
+  lost
+}
+
+fn letters_in_reach(trip: Trip) -> List<u8> {
+  claim result == trip.bag + trip.word().bytes
+
+  concat([trip.bag, trip.word()])
+}
 
 fn search(trip: Trip, vocabulary: [Text], limit: Int) -> Way {
   var looks_left = limit

@@ -1,5 +1,5 @@
 // The rules of a round trip.
-import ./bag { bill_for, can_pay, cheapest_script, minus }
+import ./bag { bill_for, can_pay, cheapest_script, minus, pays_for_new_letters }
 import ./distance { distance, fewest_edits }
 import ./edits { Edit, is_shortest }
 import ./words { is_word }
@@ -150,6 +150,16 @@ pub spec fn Trip.leads_to(self, later: Trip) -> Bool {
   later.puzzle == @puzzle and @leaps.is_prefix_of(later.leaps)
 }
 
+// Whether `whole` is one of the ways in which this trip could be finished.
+pub spec fn Trip.could_end_as(self, whole: Trip) -> Bool {
+  @leads_to(whole) and whole.is_complete()
+}
+
+// Whether no words at all would get the jumper home, whatever the player tried.
+pub spec fn Trip.is_stranded(self) -> Bool {
+  every whole: Trip { not @could_end_as(whole) }
+}
+
 // Trips that have landed on the same words have made the same edits, and paid the same letters.
 pub proof fn words_decide_the_trip(trip: Trip, later: Trip) {
   require trip.puzzle == later.puzzle and trip.route().is_prefix_of(later.route())
@@ -184,4 +194,25 @@ pub proof fn replays_unchanged(trip: Trip, count: Int) {
 
   words_decide_the_trip(replayed, trip)
   if replayed.leaps.size < count { next_leap_is_allowed(replayed, trip) }
+}
+
+// Every word that's still to come is made of letters that are now in the bag or underfoot.
+pub proof fn letters_only_dwindle(trip: Trip, later: Trip, at: Int, letter: u8) {
+  require trip.leads_to(later) and trip.leaps.size <= at < later.leaps.size
+  claim later.leaps[at].to.bytes.count_of(letter)
+    <= trip.bag.count_of(letter) + trip.word().bytes.count_of(letter)
+
+  gains_only_what_it_buys(trip, later, at, letter)
+  prove later.leaps == trip.leaps + later.leaps[trip.leaps.size..at + 1] + later.leaps[at + 1..]
+}
+
+proof fn gains_only_what_it_buys(trip: Trip, later: Trip, at: Int, letter: u8) {
+  require trip.leads_to(later) and trip.leaps.size <= at < later.leaps.size
+
+  spec bought =
+    later.leaps[trip.leaps.size..at + 1].sum(leap => bill_for(leap.script).count_of(letter))
+  claim later.leaps[at].to.bytes.count_of(letter) <= trip.word().bytes.count_of(letter) + bought
+
+  if at > trip.leaps.size { gains_only_what_it_buys(trip, later, at - 1, letter) }
+  pays_for_new_letters(later.leaps[at].script, later.leaps[at].from, later.leaps[at].to)
 }
