@@ -49,6 +49,7 @@ pub fn minus(letters: [u8], taken: [u8]) -> List<u8> {
     result.count_of(letter) == max(letters.count_of(letter) - taken.count_of(letter), 0)
   }
 
+  claim result.is_empty() == can_pay(taken, letters)
   claim result.size <= letters.size
   claim if can_pay(letters, taken) { result.size == letters.size - taken.size }
 
@@ -57,6 +58,7 @@ pub fn minus(letters: [u8], taken: [u8]) -> List<u8> {
     if left.find(letter) is some(at) { left.remove(at) }
   }
 
+  prove if left.first() is some(letter) { left.count_of(letter) > 0 }
   left
 }
 

@@ -4,7 +4,7 @@ import time { Date }
 import ./bag { bill_for, minus }
 import ./distance { distance }
 import ./edits { shortest_scripts }
-import ./trip { LeapCount, Puzzle, replay }
+import ./trip { LeapCount, Puzzle, Trip, replay }
 import ./words
 
 pub table Course | title: Str | leap_count: LeapCount | home_size: Int {
@@ -16,6 +16,10 @@ pub table Course | title: Str | leap_count: LeapCount | home_size: Int {
 // A puzzle, with a route that shows that it can be done.
 pub type Daily { pub readonly puzzle: Puzzle, pub readonly route: List<Text> }
   claim replay(@puzzle, @route).is_complete()
+  // The route has no words left over, so hints can be read straight from it.
+  claim any whole: Trip {
+    whole.puzzle == @puzzle and whole.is_complete() and whole.route() == @route
+  }
 
 // A bag gets a few of these that it lacks, which open up other routes.
 const useful_letters = "aeioubcdghlmnprst"
@@ -54,6 +58,7 @@ pub fn Daily.par(self) -> Int {
 }
 
 fn checked(puzzle: Puzzle, route: [Text]) -> Daily? {
+  if route.size != puzzle.leap_count { return none }
   if replay(puzzle, route).is_complete() { Daily { puzzle, route } } else { none }
 }
 

@@ -7,6 +7,15 @@ import ./wording { capitals }
 pub type Hint = spelling(word: Text, shown: Int) | dead_end | unknown
 
 pub fn first_hint(daily: Daily, trip: Trip) -> Hint {
+  // Whoever takes a hint can make that leap, and can still get home after it.
+  claim if result is :spelling(word, _) {
+    trip.allows(word) and any whole: Trip {
+      trip.could_end_as(whole) and whole.route().get(trip.leaps.size) == word
+    }
+  }
+
+  claim if result is :dead_end { trip.is_stranded() }
+
   match way_home(daily, trip) {
     :found([next, ..]) => :spelling(next, 1)
     :found(_) | :unknown => :unknown
@@ -16,6 +25,10 @@ pub fn first_hint(daily: Daily, trip: Trip) -> Hint {
 
 // The same hint with one more letter, or none if it has no more to give.
 pub fn Hint.fuller(self) -> Hint? {
+  claim if result is some(more) {
+    self is :spelling(word, shown) and more == :spelling(word, shown + 1)
+  }
+
   if self is :spelling(word, shown) and shown < word.size {
     :spelling(word, shown + 1)
   } else {

@@ -2,8 +2,10 @@
 import ./bag { can_pay, minus }
 import ./daily { Daily }
 import ./distance { distance }
-import ./trip { Trip, letters_only_dwindle }
+import ./trip { Trip, letters_only_dwindle, next_leap_is_allowed, words_decide_the_trip }
 import ./words
+
+part proofs/search
 
 pub type Way = found(List<Text>) | dead_end | unknown
 
@@ -14,8 +16,15 @@ type OutOfPatience {}
 
 // Returns the words that would finish the trip, which are everyday ones if that's possible.
 pub fn way_home(daily: Daily, trip: Trip) -> Way {
+  claim if result is :found(rest) { trip.is_finished_by(rest) }
+  claim if result is :dead_end { trip.is_stranded() }
+
   done = trip.leaps.size
-  if daily.route.starts_with(trip.route()) { return :found(daily.route[done..]) }
+  if trip.puzzle == daily.puzzle and daily.route.starts_with(trip.route()) {
+    proof follows_the_daily_route(daily, trip)
+    return :found(daily.route[done..])
+  }
+
   if search(trip, words.everyday, patience / 3) is :found(route) { return :found(route) }
   search(trip, words.all, patience)
 }
@@ -29,19 +38,8 @@ pub fn lost_letters(trip: Trip) -> List<u8> {
 
   claim if not result.is_empty() { trip.is_stranded() }
 
-  lost = minus(trip.puzzle.home, letters_in_reach(trip))
-  prove every whole: Trip {
-    if trip.could_end_as(whole) { lost.is_empty() }
-  } by {
-    if lost.first() is some(letter) {
-      prove lost.count_of(letter) > 0
-      if not trip.is_complete() {
-        letters_only_dwindle(trip, whole, whole.leaps.size - 1, letter)
-      }
-    }
-  }
-
-  lost
+  proof home_is_in_reach(trip)
+  minus(trip.puzzle.home, letters_in_reach(trip))
 }
 
 fn letters_in_reach(trip: Trip) -> List<u8> {
@@ -51,15 +49,38 @@ fn letters_in_reach(trip: Trip) -> List<u8> {
 }
 
 fn search(trip: Trip, vocabulary: [Text], limit: Int) -> Way {
+  claim if result is :found(rest) { trip.is_finished_by(rest) }
+  claim if result is :dead_end {
+    every whole: Trip { not ends_within(trip, whole, vocabulary) }
+  }
+
   var looks_left = limit
   finished = finish(trip, vocabulary, edit looks_left) catch OutOfPatience {} { return :unknown }
   if finished is some(whole) { :found(whole.route()[trip.leaps.size..]) } else { :dead_end }
 }
 
+// Whether the trip could end as `whole`, which takes only these words until its leap home.
+spec fn ends_within(trip: Trip, whole: Trip, vocabulary: [Text]) -> Bool {
+  trip.could_end_as(whole)
+    and every at in trip.leaps.size..whole.leaps.size - 1 { vocabulary.has(whole.leaps[at].to) }
+}
+
+spec fn next_word(trip: Trip, whole: Trip) -> Text {
+  require trip.leaps.size < whole.leaps.size
+
+  whole.leaps[trip.leaps.size].to
+}
+
 // Every leap is made by the trip's own rules, so a trip that's returned is one that can be played.
 fn finish(trip: Trip, vocabulary: [Text], edit looks_left: Int) -> Trip? {
+  claim if succeeds and result is some(whole) { trip.could_end_as(whole) }
+  claim if succeeds and result is none {
+    every whole: Trip { not ends_within(trip, whole, vocabulary) }
+  }
+
   if trip.is_complete() { return trip }
   if not lost_letters(trip).is_empty() { return none }
+  proof ways_home_start_fairly(trip)
   if trip.is_last_leap() { return trip.after(trip.puzzle.home) }
 
   looks_left -= vocabulary.size
@@ -68,9 +89,15 @@ fn finish(trip: Trip, vocabulary: [Text], edit looks_left: Int) -> Trip? {
   // The letters in reach only ever dwindle, so later leaps need only look at these words.
   letters = letters_in_reach(trip)
   in_reach = vocabulary.filter(word => can_pay(letters, word))
-  for word in in_reach {
+  proof ways_home_stay_in_reach(trip, vocabulary, in_reach)
+  for tried, word in in_reach {
+    invariant every whole: Trip {
+      not (ends_within(trip, whole, in_reach) and in_reach[..tried].has(next_word(trip, whole)))
+    }
+
     if not is_worth_trying(trip, word) { continue }
     further = trip.after(word) else continue
+    proof ways_home_pass_through(trip, further)
     if finish(further, in_reach, edit looks_left) is some(whole) { return whole }
   }
 
@@ -79,6 +106,11 @@ fn finish(trip: Trip, vocabulary: [Text], edit looks_left: Int) -> Trip? {
 
 // These tests are much quicker than a leap, and rule out most words.
 fn is_worth_trying(trip: Trip, word: Str) -> Bool {
+  proved require trip.next_height() < trip.puzzle.leap_count
+  claim every whole: Trip {
+    if trip.could_end_as(whole) and next_word(trip, whole) == word { result }
+  }
+
   (height, last_height) = (trip.next_height(), trip.puzzle.leap_count)
   distance(trip.word(), word) == height
     and (height + 1 < last_height or distance(word, trip.puzzle.home) == last_height)

@@ -56,6 +56,29 @@ test "a dead end is one that a plain search can't get out of either" {
   expect 0 < dead_ends < 28
 }
 
+// The proofs allow a search to give up. With one word left to choose, it has no excuse.
+test "on every course, a hint for the last word agrees with trying the whole list" {
+  set_time_limit(2m)
+  course = each(Course.hop, Course.vault, Course.moonshot)
+  var ways = 0, dead_ends = 0
+  for day in 1..=12 {
+    made = daily_on(day, course)
+    near_the_end = course.leap_count - 2
+    for trip in [
+      wandered(made.puzzle, near_the_end, day),
+      replay(made.puzzle, made.route[..near_the_end]),
+    ] {
+      if trip.leaps.size < near_the_end { continue }
+      has_way = words.all.any(word => trip.after(word)?.after(made.puzzle.home) is not none)
+      way = way_home(made, trip)
+      expect if has_way { way is :found(_) } else { way is :dead_end }
+      if has_way { ways += 1 } else { dead_ends += 1 }
+    }
+  }
+
+  expect ways > 12 and dead_ends > 0
+}
+
 test "a search that runs out of patience doesn't call it a dead end" {
   expect search(Trip(daily_on(1, :hop).puzzle), words.all, 100) is :unknown
 }

@@ -155,6 +155,13 @@ pub spec fn Trip.could_end_as(self, whole: Trip) -> Bool {
   @leads_to(whole) and whole.is_complete()
 }
 
+// Whether leaping to each of these words in turn would get the jumper home.
+pub spec fn Trip.is_finished_by(self, rest: [Text]) -> Bool {
+  any whole: Trip {
+    @could_end_as(whole) and whole.route()[@leaps.size..] == rest
+  }
+}
+
 // Whether no words at all would get the jumper home, whatever the player tried.
 pub spec fn Trip.is_stranded(self) -> Bool {
   every whole: Trip { not @could_end_as(whole) }
@@ -194,6 +201,23 @@ pub proof fn replays_unchanged(trip: Trip, count: Int) {
 
   words_decide_the_trip(replayed, trip)
   if replayed.leaps.size < count { next_leap_is_allowed(replayed, trip) }
+}
+
+// A way home can be played, word for word, and a stranded jumper has none.
+pub proof fn ways_home_are_played(trip: Trip, rest: [Text], route: [Text]) {
+  require route == trip.route() + rest
+
+  spec played = replay(trip.puzzle, route)
+  claim if trip.is_finished_by(rest) { played.is_complete() and played.route() == route }
+  claim if trip.is_stranded() { not played.is_complete() }
+
+  if played.is_complete() { words_decide_the_trip(trip, played) }
+  prove every whole: Trip {
+    if trip.could_end_as(whole) and whole.route()[trip.leaps.size..] == rest { played == whole }
+  } by {
+    prove whole.route() == route
+    replays_unchanged(whole, whole.leaps.size)
+  }
 }
 
 // Every word that's still to come is made of letters that are now in the bag or underfoot.
