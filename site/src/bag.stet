@@ -62,6 +62,31 @@ pub fn minus(letters: [u8], taken: [u8]) -> List<u8> {
   left
 }
 
+// Whether the bag can pay for any one of the shortest scripts.
+pub spec fn can_afford(from: [u8], to: [u8], bag: [u8]) -> Bool {
+  any script: List<Edit> {
+    is_shortest(script, from, to) and can_pay(bag, bill_for(script))
+  }
+}
+
+pub proof fn affords_only_what_it_can_spell(from: [u8], to: [u8], bag: [u8]) {
+  claim if can_afford(from, to, bag) {
+    every letter: u8 {
+      to.count_of(letter) <= bag.count_of(letter) + from.count_of(letter)
+    }
+  }
+
+  prove every script: List<Edit> {
+    if turns(script, from, to) {
+      every letter: u8 {
+        to.count_of(letter) <= bill_for(script).count_of(letter) + from.count_of(letter)
+      }
+    }
+  } by {
+    pays_for_new_letters(script, from, to)
+  }
+}
+
 // Of the shortest scripts that the bag can pay for, this is the one that takes the fewest letters.
 pub fn cheapest_script(from: [u8], to: [u8], bag: [u8]) -> List<Edit>? {
   claim if result is some(chosen) {
@@ -81,6 +106,13 @@ pub fn cheapest_script(from: [u8], to: [u8], bag: [u8]) -> List<Edit>? {
 
 // The shortest script that the bag comes nearest to paying for, which explains a refusal.
 pub fn nearest_script(from: [u8], to: [u8], bag: [u8]) -> List<Edit> {
+  claim is_shortest(result, from, to)
+  claim every script: List<Edit> {
+    if is_shortest(script, from, to) {
+      minus(bill_for(result), bag).size <= minus(bill_for(script), bag).size
+    }
+  }
+
   scripts = shortest_scripts(from, to)
   scripts.min_by(script => minus(bill_for(script), bag).size)
     else panic("there's always a shortest script")
@@ -88,5 +120,16 @@ pub fn nearest_script(from: [u8], to: [u8], bag: [u8]) -> List<Edit> {
 
 // The fewest letters that the bag would need in order to pay for a shortest script.
 pub fn shortfall(from: [u8], to: [u8], bag: [u8]) -> List<u8> {
+  claim result.is_empty() == can_afford(from, to, bag)
+
+  // These are just the letters that some shortest script lacks, and no other lacks fewer.
+  claim any script: List<Edit> {
+    is_shortest(script, from, to) and result == minus(bill_for(script), bag)
+  }
+
+  claim every script: List<Edit> {
+    if is_shortest(script, from, to) { result.size <= minus(bill_for(script), bag).size }
+  }
+
   minus(bill_for(nearest_script(from, to, bag)), bag)
 }

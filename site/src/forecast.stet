@@ -1,9 +1,9 @@
 // What would happen if the jumper leapt to the word that's being typed.
-import ./bag { bill_for, nearest_script, shortfall }
-import ./distance { distance }
-import ./edits { Edit }
+import ./bag { affords_only_what_it_can_spell, bill_for, nearest_script, shortfall }
+import ./distance { distance, fewest_edits }
+import ./edits { Edit, is_shortest }
 import ./search { lost_letters }
-import ./trip { Leap, Refusal, Trip }
+import ./trip { Leap, Refusal, Trip, ways_home_start_fairly }
 import ./wording { capitals, edit_count, letter_list }
 import ./words
 
@@ -20,7 +20,37 @@ pub data Forecast {
   bill: List<u8> = [],
 }
 
+// Why a trip plainly can't be finished.
+type Trouble = home_at(distance: Int, needed: Int) | short_of(List<u8>)
+
 pub fn forecast(trip: Trip, word: Str) -> Forecast {
+  claim (result.outlook is :clear | :risky) == trip.allows(word)
+  claim if result.height is some(height) {
+    height == fewest_edits(trip.word(), word) and is_shortest(result.script, trip.word(), word)
+  }
+
+  // The edits and the price that are shown are the ones that the leap then has.
+  claim if trip.after(word) is some(further) {
+    result.height == further.leaps.size
+      and result.script == further.leaps.last()?.script
+      and every letter: u8 {
+        result.bill.count_of(letter) == trip.bag.count_of(letter) - further.bag.count_of(letter)
+      }
+  }
+
+  claim if not trip.allows(word) { result.bill.is_empty() }
+
+  // Nobody is warned off a leap from which they could get home.
+  claim if result.outlook == :risky { trip.after(word) is some(further) and further.is_stranded() }
+
+  // Nobody is cheered on to lose a letter of home, or to a leap home that can't be made.
+  claim if result.outlook == :clear and trip.after(word) is some(further) {
+    lost_letters(further).is_empty()
+      and if further.is_last_leap() and words.is_word(trip.puzzle.home) {
+        further.allows(trip.puzzle.home)
+      }
+  }
+
   leap = trip.plan(word) catch refusal { return refused(trip, word, refusal) }
   allowed(trip, leap)
 }
@@ -28,31 +58,52 @@ pub fn forecast(trip: Trip, word: Str) -> Forecast {
 fn allowed(trip: Trip, leap: Leap) -> Forecast {
   bill = bill_for(leap.script)
   price = "It costs {letter_list(bill)}"
-  (outlook, message) = match trouble_after(trip, leap.to) {
-    some(trouble) => (Outlook.risky, "{price}, but {trouble}.")
+  further = trip.after(leap.to) else panic("a leap that was planned can be made")
+  (outlook, message) = match trouble_in(further) {
+    some(trouble) => (Outlook.risky, "{price}, but {trouble.warning()}.")
     none => (Outlook.clear, "Just right! {price}.")
   }
 
   Forecast { outlook, message, height: trip.next_height(), script: leap.script, bill }
 }
 
-fn trouble_after(trip: Trip, word: Str) -> Text? {
-  further = try trip.after(word)
-  (home, height) = (trip.puzzle.home, further.next_height())
-  if further.is_last_leap() and distance(word, home) != height {
-    return "home is then {edit_count(distance(word, home))} away, and the last leap has to be {height}"
+fn trouble_in(trip: Trip) -> Trouble? {
+  claim if result is none { lost_letters(trip).is_empty() } else { trip.is_stranded() }
+
+  // What a warning says is so.
+  claim if result is some(:home_at(away, needed)) {
+    trip.is_last_leap()
+      and away == fewest_edits(trip.word(), trip.puzzle.home)
+      and needed == trip.puzzle.leap_count
+      and away != needed
   }
 
-  missing = if further.is_last_leap() {
-    shortfall(word, home, further.bag)
-  } else {
-    lost_letters(further)
+  claim if result is some(:short_of(letters)) {
+    not letters.is_empty()
+      and letters
+        == if trip.is_last_leap() {
+          shortfall(trip.word(), trip.puzzle.home, trip.bag)
+        } else {
+          lost_letters(trip)
+        }
   }
 
-  if missing.is_empty() {
-    none
-  } else {
-    "you'd be short of {letter_list(missing)} for getting home"
+  (word, home, height) = (trip.word(), trip.puzzle.home, trip.next_height())
+  proof ways_home_start_fairly(trip)
+  proof affords_only_what_it_can_spell(word, home, trip.bag)
+  if trip.is_last_leap() and distance(word, home) != height {
+    return :home_at(distance(word, home), height)
+  }
+
+  missing = if trip.is_last_leap() { shortfall(word, home, trip.bag) } else { lost_letters(trip) }
+  if missing.is_empty() { none } else { :short_of(missing) }
+}
+
+fn Trouble.warning(self) -> Text {
+  match self {
+    :home_at(away, needed) =>
+      "home is then {edit_count(away)} away, and the last leap has to be {needed}"
+    :short_of(letters) => "you'd be short of {letter_list(letters)} for getting home"
   }
 }
 

@@ -27,6 +27,22 @@ test "a leap that strands the jumper is flagged, however many leaps are left" {
     == "It costs D and G, but you'd be short of C for getting home."
 }
 
+test "a warning names each copy of a letter that would be lost, and none that's in reach" {
+  (bag, message) = each(
+    ("ai", "It costs A and I, but you'd be short of E and L for getting home."),
+    ("aie", "It costs A and I, but you'd be short of L for getting home."),
+    ("aiel", "Just right! It costs A and I."),
+  )
+  trip = replay(Puzzle { home: "bell", leap_count: 5, bag: "{bag}bt".bytes }, ["tell"])
+  expect forecast(trip, "tail").message == message
+}
+
+test "a letter that's underfoot but out of place is no help for the leap home" {
+  expect forecast(trip_from_cat(3, "acopt", ["cap"]), "top").message
+    == "It costs T and O, but you'd be short of T for getting home."
+  expect forecast(trip_from_cat(3, "acoptt", ["cap"]), "top").outlook == :clear
+}
+
 test "a leap that only drops letters is free" {
   trip = Trip(Puzzle { home: "cart", leap_count: 4, bag: "c".bytes })
   expect forecast(trip, "art").message == "Just right! It costs nothing."

@@ -2,7 +2,7 @@
 import ./bag { can_pay, minus }
 import ./daily { Daily }
 import ./distance { distance }
-import ./trip { Trip, letters_only_dwindle, next_leap_is_allowed, words_decide_the_trip }
+import ./trip { Trip, letters_only_dwindle, ways_home_start_fairly, words_decide_the_trip }
 import ./words
 
 part proofs/search

@@ -1,5 +1,5 @@
 // The rules of a round trip.
-import ./bag { bill_for, can_pay, cheapest_script, minus, pays_for_new_letters }
+import ./bag { bill_for, can_afford, cheapest_script, minus, pays_for_new_letters }
 import ./distance { distance, fewest_edits }
 import ./edits { Edit, is_shortest }
 import ./words { is_word }
@@ -80,9 +80,7 @@ pub spec fn Trip.allows(self, word: Str) -> Bool {
   is_word(word)
     and (height < @puzzle.leap_count or (height == @puzzle.leap_count and word == @puzzle.home))
     and fewest_edits(@word(), word) == height
-    and any script: List<Edit> {
-      is_shortest(script, @word(), word) and can_pay(@bag, bill_for(script))
-    }
+    and can_afford(@word(), word, @bag)
 }
 
 // Works out the leap to this word without making it.
@@ -93,6 +91,15 @@ pub fn Trip.plan(self, word: Str) -> Leap fails Refusal {
       and result.to == word
       and result.script == cheapest_script(@word(), word, @bag)
   }
+
+  // The reason that's given for a refusal is true.
+  spec excess = fewest_edits(@word(), word) - @next_height()
+  claim if fails :finished { @is_complete() }
+  claim if fails :not_home { @is_last_leap() and word != @puzzle.home }
+  claim if fails :not_a_word { not is_word(word) }
+  claim if fails :too_low { excess < 0 }
+  claim if fails :too_high { excess > 0 }
+  claim if fails :unpaid { excess == 0 and not can_afford(@word(), word, @bag) }
 
   if @is_complete() { fail Refusal.finished }
   if @is_last_leap() and word != @puzzle.home { fail Refusal.not_home }
@@ -185,9 +192,19 @@ proof fn same_leaps(trip: Trip, later: Trip, count: Int) {
 }
 
 // Each leap of any trip is one that a player would be allowed to make.
-pub proof fn next_leap_is_allowed(trip: Trip, later: Trip) {
+proof fn next_leap_is_allowed(trip: Trip, later: Trip) {
   require trip.leads_to(later) and trip.leaps.size < later.leaps.size
   claim trip.allows(later.leaps[trip.leaps.size].to)
+}
+
+pub proof fn ways_home_start_fairly(trip: Trip) {
+  claim every whole: Trip {
+    if trip.could_end_as(whole) and not trip.is_complete() {
+      trip.allows(whole.leaps[trip.leaps.size].to)
+    }
+  } by {
+    next_leap_is_allowed(trip, whole)
+  }
 }
 
 // A trip that's saved as its words comes back just as it was. Undo saves fewer of them, which takes

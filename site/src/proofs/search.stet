@@ -18,15 +18,6 @@ proof fn home_is_in_reach(trip: Trip) {
   }
 }
 
-proof fn ways_home_start_fairly(trip: Trip) {
-  require not trip.is_complete()
-  claim every whole: Trip {
-    if trip.could_end_as(whole) { trip.allows(next_word(trip, whole)) }
-  } by {
-    next_leap_is_allowed(trip, whole)
-  }
-}
-
 proof fn ways_home_stay_in_reach(trip: Trip, vocabulary: [Text], in_reach: [Text]) {
   require every word in vocabulary {
     if is_in_reach(trip, word) { in_reach.has(word) }
