@@ -54,7 +54,16 @@ pub fn minus(letters: [u8], taken: [u8]) -> List<u8> {
   claim if can_pay(letters, taken) { result.size == letters.size - taken.size }
 
   var left: List<u8> = letters
-  for letter in taken {
+  for done, letter in taken {
+    invariant every other: u8 {
+      left.count_of(other) == max(letters.count_of(other) - taken[..done].count_of(other), 0)
+    }
+
+    // If every letter is there to be taken, each turn takes out just one.
+    invariant if can_pay(letters, taken) { left.size == letters.size - done }
+
+    prove taken[..done].count_of(letter) < taken.count_of(letter)
+    prove if can_pay(letters, taken) { left.count_of(letter) > 0 }
     if left.find(letter) is some(at) { left.remove(at) }
   }
 

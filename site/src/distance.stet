@@ -17,9 +17,9 @@ pub spec fn fewest_edits(from: [u8], to: [u8]) -> Int {
 pub fn distance(from: [u8], to: [u8]) -> Int {
   claim result == fewest_edits(from, to)
 
-  // The row holds the distances from the letters of `from` so far to each beginning of `to`.
   var row = List.filled_by(to.size + 1, size => Int(size))
   for i, letter in from {
+    // The row holds the distances from the letters of `from` so far to each beginning of `to`.
     invariant every size in 0..=to.size { row[size] == fewest_edits(from[..i], to[..size]) }
 
     var diagonal = row[0]

@@ -3,7 +3,7 @@ import ./bag { affords_only_what_it_can_spell, bill_for, nearest_script, shortfa
 import ./distance { distance, fewest_edits }
 import ./edits { Edit, is_shortest }
 import ./search { lost_letters }
-import ./trip { Leap, Refusal, Trip, ways_home_start_fairly }
+import ./trip { Leap, Refusal, Trip }
 import ./wording { capitals, edit_count, letter_list }
 import ./words
 
@@ -89,7 +89,6 @@ fn trouble_in(trip: Trip) -> Trouble? {
   }
 
   (word, home, height) = (trip.word(), trip.puzzle.home, trip.next_height())
-  proof ways_home_start_fairly(trip)
   proof affords_only_what_it_can_spell(word, home, trip.bag)
   if trip.is_last_leap() and distance(word, home) != height {
     return :home_at(distance(word, home), height)

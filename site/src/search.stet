@@ -97,7 +97,6 @@ fn finish(trip: Trip, vocabulary: [Text], edit looks_left: Int) -> Trip? {
 
     if not is_worth_trying(trip, word) { continue }
     further = trip.after(word) else continue
-    proof ways_home_pass_through(trip, further)
     if finish(further, in_reach, edit looks_left) is some(whole) { return whole }
   }
 

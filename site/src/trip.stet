@@ -202,8 +202,6 @@ pub proof fn ways_home_start_fairly(trip: Trip) {
     if trip.could_end_as(whole) and not trip.is_complete() {
       trip.allows(whole.leaps[trip.leaps.size].to)
     }
-  } by {
-    next_leap_is_allowed(trip, whole)
   }
 }
 

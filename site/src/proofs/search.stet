@@ -34,17 +34,6 @@ proof fn ways_home_stay_in_reach(trip: Trip, vocabulary: [Text], in_reach: [Text
   }
 }
 
-proof fn ways_home_pass_through(trip: Trip, further: Trip) {
-  require trip.leads_to(further) and further.leaps.size == trip.leaps.size + 1
-  claim every whole: Trip {
-    if trip.could_end_as(whole) and next_word(trip, whole) == further.word() {
-      further.leads_to(whole)
-    }
-  } by {
-    words_decide_the_trip(further, whole)
-  }
-}
-
 proof fn is_spelled_from_reach(trip: Trip, later: Trip, at: Int) {
   require trip.leads_to(later) and trip.leaps.size <= at < later.leaps.size
   claim is_in_reach(trip, later.leaps[at].to)
