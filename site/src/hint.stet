@@ -15,6 +15,9 @@ pub fn first_hint(daily: Daily, trip: Trip) -> Hint {
   }
 
   claim if result is :dead_end { trip.is_stranded() }
+  claim if trip.puzzle == daily.puzzle and trip.route().is_prefix_of(daily.route) {
+    trip.is_complete() or result is :spelling(_, 1)
+  }
 
   match way_home(daily, trip) {
     :found([next, ..]) => :spelling(next, 1)

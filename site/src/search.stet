@@ -19,6 +19,11 @@ pub fn way_home(daily: Daily, trip: Trip) -> Way {
   claim if result is :found(rest) { trip.is_finished_by(rest) }
   claim if result is :dead_end { trip.is_stranded() }
 
+  // A search may give up, but not on a player who has kept to the day's own route.
+  claim if trip.puzzle == daily.puzzle and trip.route().is_prefix_of(daily.route) {
+    result is :found(_)
+  }
+
   done = trip.leaps.size
   if trip.puzzle == daily.puzzle and daily.route.starts_with(trip.route()) {
     proof follows_the_daily_route(daily, trip)
