@@ -40,27 +40,32 @@ Where the brief is silent, this is what was decided:
 
 ## What's proved
 
-These hold for every input, in any call that returns.
+These hold for every input, in any call that returns. They're about the rules, and stop where a value is put into words or drawn.
 
 - **Heights are right** (distance.stet, edits.stet). The height that the game works out is the textbook edit distance. No ladder of single edits is shorter, and there's always a way to do it in that many.
-- **No trip breaks rules 1 to 4** (trip.stet). Each leap starts where the last one landed, passes the word lookup, and is exactly as high as its number. A complete trip ends at home. Each letter that the bag began with is either still in it, or has paid for one new letter. The page's only trips are of this type, including those read back from the browser's storage.
-- **No fair leap is refused** (bag.stet, trip.stet). A leap is accepted exactly when it follows the rules and the bag can pay for any one of its shortest edits, which is rule 5. No other shortest edits that the bag could pay for would have cost fewer letters. A refused leap changes nothing.
-- **A saved trip's stars never go down** when it's saved again, and its hint isn't forgotten (progress.stet).
+- **No trip breaks rules 1 to 4** (trip.stet, words.stet). Each leap starts where the last one landed, lands on a listed word, and is exactly as high as its number. A complete trip ends at home. Each letter that the bag began with is either still in it, or has paid for one new letter. The page's only trips are of this type, including those read back from the browser's storage.
+- **A leap pays for just its new letters** (bag.stet, trip.stet, daily.stet). Each letter of the new word is either kept from the old word or paid for, and nothing else is paid for. The letters spent are the sum of the leaps' bills, and par is that sum for a complete trip, so it can be matched.
+- **No fair leap is refused** (bag.stet, trip.stet). A leap to a word that the lookup finds is accepted exactly when it follows the rules and the bag can pay for any one of its shortest edits, which is rule 5. No other shortest edits that the bag could pay for would have cost fewer letters. A refused leap changes nothing, and the reason for it is true.
+- **A saved trip comes back as it was** (trip.stet). Replaying its words on the same puzzle gives the same leaps, edits and bag, and replaying fewer of them, as Undo does, takes back just the later leaps. A replay of any other words stops only at one that the rules refuse.
+- **Saving a trip takes no stars away** (progress.stet). It keeps that course's best stars and doesn't forget its hint, and it leaves the trip, hint and stars of every other day and course alone.
+- **Hints are true** (search.stet, hint.stet). A hinted word can be leapt to, and there's a way home after it. "No way home" means that no words at all would finish the trip. A player who has kept to the day's own route always gets a hint. Anywhere else, the proofs allow the search to give up.
+- **The preview is true** (forecast.stet). It accepts just the leaps that would be accepted, and has the height, edits and price that the leap then has. It warns only if there would be no way home. It always warns if a letter of home would be lost, or if the leap home would be next and couldn't be made. The letters in a warning are the ones that would be lost, or before the leap home, as few as the bag would need to pay for it.
 
 Rule 6 is **checked on every call**. Each puzzle's route is played by the real rules before the puzzle is offered, and it's proved that no daily puzzle can be made without passing that check. If 200 tries all failed, a three-leap reserve puzzle would stand in. That the reserve isn't needed is only tested, for every day of 2027.
 
 ## What's only tested
 
-- The two small functions that the proofs take as given: looking a word up in the list, and picking out which letters of a leap are new.
-- Hints: that they lead home, and that "no way home" agrees with a plain search. Now and then, early in a six-leap course, the search gives up after about a second, and says so.
-- Par, the stars, the warnings and the copied result.
-- All that the page does and draws. Page tests play whole trips and read back the bag, the log, the arcs and the animated letters. They also try double presses, undoing in midair, reloads, two tabs, damaged or full storage, midnight and narrow screens.
+- That the lookup finds every listed word. The test tries them all.
+- That published puzzles don't change. Every puzzle from December 2026 to the end of 2027 is pinned, with its par and route, and so are a few days in other years and the everyday words. Which of two equally cheap edits is paid for is pinned on a sample of 10,000 pairs of words. Of words/others.txt, only its length is checked, so taking one word out and putting another in wouldn't be noticed.
+- That the hint search usually finds an answer. Now and then, early in a six-leap course, it gives up after about a second, and says so.
+- That par takes some thrift, how stars are awarded, the copied result, and the wording of every hint, warning and refusal.
+- All that the page does and draws, including that it saves and replays the right trip for the day and course that's open. Page tests play whole trips and read back the bag, the log, the arcs and the animated letters. Two tabs are played at random against a plain model of the trips, hints and stars. Tests also try double presses, undoing in midair, reloads, stale tabs, damaged or full storage, midnight and narrow screens.
 
-Nothing tests how the sound sounds, and the page hasn't been tried with a screen reader.
+Nothing tests how the sound sounds, and the page hasn't been tried with a screen reader. A browser has no lock on its storage, so if two tabs save within a few milliseconds of each other, one of the saves may be lost.
 
 ## The code
 
-It's all in site/src, where a file's tests and styles are beside it.
+It's all in site/src, where a file's tests and styles are beside it. The search's lemmas are in site/src/proofs.
 
 | Part | Files |
 |-|-|
@@ -70,6 +75,6 @@ It's all in site/src, where a file's tests and styles are beside it.
 | The picture | layout and motion work out where things are, and pond, scenery, frog and tiles draw them |
 | The rest of the page | app, masthead, controls, keys, logbook, script_view, homecoming, help |
 
-To add a word, put it in alphabetical order in words/others.txt. Changing words/everyday.txt changes every day's puzzles, and a saved trip is kept only as far as it still fits its puzzle.
+To add a word, put it in alphabetical order in words/others.txt. Changing words/everyday.txt changes every day's puzzles, and a saved trip is kept only as far as it still fits its puzzle, so daily.tests fails if you do.
 
 The page uses Stet's look, icons, tabs, dialog and toasts. It leaves out the shortcuts widget, because every letter key types into the word and there are no commands to list. It leaves out tooltips too, since the browser's own `title` does for its few buttons.
