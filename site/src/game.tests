@@ -62,6 +62,15 @@ test "a tab that slept through another's finish doesn't erase its stars" {
   expect logged(tab) == ["RUDE → CRUDE"] and tab.texts(css(".stars")) == ["★★★"]
 }
 
+test "a hint in a tab that missed another's leaps doesn't erase them" {
+  tab = open_tab("/")
+  further = `{"attempts":{"2027-03-01 hop":{"route":["rule","able","beg"]}}}`
+  tab.store(:local, "progress", further, is_heard: false)
+  tab.click("Hint")
+  tab.reload()
+  expect logged(tab) == ["RUDE → RULE", "RULE → ABLE", "ABLE → BEG"]
+}
+
 test "a tab that slept through play on other days and courses leaves their trips and stars alone" {
   tab = open_tab("/")
   elsewhere = """
