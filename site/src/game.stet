@@ -103,6 +103,6 @@ fn keep_leaps(count: Int) {
 }
 
 fn save(changed: Attempt) {
-  (day, chosen) = (choice.date, choice.course)
-  @saved.change(it => it.record(day, chosen, changed))
+  (day, chosen, seen) = (choice.date, choice.course, @attempt.route)
+  _ = @saved.change(it => it.record(day, chosen, seen, changed))
 }

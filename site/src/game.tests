@@ -71,6 +71,26 @@ test "a hint in a tab that missed another's leaps doesn't erase them" {
   expect logged(tab) == ["RUDE → RULE", "RULE → ABLE", "ABLE → BEG"]
 }
 
+test "whatever is pressed in a tab that's behind, it catches up and saves nothing" {
+  button = each("Leap", "Undo", "Hint", "Start over")
+  (route, log) =
+    each(("", ""), (`"crude"`, "RUDE → CRUDE"), (`"rule","able"`, "RUDE → RULE, RULE → ABLE"))
+  tab = open_tab("/")
+  leap_to(tab, ["rule"])
+  tab.type("Your word", "bull")
+  newer =
+    `{"attempts":{"2027-03-01 hop":{"route":[ROUTE],"had_hint":false,"best_stars":0}}}`.replace(
+      "ROUTE",
+      route,
+    )
+  tab.store(:local, "progress", newer, is_heard: false)
+  tab.click(button)
+  expect tab.stored(:local, "progress") == newer
+  expect logged(tab).join(", ") == log and tab.count(css(".tile .caption")) == 0
+  expect tab.value("Your word") == "bull"
+  expect tab.is_visible("This trip had changed in another tab. Here's how it stands now.")
+}
+
 test "a tab that slept through play on other days and courses leaves their trips and stars alone" {
   tab = open_tab("/")
   elsewhere = """

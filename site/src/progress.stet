@@ -29,12 +29,20 @@ pub fn Progress.attempt(self, date: Date, course: Course) -> Attempt {
   @attempts.get(label(date, course)) else Attempt {}
 }
 
-// A tab that has been asleep may be behind, so what it saves is merged with what's there.
-pub fn Progress.record(edit self, date: Date, course: Course, attempt: Attempt) {
+// `seen` is the saved route that the player was looking at. Their tab may have missed another's
+// save, so if that's no longer the route, this changes nothing and returns false.
+pub fn Progress.record(edit self, date: Date, course: Course, seen: [Text], attempt: Attempt) -> Bool {
   spec earlier = (old self).attempt(date, course)
-  claim @attempt(date, course).route == attempt.route
-  claim @attempt(date, course).best_stars == max(earlier.best_stars, attempt.best_stars)
-  claim @attempt(date, course).had_hint == (earlier.had_hint or attempt.had_hint)
+
+  // Nobody loses leaps that they weren't shown, and nobody who's up to date is refused.
+  claim result == (earlier.route == seen)
+  claim if not result { identical(self, old self) }
+
+  claim if result {
+    @attempt(date, course).route == attempt.route
+      and @attempt(date, course).best_stars == max(earlier.best_stars, attempt.best_stars)
+      and @attempt(date, course).had_hint == (earlier.had_hint or attempt.had_hint)
+  }
 
   // Every other day and course keeps its trip, its hint and its stars.
   claim every other_date: Date {
@@ -50,6 +58,8 @@ pub fn Progress.record(edit self, date: Date, course: Course, attempt: Attempt) 
     had_hint: saved.had_hint or attempt.had_hint,
     best_stars: max(saved.best_stars, attempt.best_stars),
   }
+
+  true
 }
 
 fn label(date: Date, course: Course) -> Text { "{date} {course.name}" }
