@@ -1,6 +1,7 @@
 // The state of the game, and the things that a player can do to it.
 import storage
 import time { Date }
+import widgets/toasts
 import ./choice
 import ./daily { Course, daily }
 import ./flight
@@ -74,9 +75,11 @@ pub fn leap() {
   // Otherwise a double press would also take the leap home, before this one had been seen.
   if flight.is_airborne { return }
   if @trip.after(@target) is some(further) {
-    save(Attempt { ..@attempt, route: further.route() })
+    if not save(Attempt { ..@attempt, route: further.route() }) { return }
+
+    // The stars are counted after that save, which brings in any hint that another tab has had.
     if @trip.is_complete() {
-      save(Attempt { ..@attempt, best_stars: @current_score.stars() })
+      _ = save(Attempt { ..@attempt, best_stars: @current_score.stars() })
     }
 
     set_draft("")
@@ -88,8 +91,8 @@ pub fn leap() {
 
 pub fn ask_for_hint() {
   given = @current_hint?.fuller() else first_hint(@puzzle_of_day, @trip)
+  if not save(Attempt { ..@attempt, had_hint: true }) { return }
   @latest_hint = (@trip, given)
-  save(Attempt { ..@attempt, had_hint: true })
 }
 
 pub fn undo() { keep_leaps(max(@trip.leaps.size - 1, 0)) }
@@ -98,11 +101,16 @@ pub fn start_over() { keep_leaps(0) }
 
 fn keep_leaps(count: Int) {
   flight.cut_short()
-  save(Attempt { ..@attempt, route: @trip.route()[..count] })
-  set_draft("")
+  if save(Attempt { ..@attempt, route: @trip.route()[..count] }) { set_draft("") }
 }
 
-fn save(changed: Attempt) {
+// If this tab was behind, it catches up instead, and this returns false.
+fn save(changed: Attempt) -> Bool {
   (day, chosen, seen) = (choice.date, choice.course, @attempt.route)
-  _ = @saved.change(it => it.record(day, chosen, seen, changed))
+  was_current = @saved.change(it => it.record(day, chosen, seen, changed))
+  if not was_current {
+    toasts.show("This trip had changed in another tab. Here's how it stands now.")
+  }
+
+  was_current
 }

@@ -53,13 +53,23 @@ test "the game can be played if nothing can be stored" {
   expect logged(tab) == ["RUDE → RULE", "RULE → BULL"]
 }
 
-test "a tab that slept through another's finish doesn't erase its stars" {
+test "a tab that slept through another's finish doesn't erase its trip or its stars" {
   tab = open_tab("/")
   finished = `{"attempts":{"2027-03-01 hop":{"route":["rule","able","beg","rude"],"best_stars":3}}}`
   tab.store(:local, "progress", finished, is_heard: false)
   leap_to(tab, ["crude"])
   tab.reload()
-  expect logged(tab) == ["RUDE → CRUDE"] and tab.texts(css(".stars")) == ["★★★"]
+  expect logged(tab) == ["RUDE → RULE", "RULE → ABLE", "ABLE → BEG", "BEG → RUDE"]
+  expect tab.texts(css(".stars")) == ["★★★"]
+}
+
+test "a tab that missed only another's hint can leap home, and the hint still counts" {
+  tab = open_tab("/")
+  leap_to(tab, ["rule", "able", "beg"])
+  hinted = `{"attempts":{"2027-03-01 hop":{"route":["rule","able","beg"],"had_hint":true}}}`
+  tab.store(:local, "progress", hinted, is_heard: false)
+  leap_home(tab)
+  expect tab.texts(css(".stars")) == ["★★☆"]
 }
 
 test "a hint in a tab that missed another's leaps doesn't erase them" {
@@ -89,6 +99,19 @@ test "whatever is pressed in a tab that's behind, it catches up and saves nothin
   expect logged(tab).join(", ") == log and tab.count(css(".tile .caption")) == 0
   expect tab.value("Your word") == "bull"
   expect tab.is_visible("This trip had changed in another tab. Here's how it stands now.")
+}
+
+test "a tab that missed its storage being wiped or damaged can still be played" {
+  tab = open_tab("/")
+  leap_to(tab, ["rule"])
+
+  // A slot carries on from its last good value if what's stored can't be read.
+  (stored, log) =
+    each((none, "RUDE → CRUDE, CRUDE → RIDE"), (some("nonsense"), "RUDE → RULE, RULE → BULL"))
+  tab.store(:local, "progress", stored, is_heard: false)
+  tab.set_storage_full(each(false, true))
+  leap_to(tab, ["bull", "crude", "ride"])
+  expect logged(tab).join(", ") == log
 }
 
 test "a tab that slept through play on other days and courses leaves their trips and stars alone" {

@@ -53,6 +53,7 @@ pub fn Progress.record(edit self, date: Date, course: Course, seen: [Text], atte
   }
 
   saved = @attempt(date, course)
+  if saved.route != seen { return false }
   @attempts[label(date, course)] = Attempt {
     route: attempt.route,
     had_hint: saved.had_hint or attempt.had_hint,
