@@ -51,3 +51,16 @@ test "a search that's too long gives up, and doesn't say that there's no way hom
   expect hint_shown(tab)
     == "No way home has turned up, though there may be one. Try undoing a leap."
 }
+
+test "a search that gives up costs no star" {
+  set_time_limit(2m)
+  tab = open_tab("/?course=moonshot&day=2027-01-26")
+  tab.set_frame_rate(4)
+  leap_to(tab, ["shale"])
+  tab.click("Hint")
+  expect hint_shown(tab).starts_with("No way home has turned up")
+  tab.click("Undo")
+  leap_to(tab, ["stale", "sole", "boil", "ice", "moment"])
+  leap_home(tab)
+  expect tab.texts(css(".stars")) == ["★★★"]
+}
