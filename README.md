@@ -34,7 +34,7 @@ Where the brief is silent, this is what was decided:
 - A word may be used twice, and passing through the starting word early doesn't end a trip.
 - A leap that would strand the frog is allowed. The page warns of the plain cases: a letter of home that would be gone for good, or a leap home that couldn't be made next.
 - Par is the cost of a thrifty route of everyday words. It can always be matched, and may be beaten.
-- A hint costs its star for that day's course, even after starting over. The best stars are kept.
+- A hint costs its star for that day's course, even after starting over. Being told that there's no way home counts, but a search that gives up is free. The best stars are kept.
 - The day is the player's own. A puzzle that's open at midnight stays open.
 - There are about 15,500 words, of three to six letters. The list was written for this game and not checked against a dictionary, so it will lack some good words and have a few doubtful ones.
 

@@ -91,7 +91,7 @@ pub fn leap() {
 
 pub fn ask_for_hint() {
   given = @current_hint?.fuller() else first_hint(@puzzle_of_day, @trip)
-  if not save(Attempt { ..@attempt, had_hint: true }) { return }
+  if given.costs_a_star() and not save(Attempt { ..@attempt, had_hint: true }) { return }
   @latest_hint = (@trip, given)
 }
 

@@ -39,6 +39,9 @@ pub fn Hint.fuller(self) -> Hint? {
   }
 }
 
+// A search that gave up has told the player nothing.
+pub fn Hint.costs_a_star(self) -> Bool { self is not :unknown }
+
 pub fn Hint.message(self) -> Text {
   match self {
     :spelling(word, shown) if shown == word.size => "Try {capitals(word)}."
