@@ -70,3 +70,12 @@ test "with reduced motion, the frog is already there and the letters' fates hold
   expect tab.attribute(css(".jumper"), "transform") == "translate(235.3 326.0)"
   expect tab.texts(css(".tile .caption")) == ["added", "kept", "kept", "kept", "kept"]
 }
+
+test "with reduced motion, pressing Enter twice doesn't take the leap home as well" {
+  tab = open_tab("/")
+  tab.set_reduced_motion(true)
+  leap_to(tab, ["rule", "bull"])
+  take_off(tab, "soil")
+  tab.press("enter")
+  expect logged(tab).size == 3
+}
