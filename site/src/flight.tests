@@ -79,3 +79,24 @@ test "with reduced motion, pressing Enter twice doesn't take the leap home as we
   tab.press("enter")
   expect logged(tab).size == 3
 }
+
+test "every leap is on show for over a second before another can be made, whatever the motion" {
+  set_time_limit(2m)
+  tab = open_tab("/")
+  tab.set_reduced_motion(each(false, true))
+  tab.set_frame_rate(10)
+  for made, word in ["rule", "bull", "soil"] {
+    take_off(tab, word)
+    if ["bull", "soil"].get(made) is some(next) { tab.type("Your word", next) }
+    for _ in 0..2 {
+      wait(550ms)
+      tab.press_in("Your word", "enter")
+      expect logged(tab).size == made + 1 and tab.count(css(".tile .caption")) == 4
+    }
+
+    wait(600ms)
+  }
+
+  tab.press_in("Your word", "enter")
+  expect logged(tab).size == 4
+}
