@@ -1,6 +1,6 @@
 import random
 import test_tabs { BrowserTab, css, open_blank_tab, open_tab, wait }
-import ./helpers { leap_home, leap_to, logged }
+import ./helpers { leap_home, leap_to, logged, verdict }
 
 with test_tabs
 
@@ -23,6 +23,14 @@ test "two tabs share one trip" {
   first.click("Undo")
   expect logged(second) == ["RUDE → RULE"]
   expect second.attribute(css(".jumper"), "transform") == "translate(235.3 326.0)"
+}
+
+test "a refusal doesn't follow the frog when another tab moves it" {
+  (first, second) = (open_tab("/"), open_tab("/"))
+  leap_to(first, ["bull"])
+  leap_to(second, ["rule", "bull", "soil"])
+  expect verdict(first) == "Just right! It costs R, U, D and E."
+  expect first.count(css(".verdict.clear")) == 1
 }
 
 test "a saved trip is kept only as far as it follows the rules" {
