@@ -37,6 +37,9 @@ pub live target: Text = if @is_choosing { @draft.trim().lower_ascii() } else { @
 
 pub live outcome = forecast(@trip, @target)
 
+// The page never marks a leap as refused while the rules allow it.
+tested claim if @was_refused { @outcome.outlook is :waiting | :refused }
+
 // A hint is kept with the trip that it was for, and shows only while the frog is there.
 var latest_hint: (Trip, Hint)? = none
 
