@@ -19,8 +19,10 @@ live attempt = @saved.value.attempt(choice.date, choice.course)
 // What's in the word field.
 pub var draft = ""
 
-// Whether the player has tried to leap to the draft, and been refused.
-pub var was_refused = false
+// The trip from which the player tried to leap to the draft, and was refused. Another tab may have
+// moved the frog since.
+var refused_at: Trip? = none
+pub live was_refused = @refused_at == @trip
 
 pub live puzzle_of_day = daily(choice.date, choice.course)
 pub live trip = replay(@puzzle_of_day.puzzle, @attempt.route)
@@ -65,7 +67,7 @@ pub fn open(date: Date, course: Course) {
 
 pub fn set_draft(text: Str) {
   @draft = text
-  @was_refused = false
+  @refused_at = none
 }
 
 pub fn type_letter(letter: u8) {
@@ -88,7 +90,7 @@ pub fn leap() {
     set_draft("")
     flight.play(@trip.leaps.size, @trip.is_complete())
   } else {
-    @was_refused = true
+    @refused_at = @trip
   }
 }
 
