@@ -67,3 +67,13 @@ test "an address that makes no sense opens today's first course" {
   tab = open_tab("/?course=marathon&day=2027-02-31")
   expect prompt(tab) == "Find a word 1 edit from RUDE"
 }
+
+test "the keyboard can page back through a day that's finished" {
+  tab = open_tab("/?day=2027-02-28")
+  leap_to(tab, ["same", "case", "sea"])
+  leap_home(tab)
+  tab.visit("/")
+  tab.press_in("The day before", "enter")
+  tab.press("enter")
+  expect tab.address() == "/?course=hop&day=2027-02-27"
+}
