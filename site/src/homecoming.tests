@@ -1,4 +1,4 @@
-import test_tabs { BrowserTab, css, open_tab, wait }
+import test_tabs { BrowserTab, css, open_tab, role, wait }
 import ./helpers { leap_home, leap_to, logged, prompt }
 
 with test_tabs
@@ -84,4 +84,23 @@ test "each finished course leads on to the next, and the last to the day before"
   tab.click("Play the day before")
   expect prompt(tab) == "Find a word 1 edit from NAME"
   expect course_labels(tab) == ["4 leaps", "5 leaps", "6 leaps"]
+}
+
+test "the result takes the focus when the frog lands, and not when it's only come back to" {
+  tab = open_tab("/")
+  finish(tab, at_par)
+  expect tab.is_focused(css(".homecoming h2"))
+
+  // "The day after" is disabled on reaching today, so it needs an earlier day to lead to.
+  tab.visit("/?day=2027-02-28")
+  finish(tab, ["same", "case", "sea"])
+  (address, control, key) = each(
+    ("/?day=2027-03-02", role(:button, "The day before"), "enter"),
+    ("/?day=2027-02-27", role(:button, "The day after"), "enter"),
+    ("/?day=2027-02-27", css(".day"), "enter"),
+    ("/?course=vault", css("[role=tab][aria-selected=true]"), "left"),
+  )
+  tab.visit(address)
+  tab.press_in(control, key)
+  expect tab.is_visible("Home again!") and tab.is_focused(control)
 }
