@@ -19,7 +19,8 @@ view Result() {
   live score = game.current_score
   live route = [game.trip.puzzle.home] + game.puzzle_of_day.route
 
-  <h2 tabindex="-1" autofocus>"Home again!"</h2>
+  // Only a landing moves the focus here, so that the keyboard can page through finished days.
+  <h2 tabindex="-1" autofocus={flight.progress is not none}>"Home again!"</h2>
   <ul class="awards">
     <Award is_earned={true}>"{game.trip.leaps.size} leaps, each higher than the last"</Award>
     <Award is_earned={@score.is_within_par()}>
