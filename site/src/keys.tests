@@ -47,3 +47,10 @@ test "typing goes into the word wherever the focus is, but a shortcut doesn't" {
   for key in ["backspace", "l", "e", "enter"] { tab.press(key) }
   expect logged(tab) == ["RUDE → RULE"]
 }
+
+test "Enter leaps to a word that was tapped out" {
+  tab = open_tab("/")
+  for label in ["R", "U", "L, 2 in the bag", "E"] { tab.click(label) }
+  tab.press("enter")
+  expect logged(tab) == ["RUDE → RULE"]
+}
