@@ -54,3 +54,29 @@ test "Enter leaps to a word that was tapped out" {
   tab.press("enter")
   expect logged(tab) == ["RUDE → RULE"]
 }
+
+test "Enter leaps after a click on any kind of key, but presses a key that was tabbed to" {
+  (begun, key, word) = each(
+    ("rul", "E", "rule"),
+    ("rude", "R, 1 in the bag", "ruder"),
+    ("rules", "Erase a letter", "rule"),
+  )
+  tab = open_tab("/")
+  tab.type("Your word", begun)
+  if each(true, false) {
+    tab.click(key)
+    tab.press("enter")
+    expect logged(tab) == ["RUDE → {word.upper_ascii()}"]
+    expect tab.value("Your word") == "" and tab.is_focused("Your word")
+  } else {
+    tab.press_in(key, "enter")
+    expect logged(tab).is_empty() and tab.value("Your word") == word
+  }
+}
+
+test "the keyboard can carry on from a key that was clicked" {
+  tab = open_tab("/")
+  tab.click("R")
+  for key in ["tab", "enter", "enter"] { tab.press(key) }
+  expect tab.value("Your word") == "ruu"
+}
