@@ -12,25 +12,24 @@ pub view Keys() {
   <div class="keys" role="group" aria-label="Your word's letters">
     <p class="eyebrow">"Underfoot " <small>"free to keep in place"</small></p>
     for i, letter in game.trip.word().bytes key i {
-      <button class="plain key" disabled={not game.is_choosing} on.click={game.type_letter(letter)}>
+      <Key disabled={not game.is_choosing} on.click={game.type_letter(letter)}>
         {capitals([letter])}
-      </button>
+      </Key>
     }
-    <button
-      class="plain key erase"
+    <Key
+      class="erase"
       aria-label="Erase a letter"
       disabled={not game.is_choosing}
       on.click={game.erase_letter()}
     >
       <Icon name={icons.delete}/>
-    </button>
+    </Key>
   </div>
   <div class="keys bag" role="group" aria-label="The bag">
     <p class="eyebrow">"Bag " <small>"{@bag.size.with_noun("letter", "letters")} left"</small></p>
     for letter in Set.of(game.trip.puzzle.bag) {
       left = copies(@bag, letter)
-      <button
-        class="plain key"
+      <Key
         class.due={@due.has(letter)}
         class.spent={left == 0}
         aria-label="{capitals([letter])}, {left} in the bag"
@@ -39,7 +38,30 @@ pub view Keys() {
       >
         {capitals([letter])}
         if left > 1 { <span class="copies">{left}</span> }
-      </button>
+      </Key>
     }
   </div>
+}
+
+// A click leaves the focus on its key, where Enter should still leap. Moving the focus to the word
+// at each click would bring up a phone's own keyboard.
+view Key(children: view(), ...button) {
+  var was_clicked = false
+
+  fn leap_if_clicked(event: KeyEvent) {
+    if not @was_clicked { return }
+    event.prevent_default()
+    Window.focus("word")
+    game.leap()
+  }
+
+  <button
+    class="plain key"
+    on.pointerup={@was_clicked = true}
+    on.blur={@was_clicked = false}
+    on.keydown.enter={leap_if_clicked(event)}
+    ...
+  >
+    children()
+  </button>
 }

@@ -74,6 +74,14 @@ test "Enter leaps after a click on any kind of key, but presses a key that was t
   }
 }
 
+test "the focus goes to the word even if the leap takes away the key that was clicked" {
+  tab = open_tab("/")
+  tab.type("Your word", "ru")
+  tab.click("E")
+  tab.press("enter")
+  expect logged(tab) == ["RUDE → RUE"] and tab.is_focused("Your word")
+}
+
 test "the keyboard can carry on from a key that was clicked" {
   tab = open_tab("/")
   tab.click("R")
