@@ -56,7 +56,7 @@ Rule 6 is **checked on every call**. Each puzzle's route is played by the real r
 ## What's only tested
 
 - That the lookup finds every listed word. The test tries them all.
-- That published puzzles don't change. Every puzzle from December 2026 to the end of 2027 is pinned, with its par and route, and so are a few days in other years and the everyday words. Which of two equally cheap edits is paid for is pinned on a sample of 10,000 pairs of words. Of words/others.txt, only its length is checked, so taking one word out and putting another in wouldn't be noticed.
+- That published puzzles don't change. Every puzzle from December 2026 to the end of 2027 is pinned, with its par and route, and so are a few days in other years and the word list, to which words may only be added. Which of two equally cheap edits is paid for is pinned on a sample of 10,000 pairs of words.
 - That the hint search usually finds an answer. Now and then, early in a six-leap course, it gives up after about a second, and says so.
 - That par takes some thrift, how stars are awarded, the copied result, and the wording of every hint, warning and refusal.
 - All that the page does and draws, including that it saves and replays the right trip for the day and course that's open. Page tests play whole trips and read back the bag, the log, the arcs and the animated letters. Two tabs are played at random against a plain model of the trips, hints and stars. Tests also try double presses, undoing in midair, reloads, stale tabs, damaged or full storage, midnight and narrow screens.
@@ -75,6 +75,6 @@ It's all in site/src, where a file's tests and styles are beside it. The search'
 | The picture | layout and motion work out where things are, and pond, scenery, frog and tiles draw them |
 | The rest of the page | app, masthead, controls, keys, logbook, script_view, homecoming, help |
 
-To add a word, put it in alphabetical order in words/others.txt. Changing words/everyday.txt changes every day's puzzles, and a saved trip is kept only as far as it still fits its puzzle, so daily.tests fails if you do.
+To add a word, put it in alphabetical order in words/others.txt, and in `added_words` in daily.tests. Changing words/everyday.txt changes every day's puzzles, and a saved trip is kept only as far as it still fits its puzzle, so daily.tests fails if you do.
 
 The page uses Stet's look, icons, tabs, dialog and toasts. It leaves out the shortcuts widget, because every letter key types into the word and there are no commands to list. It leaves out tooltips too, since the browser's own `title` does for its few buttons.

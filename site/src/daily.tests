@@ -99,8 +99,16 @@ test "the everyday words stay as they were published" {
   expect fingerprint(words.everyday) == "9e477486739aa6b7"
 }
 
-// Words may be added. Taking one out would cut short any saved trip that landed on it.
-test "the word list is no shorter than it was published" { expect words.all.size >= 15_569 }
+// A word may be added, and then goes here too.
+const added_words: List<Text> = [
+  "droves", "feds", "givens", "haves", "hellos", "maybes", "sterns", "stiffs", "wholes",
+]
+
+// Taking one out would cut short any saved trip that landed on it.
+test "no word has been taken out of the list" {
+  expect fingerprint(words.all.filter(word => not added_words.has(word))) == "5482905b89251e1f"
+  expect added_words.all(word => words.is_word(word))
+}
 
 // What a leap between each two of these words would cost, if the bag could pay for anything.
 fn bills_between(sample: [Text]) -> List<Text> {

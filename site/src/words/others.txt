@@ -217,7 +217,7 @@ drabs drafts drafty draggy drags drains drake drakes dram drama dramas drams dra
 drapes drawl drawls draws dray drays dread dreads dreams dreamt dreamy drear dreary dredge dregs
 drench dressy dried drier driers dries driest drifts drills drily drinks drippy drips drivel driven
 drives drogue droid droids droll drolly drone droned drones drool drools droop droops droopy drops
-dropsy dross drover drown drowns drowse drowsy drub drubs drudge drug drugs druid druids drums drunk
+dropsy dross drover droves drown drowns drowse drowsy drub drubs drudge drug drugs druid druids drums drunk
 drunks drupe drupes dryad dryads dryer dryers drying dryly dual duals dub dubbed dubbin dubs ducal
 ducat ducats duchy ducked duckie ducks ducky duct ducts dud dude dudes duds due duel dueled dueler
 duels duenna dues duet dueted duets duff duffel duffer duffs dugong dugout duh duke dukes dulcet
@@ -258,7 +258,7 @@ famine famish fandom fanged fangs fanned fans farad farads farce farces fare far
 faring farmed farms farrow fasted fasten faster fasts fatal fated fates fathom fating fats fatten
 fatter fatty fatwa fatwas faucet fault faults faulty faun fauna faunas fauns faux fave faves favor
 favors favour fawn fawned fawner fawns fax faxed faxes faxing fay fays faze fazed fazes fazing
-fealty feared fears feasts feat feats fecal feces feck fecund fedora feeble feebly feeder feeds
+fealty feared fears feasts feat feats fecal feces feck fecund fedora feds feeble feebly feeder feeds
 feeler feels fees feign feigns feint feints feisty feline felled feller fellow fells felon felons
 felony felted felts female femur femurs fen fenced fencer fences fend fended fender fends fennel
 fens feral ferns ferret ferric ferry fervid fervor fescue fess fessed fesses fester fetal fete feted
@@ -310,7 +310,7 @@ genre genres gent gently gentry gents genus gerbil germ germs gerund gets getup 
 ghetto ghosts ghoul ghouls giants gibber gibbet gibbon gibe gibed gibes gibing giblet giddy gifted
 gifts gig gigged giggly gigs gild gilded gilder gilds gill gills gilt gimbal gimlet gimme gin gingko
 ginkgo gins gird girded girder girdle girds girlie girls girly girt girth girths girts gist gists
-git gits give giver givers gives giving gizmo gizmos glace glaces glacis glade glades gladly glamor
+git gits give givens giver givers gives giving gizmo gizmos glace glaces glacis glade glades gladly glamor
 gland glands glared glares glassy glaze glazed glazes gleam gleams glean gleans glebe glebes glen
 glens glib glibly glided glider glides glint glints glitch glitz glitzy gloat gloats glob global
 globes globs glom gloms gloom glooms gloomy gloss glossy gloved gloves glowed glower glows glued
@@ -343,12 +343,12 @@ handed hands hangar hanger hangs hangup hank hanker hankie hanks hanky hansom ha
 harden harder hardly hardy hared harem harems hares haring hark harked harken harks harmed harms
 harped harper harps harpy harrow harry harsh hart harts hash hashed hashes hasp hasps hassle hast
 haste hasted hasten hastes hasty hatbox hated hater haters hates hatful hath hating hatpin hatred
-hats hatter hauled hauler hauls haunch haunt haunts haven havens having havoc havocs haw hawked
+hats hatter hauled hauler hauls haunch haunt haunts haven havens haves having havoc havocs haw hawked
 hawker hawks haws hawser hays hazard haze hazed hazel hazels hazes hazier hazily hazing hazy headed
 header heads heady healed healer heals health heaped heaps hearer hears hearse hearth hearts hearty
 heated heater heath heaths heats heave heaved heaven heaves heck heckle hecks hectic hector hedged
 hedger hedges heed heeded heeds heehaw heeled heels heft hefted hefts hefty heifer height heir heirs
-heist heists helium helix hell hells helm helms helot helots helped helper helps hem hemmed hemp
+heist heists helium helix hell hellos hells helm helms helot helots helped helper helps hem hemmed hemp
 hempen hemps hems hence henna hennas hens hep herald herbal herbs herded herder herds hereby herein
 hereof heresy hereto hermit hernia heroes heroic heroin herons herpes hers hertz hew hewed hewer
 hewers hewing hewn hews hex hexane hexed hexes hexing hey heyday hiatus hiccup hick hickey hicks
@@ -464,7 +464,7 @@ marine marked marker marks markup marl marlin marmot maroon marred marrow mars m
 marten martin marts martyr mas mascot maser masers mash mashed masher mashes masked masker masks
 mason masons masque mass massed masses massif mastic masts mated mater mates matey math maths mating
 matins matrix matron mats matte matted mattes mature matzo matzos maul mauled mauls mauve mauves
-maven mavens maw maws max maxed maxes maxi maxim maxims maxis mayday mayfly mayhem mayo mayor mayors
+maven mavens maw maws max maxed maxes maxi maxim maxims maxis maybes mayday mayfly mayhem mayo mayor mayors
 mazes mead meads meager meagre meals mealy meaner meanie meanly means meant meany measly meats meaty
 mecca meccas medals meddle media medial median medias medic medico medics medium medlar medley
 medusa meed meek meeker meekly meets megohm meh meld melds melee melees melons melted melts member
@@ -733,7 +733,7 @@ staked stakes stalag staler stalks stall stalls stamen stamps stance stanch stan
 staple starch stared stares stark starry stars starts starve stash stasis stat stated states static
 stats status stave staved staves stayed stayer stays stead steads steaks steals steams steamy steed
 steeds steels steely steeps steers stein steins stela stelae stelas stems stench steno stent stents
-steppe steps stereo stet stew stewed stews sticks sticky sties stifle stigma stile stiles stills
+steppe steps stereo sterns stet stew stewed stews sticks sticky sties stiffs stifle stigma stile stiles stills
 stilt stilts stings stingy stink stinks stinky stint stints stirs stitch stoa stoat stoats stock
 stocks stocky stodge stodgy stoic stoics stoke stoked stoker stokes stolen stoles stolid stomp
 stomps stoned stoner stones stony stooge stools stoop stoops stops stored stores storey storks
@@ -860,7 +860,7 @@ wend wended wends wens wept wests wether wetly wets wetted wetter whack whacks w
 whales wham whammy whams whap whaps wharf wharfs wheal wheals wheats whee wheels wheeze wheezy whelk
 whelks whelm whelp whelps whence wherry whet whets whew whey wheys whiff whiffs whiled whiler whiles
 whilst whim whims whimsy whine whined whiner whines whinge whinny whiny whips whir whirls whirr
-whirs whisk whisks whisky whist whists whit whiten whiter whites whits whiz whizes whizz whoa wholly
+whirs whisk whisks whisky whist whists whit whiten whiter whites whits whiz whizes whizz whoa wholes wholly
 whom whomp whomps whoop whoops whoosh whop whops whorl whorls whose whup whys wick wicked wicker
 wicket wicks widely widen widens wider widest widget widow widows width widths wield wields wiener
 wifely wifey wigeon wigged wiggle wiggly wight wights wigs wigwag wigwam wiki wikis wilco wilder
