@@ -1,4 +1,5 @@
-// Which puzzle is open. That's kept in the address, so a reload or a link comes back to it.
+// Which puzzle is open. That's kept in the address, so a reload or a link comes back to it,
+// unless it was today's and midnight has passed.
 import locale
 import router
 import time { Date }

@@ -27,6 +27,8 @@ pub fn forecast(trip: Trip, word: Str) -> Forecast {
   claim (result.outlook is :clear | :risky) == trip.allows(word)
   claim if result.height is some(height) {
     height == fewest_edits(trip.word(), word) and is_shortest(result.script, trip.word(), word)
+  } else {
+    result.script.is_empty()
   }
 
   // The edits and the price that are shown are the ones that the leap then has.

@@ -14,6 +14,7 @@ pub fn first_hint(daily: Daily, trip: Trip) -> Hint {
     }
   }
 
+  claim if result is :spelling(_, shown) { shown == 1 }
   claim if result is :dead_end { trip.is_stranded() }
   claim if trip.puzzle == daily.puzzle and trip.route().is_prefix_of(daily.route) {
     trip.is_complete() or result is :spelling(_, 1)

@@ -8,7 +8,8 @@ import ./score { StarCount }
 pub data Attempt { route: List<Text> = [], had_hint: Bool = false, best_stars: StarCount = 0 }
 pub Attempt is Json
 
-// Other files can't write the attempts, so no handler can take away what was earned.
+// Other files can't write the attempts, so they can take away what was earned only by replacing the
+// whole value. That game.stet never does so is only tested.
 pub type Progress { attempts: Map<Text, Attempt> = Map() }
   claim every method { forgets_nothing(old self, self) }
 
@@ -31,7 +32,13 @@ pub fn Progress.attempt(self, date: Date, course: Course) -> Attempt {
 
 // `seen` is the saved route that the player was looking at. Their tab may have missed another's
 // save, so if that's no longer the route, this changes nothing and returns false.
-pub fn Progress.record(edit self, date: Date, course: Course, seen: [Text], attempt: Attempt) -> Bool {
+pub fn Progress.record(
+  edit self,
+  date: Date,
+  course: Course,
+  seen: [Text],
+  attempt: Attempt,
+) -> Bool {
   spec earlier = (old self).attempt(date, course)
 
   // Nobody loses leaps that they weren't shown, and nobody who's up to date is refused.
