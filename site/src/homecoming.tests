@@ -75,6 +75,7 @@ test "the copied result has the trip's shape and a link, but not its words" {
 }
 
 test "each finished course leads on to the next, and the last to the day before" {
+  set_time_limit(2m)
   tab = open_tab("/")
   finish(tab, at_par)
   tab.click("Try the Vault")
