@@ -16,6 +16,14 @@ It's written in Stet, whose web pages are experimental. It has only been tried i
     stet prove          # proves the claims
     stet release        # writes the site to site/dist
 
+## Open questions for the owner
+
+1. **Should saves move to sturdier storage?** All trips and stars are one value in local storage. A browser that's killed can lose up to a minute of play. If two tabs save at nearly the same moment, or one saves while the other is busy looking for a hint, a save may be lost. One damaged entry hides the whole history, though a copy is kept. `storage.records`, with a record for each puzzle, would mend these except for two tabs on one puzzle. But everyone's saves would have to be moved, and a tab that's still on the old build, or a rollback, wouldn't see the new ones.
+2. **Should the game look ahead when it pays?** It picks among equally short edits without regard to later leaps. In the Hop of 12 January 2027, CLAY → CLAM → CALM pays the only A where an L would do, and so HELP can't get home. That spoils about 1 in 1,200 of the Hop routes that the bag could pay for. It could spare home's letters, or let the player choose. Either would change the claims in trip.stet, and could change pars and saved trips.
+3. **Should a hint always find an answer?** It gives up on about 1 in 170 Moonshot positions reached at random. Some of those need 50 times as long, so a full search would have to run in the background.
+4. **Should Start over and Play again ask first?** They discard the trip's words for good, though its stars stay.
+5. **Should peeking be stopped?** Any future day can be opened by its address, which lets a link work across time zones. And a player who has finished can read the route that set par, and replay it for three stars.
+
 ## The rules
 
 From the brief, SPEC.md:
@@ -35,7 +43,9 @@ Where the brief is silent, this is what was decided:
 - A leap that would strand the frog is allowed. The page warns of the plain cases: a letter of home that would be gone for good, or a leap home that couldn't be made next.
 - Par is the cost of a thrifty route of everyday words. It can always be matched, and may be beaten.
 - A hint costs its star for that day's course, even after starting over. Being told that there's no way home counts, but a search that gives up is free. The best stars are kept.
-- The day is the player's own. A puzzle that's open at midnight stays open.
+- The day is the player's own. A puzzle that's open at midnight stays open. A reload then opens the new day's, and the trip is under the day before.
+- Tabs share their trips. A tab that has missed another's move catches up and says so, and doesn't save over it.
+- No leap can be made until the frog has landed, which takes as long with reduced motion.
 - There are about 15,500 words, of three to six letters. The list was written for this game and not checked against a dictionary, so it will lack some good words and have a few doubtful ones.
 
 ## What's proved
@@ -47,7 +57,7 @@ These hold for every input, in any call that returns. They're about the rules, a
 - **A leap pays for just its new letters** (bag.stet, trip.stet, daily.stet). Each letter of the new word is either kept from the old word or paid for, and nothing else is paid for. The letters spent are the sum of the leaps' bills, and par is that sum for a complete trip, so it can be matched.
 - **No fair leap is refused** (bag.stet, trip.stet). A leap to a word that the lookup finds is accepted exactly when it follows the rules and the bag can pay for any one of its shortest edits, which is rule 5. No other shortest edits that the bag could pay for would have cost fewer letters. A refused leap changes nothing, and the reason for it is true.
 - **A saved trip comes back as it was** (trip.stet). Replaying its words on the same puzzle gives the same leaps, edits and bag, and replaying fewer of them, as Undo does, takes back just the later leaps. A replay of any other words stops only at one that the rules refuse.
-- **Saving a trip takes no stars away** (progress.stet). It keeps that course's best stars and doesn't forget its hint, and it leaves the trip, hint and stars of every other day and course alone.
+- **Saving a trip takes away no stars, and no unseen leaps** (progress.stet). A save is accepted exactly when the route that it finds stored is the one that the player is said to have seen. It keeps that course's best stars and doesn't forget its hint, and it leaves the trip, hint and stars of every other day and course alone.
 - **Hints are true** (search.stet, hint.stet). A hinted word can be leapt to, and there's a way home after it. "No way home" means that no words at all would finish the trip. A player who has kept to the day's own route always gets a hint. Anywhere else, the proofs allow the search to give up.
 - **The preview is true** (forecast.stet). It accepts just the leaps that would be accepted, and has the height, edits and price that the leap then has. It warns only if there would be no way home. It always warns if a letter of home would be lost, or if the leap home would be next and couldn't be made. The letters in a warning are the ones that would be lost, or before the leap home, as few as the bag would need to pay for it.
 
@@ -58,10 +68,10 @@ Rule 6 is **checked on every call**. Each puzzle's route is played by the real r
 - That the lookup finds every listed word. The test tries them all.
 - That published puzzles don't change. Every puzzle from December 2026 to the end of 2027 is pinned, with its par and route, and so are a few days in other years and the word list, to which words may only be added. Which of two equally cheap edits is paid for is pinned on a sample of 10,000 pairs of words.
 - That the hint search usually finds an answer. Now and then, early in a six-leap course, it gives up after about a second, and says so.
-- That par takes some thrift, how stars are awarded, the copied result, and the wording of every hint, warning and refusal.
-- All that the page does and draws, including that it saves and replays the right trip for the day and course that's open. Page tests play whole trips and read back the bag, the log, the arcs and the animated letters. Two tabs are played at random against a plain model of the trips, hints and stars. Tests also try double presses, undoing in midair, reloads, stale tabs, damaged or full storage, midnight and narrow screens.
+- That par takes some thrift, how stars are awarded, which hints cost one, the copied result, and the wording of every hint, warning and refusal.
+- All that the page does and draws, including that it saves and replays the right trip for the day and course that's open, that it saves only in the proved way, and that it never marks a fair leap as refused. Page tests play whole trips and read back the bag, the log, the arcs and the animated letters. Two tabs are played at random against a plain model of the trips, hints and stars. Tests also try double presses, undoing in midair, reloads, stale tabs, damaged or full storage, midnight, reduced motion, the keyboard's focus and narrow screens.
 
-Nothing tests how the sound sounds, and the page hasn't been tried with a screen reader. A browser has no lock on its storage, so if two tabs save within a few milliseconds of each other, one of the saves may be lost.
+Nothing tests how the sound sounds, and the page hasn't been tried with a screen reader.
 
 ## The code
 
