@@ -21,3 +21,8 @@ pub fn verdict(tab: BrowserTab) -> Text { tab.texts(css("#verdict")).join("") }
 pub fn prompt(tab: BrowserTab) -> Text { tab.texts(css(".controls h2")).join("") }
 
 pub fn logged(tab: BrowserTab) -> List<Text> { tab.texts(css(".made b")) }
+
+// The best stars of the course that's open.
+pub fn stars(tab: BrowserTab) -> Int {
+  tab.texts(css("[role=tab][aria-selected=true] .stars")).join("").replace("☆", "").char_count()
+}
