@@ -26,6 +26,8 @@ spec fn forgets_nothing(was: Progress, now: Progress) -> Bool {
 
 pub fn Progress.new() -> Progress { Progress {} }
 
+pub fn Progress.from_text(text: Str) -> Progress? { json.try_decode<Progress>(text) }
+
 pub fn Progress.attempt(self, date: Date, course: Course) -> Attempt {
   @attempts.get(label(date, course)) else Attempt {}
 }
