@@ -13,7 +13,13 @@ import ./trip { Trip, replay }
 import ./words
 
 // If another tab moves the frog, the leap that's being shown here may no longer be the latest.
-live saved = storage.slot("progress", Progress(), from_text: Progress.from_text, on.outside_change: flight.cut_short())
+live saved = storage.slot(
+  "progress",
+  Progress(),
+  from_text: Progress.from_text,
+  on.outside_change: flight.cut_short(),
+)
+
 live attempt = @saved.value.attempt(choice.date, choice.course)
 
 // What's in the word field.

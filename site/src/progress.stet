@@ -26,7 +26,23 @@ spec fn forgets_nothing(was: Progress, now: Progress) -> Bool {
 
 pub fn Progress.new() -> Progress { Progress {} }
 
-pub fn Progress.from_text(text: Str) -> Progress? { json.try_decode<Progress>(text) }
+pub fn Progress.from_text(text: Str) -> Progress? {
+  json.decode_saved<Progress>(text) catch _ { sound_entries(text) }
+}
+
+// Reads each entry by itself, so that a damaged one hides no other, even if the whole is no longer
+// JSON. An entry is `"label":{…}`, with no braces inside.
+fn sound_entries(text: Str) -> Progress? {
+  var attempts = Map<Text, Attempt>()
+  (closed, some(_)) = text.cut_last('}') else return none
+  for piece in closed.split('}') {
+    (head, some(fields)) = piece.cut_last('{') else continue
+    [.., name, _] = head.split('"').list() else continue
+    attempts[name] = json.try_decode<Attempt>("\{{fields}}") else continue
+  }
+
+  Progress { attempts }
+}
 
 pub fn Progress.attempt(self, date: Date, course: Course) -> Attempt {
   @attempts.get(label(date, course)) else Attempt {}
