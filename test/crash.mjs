@@ -19,3 +19,37 @@ await test("a finished trip and its stars outlast a crash", async browser => {
   ])
   await tab.expect(".stars", ["★★★"])
 })
+
+await test("every kind of move outlasts a crash", async browser => {
+  const moves = [
+    { day: "2027-03-01", course: "hop", button: "Leap", before: ["rule"], after: ["rude", "rule", "able"] },
+    { day: "2027-03-01", course: "vault", button: "Undo", before: ["rust", "guest"], after: ["crust", "rust"] },
+    { day: "2027-03-01", course: "moonshot", button: "Start over", before: ["sound"], after: ["mound"] },
+    { day: "2027-02-28", course: "hop", button: "Hint", before: ["same", "case"], after: ["name", "same", "case"] },
+  ]
+  let tabs = []
+  for (const move of moves) {
+    tabs.push(await browser.open(move.day, move.course))
+    await tabs.at(-1).leap_to(...move.before)
+  }
+
+  await tabs[0].type("able")
+  await sleep(5000)
+  for (const [i, move] of moves.entries()) {
+    await tabs[i].press(move.button)
+    await tabs[i].expect_trip(move.after)
+  }
+
+  await tabs[3].expect(".hint", ["Try a word of 3 letters that begins with S."])
+  await sleep(2000)
+  await browser.kill()
+
+  tabs = []
+  for (const move of moves) {
+    tabs.push(await browser.open(move.day, move.course))
+    await tabs.at(-1).expect_trip(move.after)
+  }
+
+  await tabs[3].leap_to("sea", "")
+  await tabs[3].expect(".awards li:not(.earned)", ["With a hint"])
+})
