@@ -2,28 +2,36 @@ import widgets/tabs { Panel }
 import widgets/toasts { ToastList }
 import ./choice
 import ./controls { Controls }
+import ./disk { BrowserDisk, Disk }
 import ./flight
 import ./game
 import ./homecoming { Homecoming }
 import ./logbook { Logbook }
 import ./masthead { Masthead }
 import ./pond { Pond }
+import ./saves
+
+with Disk = BrowserDisk {}
 
 view Page() {
   <main on.keydown={type_anywhere(event)}>
     <Masthead/>
+    if saves.has_failed {
+      <p class="unsaved" role="alert">
+        "The game can't save in this browser. You can still play, but it will be lost when you leave."
+      </p>
+    }
     <Panel id="courses" class="board">
-      <Pond
-        course={choice.course}
-        trip={game.trip}
-        outcome={game.outcome}
-        progress={flight.progress}
-      />
-      if game.trip.is_complete() { <Homecoming/> } else { <Controls/> }
-      <Logbook title="Your trip" trip={game.trip}/>
+      if saves.has_read_open_day { <Board/> }
     </Panel>
     <ToastList/>
   </main>
+}
+
+view Board() {
+  <Pond course={choice.course} trip={game.trip} outcome={game.outcome} progress={flight.progress}/>
+  if game.trip.is_complete() { <Homecoming/> } else { <Controls/> }
+  <Logbook title="Your trip" trip={game.trip}/>
 }
 
 // A letter goes into the word wherever the focus is, so nobody has to click the field again.

@@ -1,5 +1,4 @@
 // The state of the game, and the things that a player can do to it.
-import storage
 import time { Date }
 import widgets/toasts
 import ./choice
@@ -7,20 +6,20 @@ import ./daily { Course, daily }
 import ./flight
 import ./forecast { forecast }
 import ./hint { Hint, first_hint }
-import ./progress { Attempt, Progress }
+import ./progress { Attempt }
+import ./saves
 import ./score { Score, StarCount }
 import ./trip { Trip, replay }
 import ./words
 
-// If another tab moves the frog, the leap that's being shown here may no longer be the latest.
-live saved = storage.slot(
-  "progress",
-  Progress(),
-  from_text: Progress.from_text,
-  on.outside_change: flight.cut_short(),
-)
+live attempt = saves.progress.attempt(choice.date, choice.course)
 
-live attempt = @saved.value.attempt(choice.date, choice.course)
+task keep_up_with_saves {
+  run while not make.running
+  restart on choice.date, saves.outside_changes
+
+  await saves.catch_up()
+}
 
 // What's in the word field.
 pub var draft = ""
@@ -61,13 +60,14 @@ pub live can_hint = @is_choosing and (@current_hint is none or @current_hint?.fu
 
 // The most stars that this course has earned on the day that's open.
 pub fn best_stars(course: Course) -> StarCount {
-  @saved.value.attempt(choice.date, course).best_stars
+  saves.progress.attempt(choice.date, course).best_stars
 }
 
 pub fn open(date: Date, course: Course) {
   if (date, course) == (choice.date, choice.course) { return }
   flight.cut_short()
   set_draft("")
+  @scene += 1
   choice.open(date, course)
 }
 
@@ -82,46 +82,84 @@ pub fn type_letter(letter: u8) {
 
 pub fn erase_letter() { set_draft(@draft.first_bytes(max(@draft.size - 1, 0))) }
 
-pub fn leap() {
-  // Otherwise a double press would also take the leap home, before this one had been seen.
-  if flight.is_airborne { return }
-  if @trip.after(@target) is some(further) {
-    if not save(Attempt { ..@attempt, route: further.route() }) { return }
+type Move = leap | hint | undo | start_over
 
-    // The stars are counted after that save, which brings in any hint that another tab has had.
-    if @trip.is_complete() {
-      _ = save(Attempt { ..@attempt, best_stars: @current_score.stars() })
-    }
+// This goes up when the player is shown another trip than the one that they were playing.
+var scene = 0
 
-    set_draft("")
-    flight.play(@trip.leaps.size, @trip.is_complete())
-  } else {
-    @refused_at = @trip
+pub fn leap() { make(:leap, @scene) }
+
+pub fn ask_for_hint() { make(:hint, @scene) }
+
+pub fn undo() { make(:undo, @scene) }
+
+pub fn start_over() { make(:start_over, @scene) }
+
+// A move shows once it's been saved, which takes a moment. One that's pressed meanwhile waits its
+// turn, and may no longer apply by then.
+action make(move: Move, pressed_in: Int) {
+  queue if running
+
+  if pressed_in != @scene { return }
+  made = @trip.leaps.size
+  match move {
+    // Otherwise a double press would also take the leap home, before this one had been seen.
+    :leap if not flight.is_airborne => await take_leap()
+    :hint if @can_hint => await give_hint()
+    :undo if made > 0 and not @trip.is_complete() => await keep_leaps(made - 1)
+    :start_over if made > 0 => await keep_leaps(0)
+    else => {}
   }
 }
 
-pub fn ask_for_hint() {
+fn take_leap() {
+  further = @trip.after(@target) else {
+    @refused_at = @trip
+    return
+  }
+
+  // The stars are counted from the newest attempt, which has any hint that another tab has had.
+  par = @puzzle_of_day.par()
+  is_shown = await save_move(latest => {
+    score = Score { spent: further.letters_spent(), par, had_hint: latest.had_hint }
+    stars = if further.is_complete() { score.stars() } else { 0 }
+    Attempt { ..latest, route: further.route(), best_stars: stars }
+  })
+
+  if is_shown { flight.play(further.leaps.size, further.is_complete()) }
+}
+
+fn give_hint() {
   given = @current_hint?.fuller() else first_hint(@puzzle_of_day, @trip)
-  if given.costs_a_star() and not save(Attempt { ..@attempt, had_hint: true }) { return }
+  if given.costs_a_star() and not await save(latest => Attempt { ..latest, had_hint: true }) {
+    return
+  }
+
   @latest_hint = (@trip, given)
 }
 
-pub fn undo() { keep_leaps(max(@trip.leaps.size - 1, 0)) }
-
-pub fn start_over() { keep_leaps(0) }
-
 fn keep_leaps(count: Int) {
   flight.cut_short()
-  if save(Attempt { ..@attempt, route: @trip.route()[..count] }) { set_draft("") }
+  route: List<Text> = @trip.route()[..count]
+  _ = await save_move(latest => Attempt { ..latest, route })
 }
 
-// If this tab was behind, it catches up instead, and this returns false.
-fn save(changed: Attempt) -> Bool {
-  (day, chosen, seen) = (choice.date, choice.course, @attempt.route)
-  was_current = @saved.change(it => it.record(day, chosen, seen, changed))
-  if not was_current {
+// Moving the frog empties the word field, except for what was typed while that was being saved.
+fn save_move(change: fn(Attempt) -> Attempt) -> Bool {
+  typed = copy @draft
+  is_shown = await save(change)
+  if is_shown { set_draft(@draft.strip_prefix(typed) else @draft) }
+  is_shown
+}
+
+// Returns whether the change is now on show. It isn't if this tab was behind and has caught up
+// instead, or if another puzzle has been opened meanwhile.
+fn save(change: fn(Attempt) -> Attempt) -> Bool {
+  (begun_in, seen) = (@scene, copy @attempt.route)
+  if not await saves.save(choice.date, choice.course, seen, change) {
+    @scene += 1
     toasts.show("This trip had changed in another tab. Here's how it stands now.")
   }
 
-  was_current
+  @scene == begun_in
 }

@@ -1,6 +1,23 @@
 // A test's clock starts on 1 March 2027. That day's Hop starts from RUDE, its bag has
 // A B C D E G I L L M O R S U, and its par of 7 is set by RULE, ABLE, BEG, RUDE.
 import test_tabs { BrowserTab, css, wait }
+import ./disk { Disk }
+
+// No tab hears of a change to this disk, just as a frozen tab wouldn't.
+pub data QuietDisk { files: Map<Text, Text> = Map(), can_read: Bool = true, can_write: Bool = true }
+
+pub QuietDisk is Disk {
+  fn read(self, name: Str) -> Disk.read {
+    if not @can_read { return :refused }
+    :found(@files.get(name) else return :missing)
+  }
+
+  fn write(edit self, name: Str, text: Str) -> Disk.write {
+    if not @can_write { return :refused }
+    @files[name] = text
+    :on_disk
+  }
+}
 
 // Leaps to each word, and waits for the jumper to land.
 pub fn leap_to(tab: BrowserTab, words: [Str]) {

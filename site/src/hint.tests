@@ -67,16 +67,16 @@ test "a search that gives up costs no star" {
 
 test "a hint is held against the player exactly when it tells them something" {
   set_time_limit(2m)
-  (address, route, answer, is_charged) = each(
-    ("/", "rule", "Try a word", true),
-    ("/", "crude", "Try a word", true),
-    ("/", "dude dare", "There's no way home", true),
-    ("/?course=moonshot&day=2027-02-20", "harp harry lards", "No way home has turned up", false),
+  (puzzle, route, answer, is_charged) = each(
+    ("2027-03-01 hop", "rule", "Try a word", true),
+    ("2027-03-01 hop", "crude", "Try a word", true),
+    ("2027-03-01 hop", "dude dare", "There's no way home", true),
+    ("2027-02-20 moonshot", "harp harry lards", "No way home has turned up", false),
   )
-  tab = open_tab(address)
+  tab = open_tab("/?day={puzzle.replace(" ", "&course=")}")
   tab.set_frame_rate(4)
   leap_to(tab, route.words().list())
   tab.click("Hint")
   expect hint_shown(tab).starts_with(answer)
-  expect tab.stored(:local, "progress")?.contains(`"had_hint":true`) == is_charged
+  expect tab.stored_file("progress/{puzzle}")?.text().contains(`"had_hint":true`) == is_charged
 }

@@ -6,10 +6,19 @@ import ./daily { Course }
 import ./score { StarCount }
 
 pub data Attempt { route: List<Text> = [], had_hint: Bool = false, best_stars: StarCount = 0 }
-pub Attempt is Json
+pub Attempt is Json { is_saved = true }
+
+// This trip, with the best stars of the two, and a hint if either had one.
+pub fn Attempt.with_earnings_of(self, other: Attempt) -> Attempt {
+  Attempt {
+    ..self,
+    had_hint: @had_hint or other.had_hint,
+    best_stars: max(@best_stars, other.best_stars),
+  }
+}
 
 // Other files can't write the attempts, so they can take away what was earned only by replacing the
-// whole value. That game.stet never does so is only tested.
+// whole value. That saves.stet never loses any that way is only tested.
 pub type Progress { attempts: Map<Text, Attempt> = Map() }
   claim every method { forgets_nothing(old self, self) }
 
@@ -21,6 +30,16 @@ spec fn forgets_nothing(was: Progress, now: Progress) -> Bool {
     now.attempts.get(name) is some(later)
       and later.best_stars >= earlier.best_stars
       and (later.had_hint or not earlier.had_hint)
+  }
+}
+
+// Every other day and course keeps its trip, its hint and its stars.
+spec fn leaves_others_alone(was: Progress, now: Progress, date: Date, course: Course) -> Bool {
+  every other_date: Date {
+    every other_course: Course {
+      (other_date == date and other_course == course)
+        or now.attempt(other_date, other_course) == was.attempt(other_date, other_course)
+    }
   }
 }
 
@@ -43,6 +62,8 @@ fn sound_entries(text: Str) -> Progress? {
 
   Progress { attempts }
 }
+
+pub fn Progress.has(self, date: Date, course: Course) -> Bool { @attempts.has(label(date, course)) }
 
 pub fn Progress.attempt(self, date: Date, course: Course) -> Attempt {
   @attempts.get(label(date, course)) else Attempt {}
@@ -69,23 +90,32 @@ pub fn Progress.record(
       and @attempt(date, course).had_hint == (earlier.had_hint or attempt.had_hint)
   }
 
-  // Every other day and course keeps its trip, its hint and its stars.
-  claim every other_date: Date {
-    every other_course: Course {
-      (other_date == date and other_course == course)
-        or @attempt(other_date, other_course) == (old self).attempt(other_date, other_course)
-    }
-  }
+  claim leaves_others_alone(old self, self, date, course)
 
   saved = @attempt(date, course)
   if saved.route != seen { return false }
-  @attempts[label(date, course)] = Attempt {
-    route: attempt.route,
-    had_hint: saved.had_hint or attempt.had_hint,
-    best_stars: max(saved.best_stars, attempt.best_stars),
-  }
-
+  @attempts[label(date, course)] = attempt.with_earnings_of(saved)
   true
 }
 
-fn label(date: Date, course: Course) -> Text { "{date} {course.name}" }
+// Takes in what the browser now holds for a puzzle. `known` is what it held when this tab last
+// looked, which isn't what the tab shows if a save has failed.
+pub fn Progress.take_in(edit self, date: Date, course: Course, known: Attempt, found: Attempt) {
+  spec earlier = (old self).attempt(date, course)
+
+  // Another tab's move is shown. If there's been none, leaps that couldn't be saved stay.
+  claim @attempt(date, course).route
+    == if found.route == known.route { earlier.route } else { found.route }
+  claim @attempt(date, course).best_stars == max(earlier.best_stars, found.best_stars)
+  claim @attempt(date, course).had_hint == (earlier.had_hint or found.had_hint)
+  claim leaves_others_alone(old self, self, date, course)
+
+  own = @attempt(date, course)
+  @attempts[label(date, course)] = if found.route == known.route {
+    own.with_earnings_of(found)
+  } else {
+    found.with_earnings_of(own)
+  }
+}
+
+pub fn label(date: Date, course: Course) -> Text { "{date} {course.name}" }

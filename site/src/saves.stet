@@ -1,0 +1,117 @@
+// Keeps each puzzle's attempt in a file of its own in the browser. A file outlasts a crash, and
+// neither saving nor damaging one touches another. `storage.records` would do as much, but it
+// can't read a record again just before saving it, which is how a tab finds that it's behind.
+//
+// Only one of `catch_up` and `save` may run at a time.
+import json
+import storage
+import time { Date }
+import ./choice
+import ./daily { Course }
+import ./disk { Disk }
+import ./flight
+import ./progress { Attempt, Progress, label }
+
+// Earlier builds kept everything in one value, and moved that aside if any of it was damaged.
+// These are only ever read, so carrying them over can't undo newer play.
+live old_save = storage.slot(
+  "progress",
+  Progress(),
+  from_text: Progress.from_text,
+  on.outside_change: @outside_changes += 1,
+)
+
+live older_save = storage.slot("progress.unread", Progress(), from_text: Progress.from_text)
+
+pub var outside_changes = 0
+live other_tabs = storage.watch(disk.folder, on.outside_change: @outside_changes += 1)
+
+// What this tab shows, and what the browser held when each puzzle was last read or written.
+pub var progress = Progress()
+var stored = Map<Text, Attempt>()
+
+var unsaved = Set<(Date, Course)>()
+var can_read = true
+pub live has_failed = not @can_read or not @unsaved.is_empty()
+
+pub live has_read_open_day = Course.all.all(course => @stored.has(label(choice.date, course)))
+
+// Reads the day that's open and those that are one click away, and tries any failed saves again.
+pub fn catch_up() {
+  for day in [
+    some(choice.date),
+    choice.date.plus_days(-1),
+    choice.date.plus_days(1),
+    some(choice.today),
+  ] {
+    for course in Course.all { _ = await read(day else continue, course) }
+  }
+
+  for (date, course) in copy @unsaved {
+    if await read(date, course) { await write(date, course, @progress.attempt(date, course)) }
+  }
+}
+
+// Changes the newest attempt, and shows that once it's on disk or has failed to get there. `seen`
+// is the route that the player was looking at. If this tab was behind, it catches up instead, and
+// this returns false.
+pub fn save(date: Date, course: Course, seen: [Text], change: fn(Attempt) -> Attempt) -> Bool {
+  was_read = await read(date, course)
+  var next = copy @progress
+  if not next.record(date, course, seen, change(@progress.attempt(date, course))) { return false }
+
+  // A file that couldn't be read may hold leaps that haven't been shown.
+  if was_read {
+    await write(date, course, next.attempt(date, course))
+  } else {
+    @unsaved.add((date, course))
+  }
+
+  @progress = next
+  true
+}
+
+// Returns false if the browser refused.
+fn read(date: Date, course: Course) -> Bool {
+  name = label(date, course)
+  answer = await Disk.read(name)
+  known = copy @stored.get(name)
+  carried = carried_over(date, course)
+  found = match answer {
+    :found(text) if json.try_decode<Attempt>(text) is some(sound) => sound.with_earnings_of(carried)
+    :found(_) => known else Attempt {}
+    :missing => carried
+    else => known else carried
+  }
+
+  shown = copy @progress.attempt(date, course).route
+  @progress.take_in(date, course, known else Attempt {}, found)
+  @stored[name] = found
+
+  // The leap that's being shown may no longer be the latest.
+  is_open = (date, course) == (choice.date, choice.course)
+  if is_open and @progress.attempt(date, course).route != shown { flight.cut_short() }
+
+  @can_read = answer is :found(_) | :missing
+  @can_read
+}
+
+fn carried_over(date: Date, course: Course) -> Attempt {
+  @old_save.read_again()
+  older = @older_save.value.attempt(date, course)
+  if @old_save.value.has(date, course) {
+    @old_save.value.attempt(date, course).with_earnings_of(older)
+  } else {
+    older
+  }
+}
+
+fn write(date: Date, course: Course, attempt: Attempt) {
+  name = label(date, course)
+  if await Disk.write(name, json.encode(attempt)) is :on_disk {
+    @stored[name] = attempt
+    _ = @unsaved.swap_remove((date, course))
+  } else {
+    @unsaved.add((date, course))
+  }
+}

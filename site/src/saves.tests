@@ -1,0 +1,85 @@
+import test_tabs { open_tab, role }
+import ./disk { Disk }
+import ./helpers { QuietDisk, leap_home, leap_to, logged, stars }
+
+with test_tabs
+
+const cannot_save =
+  "The game can't save in this browser. You can still play, but it will be lost when you leave."
+
+test "a damaged file opens as unplayed, can be saved again, and affects no other puzzle" {
+  set_time_limit(2m)
+  tab = open_tab("/")
+  tab.set_frame_rate(4)
+  leap_to(tab, ["rule", "able", "beg"])
+  leap_home(tab)
+  junk: List<u8> = each(
+    `{"route":["same"],"best_stars":9}`.bytes,
+    `{"route":["sa`.bytes,
+    "".bytes,
+    concat([[u8(255)]]),
+  )
+  tab.store_file("progress/2027-02-28 hop", junk)
+  tab.visit("/?day=2027-02-28")
+  expect tab.is_visible("Leap 1 of 4") and stars(tab) == 0 and not tab.is_visible(cannot_save)
+  leap_to(tab, ["same"])
+  tab.reload()
+  expect logged(tab) == ["NAME → SAME"]
+  tab.visit("/")
+  expect logged(tab).size == 4 and stars(tab) == 3
+}
+
+test "a full disk is reported until every trip has been saved after all" {
+  tab = open_tab("/")
+  tab.set_storage_full(true)
+  leap_to(tab, ["rule", "bull"])
+  expect tab.texts(role(:alert)).has(cannot_save)
+  tab.click("The day before")
+  tab.set_storage_full(false)
+  leap_to(tab, ["same"])
+  expect not tab.is_visible(cannot_save)
+  tab.visit("/")
+  expect logged(tab) == ["RUDE → RULE", "RULE → BULL"]
+}
+
+test "a browser that refuses everything says so at once, and a whole trip can be played"
+    with Disk = QuietDisk { can_read: false, can_write: false } {
+  tab = open_tab("/")
+  expect tab.is_visible(cannot_save)
+  leap_to(tab, ["rule", "able", "beg"])
+  leap_home(tab)
+  tab.click("The day before")
+  tab.click("The day after")
+  expect tab.is_visible("Home again!") and stars(tab) == 3 and tab.is_visible(cannot_save)
+}
+
+test "a file that couldn't be read isn't saved over" with Disk = QuietDisk { can_read: false } {
+  Disk.files["2027-03-01 hop"] = `{"route":["rule","able"],"best_stars":2}`
+  tab = open_tab("/")
+  leap_to(tab, ["crude"])
+  tab.click("Hint")
+  expect logged(tab) == ["RUDE → CRUDE"]
+  Disk.can_read = true
+  tab.click("Undo")
+  expect logged(tab) == ["RUDE → RULE", "RULE → ABLE"] and not tab.is_visible(cannot_save)
+  expect Disk.files.get("2027-03-01 hop")
+    == `{"route":["rule","able"],"had_hint":true,"best_stars":2}`
+}
+
+test "a save that's tried again doesn't go over leaps that another tab has made since"
+    with Disk = QuietDisk { can_write: false } {
+  tab = open_tab("/")
+  leap_to(tab, ["crude"])
+  Disk.can_write = true
+  leap_to(open_tab("/"), ["rule"])
+  tab.click("The day before")
+  tab.visit("/")
+  expect logged(tab) == ["RUDE → RULE"]
+}
+
+test "a tab that's behind catches up on opening a day" with Disk = QuietDisk {} {
+  tab = open_tab("/")
+  Disk.files["2027-02-28 hop"] = `{"route":["same"],"best_stars":2}`
+  tab.click("The day before")
+  expect logged(tab) == ["NAME → SAME"] and stars(tab) == 2
+}
