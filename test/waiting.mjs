@@ -1,0 +1,89 @@
+#!/usr/bin/env node
+// What's pressed while the disk is slow, which a page test's never is.
+import assert from "node:assert/strict"
+import { sleep, test } from "./support/chromium.mjs"
+
+// Keeps all of the site's files locked, in every tab, until the function that it returns is called.
+async function hold_disk(tab) {
+  await tab.run(async () => {
+    window.is_held = true
+    for (const { name } of await indexedDB.databases()) {
+      const opened = await new Promise(resolve => (indexedDB.open(name).onsuccess = resolve))
+      const stores = [...opened.target.result.objectStoreNames]
+      const store = opened.target.result.transaction(stores, "readwrite").objectStore(stores[0])
+      const keep_busy = () => window.is_held && (store.count().onsuccess = keep_busy)
+      keep_busy()
+    }
+  })
+  return () => tab.run(() => (window.is_held = false))
+}
+
+await test("nothing that's pressed while the page opens erases a trip", async browser => {
+  const first = await browser.open("2027-03-01", "hop")
+  await first.leap_to("rule", "able")
+  const release = await hold_disk(first)
+  const tab = await browser.open("2027-03-01", "hop")
+  await tab.expect(".board button", [])
+  for (const key of [..."crude", "Enter"]) await tab.send("Input.dispatchKeyEvent", { type: "keyDown", key })
+  for (const course of ["Vault", "Hop"]) await tab.press(course)
+  await release()
+  await tab.expect_trip(["rude", "rule", "able"])
+  await tab.load()
+  await tab.expect_trip(["rude", "rule", "able"])
+})
+
+await test("moves that are pressed during a save are made in order, and typing is kept", async browser => {
+  const tab = await browser.open("2027-03-01", "hop")
+  await tab.leap_to("rule", "able")
+  await tab.type("beg")
+  const release = await hold_disk(tab)
+  await tab.press(["Leap", "Leap", "Undo", "Undo", "Hint"])
+  await release()
+  await tab.expect(".hint", ["Try a word of 4 letters that begins with A."])
+  await tab.expect_trip(["rude", "rule"])
+
+  await tab.type("able")
+  const release_again = await hold_disk(tab)
+  await tab.press(["Leap", "B, "])
+  await release_again()
+  await tab.expect_trip(["rude", "rule", "able"])
+  assert.equal(await tab.run(() => document.getElementById("word").value), "b")
+})
+
+await test("a move that's being saved stays with its puzzle when another is opened", async browser => {
+  const tab = await browser.open("2027-03-01", "vault")
+  await tab.leap_to("rust")
+  await tab.press("Hop")
+  await tab.type("rule")
+  const release = await hold_disk(tab)
+  await tab.press(["Leap", "Hint", "Vault"])
+  await release()
+  await sleep(500)
+  await tab.expect_trip(["crust", "rust"])
+  await tab.expect(".hint", [""])
+  await tab.press("Hop")
+  await tab.expect_trip(["rude", "rule"])
+})
+
+await test("presses that pile up in a tab that's behind take back none of the leaps it missed", async browser => {
+  const [busy, other] = [await browser.open("2027-03-01", "hop"), await browser.open("2027-03-01", "hop")]
+  await other.leap_to("rule")
+  await busy.expect_trip(["rude", "rule"])
+  await other.type("able")
+  await Promise.all([busy.press(["Undo", "Undo", "Start over"], Date.now() + 2000), other.press("Leap")])
+  await sleep(500)
+  await busy.load()
+  await busy.expect_trip(["rude", "rule", "able"])
+})
+
+await test("a browser that blocks all storage still plays, and says that it can't save", async browser => {
+  const tab = await browser.open("2027-03-01", "hop", () => {
+    const refuse = () => { throw new DOMException("blocked", "SecurityError") }
+    for (const name of ["localStorage", "sessionStorage", "indexedDB"]) Object.defineProperty(window, name, { get: refuse })
+  })
+  await tab.leap_to("rule", "able")
+  await tab.expect_trip(["rude", "rule", "able"])
+  await tab.expect(".unsaved", [
+    "The game can't save in this browser. You can still play, but it will be lost when you leave.",
+  ])
+})
