@@ -50,6 +50,17 @@ await test("moves that are pressed during a save are made in order, and typing i
   assert.equal(await tab.run(() => document.getElementById("word").value), "b")
 })
 
+await test("a double press of Play again or of Undo keeps the finished trip whole", async browser => {
+  const tab = await browser.open("2027-03-01", "hop")
+  await tab.leap_to("rule", "able", "beg", "")
+  await tab.expect(".homecoming h2", ["Home again!"])
+  await tab.press(["Play again", "Play again"])
+  await tab.expect_trip(["rude"])
+  await tab.press(["Undo", "Undo"])
+  await sleep(500)
+  await tab.expect_trip(["rude", "rule", "able", "beg", "rude"])
+})
+
 await test("a move that's being saved stays with its puzzle when another is opened", async browser => {
   const tab = await browser.open("2027-03-01", "vault")
   await tab.leap_to("rust")

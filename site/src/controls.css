@@ -28,7 +28,8 @@ input::placeholder { font-size: 1.05rem; font-weight: 400; letter-spacing: 0; te
 .verdict p { margin: 0; }
 .verdict.waiting { --tone: var(--muted-foreground); color: var(--muted-foreground); }
 
-.hint { min-height: 1.3em; margin: auto 0 -0.6rem; font-size: 0.9rem; font-weight: 600; line-height: 1.3; text-align: center; color: var(--primary-text); }
+.advice { min-height: 1.3em; margin: auto 0 -0.6rem; font-size: 0.9rem; font-weight: 600; line-height: 1.3; text-align: center; color: var(--primary-text); }
+.advice p { margin: 0; }
 .actions { display: flex; justify-content: space-between; }
 
 @media (max-width: 54rem) {
@@ -37,7 +38,7 @@ input::placeholder { font-size: 1.05rem; font-weight: 400; letter-spacing: 0; te
   hgroup .muted { font-size: 0.8rem; line-height: 1.3; }
   input, form button { height: 2.75rem; }
   .verdict { gap: 0.5rem; min-height: 4.6rem; padding: 0.2rem 0.6rem; font-size: 0.8rem; }
-  .hint { margin-bottom: -0.3rem; }
+  .advice { margin-bottom: -0.3rem; }
 }
 
 @media (prefers-reduced-motion: no-preference) {

@@ -13,7 +13,10 @@ pub view Controls() {
     <WordForm/>
     <Verdict/>
     <Keys/>
-    <p class="hint" role="status">{game.current_hint?.message() else ""}</p>
+    <div class="advice" role="status">
+      <p class="hint">{game.current_hint?.message() else ""}</p>
+      if game.can_restore { <p>"Undo will bring your trip back."</p> }
+    </div>
     <Actions/>
   </section>
 }
@@ -22,7 +25,7 @@ view Actions() {
   live is_at_start = game.trip.leaps.is_empty()
 
   <div class="actions">
-    <button class="ghost" disabled={@is_at_start} on.click={game.undo()}>
+    <button class="ghost" disabled={@is_at_start and not game.can_restore} on.click={game.undo()}>
       <Icon name={icons.undo_2}/>"Undo"
     </button>
     <button

@@ -1,4 +1,5 @@
 // The state of the game, and the things that a player can do to it.
+import page
 import time { Date }
 import widgets/toasts
 import ./choice
@@ -6,7 +7,7 @@ import ./daily { Course, daily }
 import ./flight
 import ./forecast { forecast }
 import ./hint { Hint, first_hint }
-import ./progress { Attempt }
+import ./progress { Attempt, Discarded }
 import ./saves
 import ./score { Score, StarCount }
 import ./trip { Trip, replay }
@@ -58,6 +59,10 @@ pub live current_hint: Hint? = if @latest_hint is some((asked_at, given)) and as
 
 pub live can_hint = @is_choosing and (@current_hint is none or @current_hint?.fuller() is not none)
 
+// What this tab's latest Start over or Play again took away.
+var discarded: Discarded? = none
+pub live can_restore = @discarded is some(discarded) and @attempt.restored(discarded) is not none
+
 // The most stars that this course has earned on the day that's open.
 pub fn best_stars(course: Course) -> StarCount {
   saves.progress.attempt(choice.date, course).best_stars
@@ -67,6 +72,7 @@ pub fn open(date: Date, course: Course) {
   if (date, course) == (choice.date, choice.course) { return }
   flight.cut_short()
   set_draft("")
+  @discarded = none
   @scene += 1
   choice.open(date, course)
 }
@@ -106,8 +112,9 @@ action make(move: Move, pressed_in: Int) {
     // Otherwise a double press would also take the leap home, before this one had been seen.
     :leap if not flight.is_airborne => await take_leap()
     :hint if @can_hint => await give_hint()
-    :undo if made > 0 and not @trip.is_complete() => await keep_leaps(made - 1)
-    :start_over if made > 0 => await keep_leaps(0)
+    :undo if @can_restore and @discarded is some(discarded) => await restore(discarded)
+    :undo if made > 0 and not @trip.is_complete() => await take_back()
+    :start_over if made > 0 => await discard()
     else => {}
   }
 }
@@ -123,7 +130,7 @@ fn take_leap() {
   is_shown = await save_move(latest => {
     score = Score { spent: further.letters_spent(), par, had_hint: latest.had_hint }
     stars = if further.is_complete() { score.stars() } else { 0 }
-    Attempt { ..latest, route: further.route(), best_stars: stars }
+    Attempt { ..latest, route: further.route(), best_stars: stars, restart: none }
   })
 
   if is_shown { flight.play(further.leaps.size, further.is_complete()) }
@@ -138,14 +145,23 @@ fn give_hint() {
   @latest_hint = (@trip, given)
 }
 
-fn keep_leaps(count: Int) {
+fn take_back() {
   flight.cut_short()
-  route: List<Text> = @trip.route()[..count]
+  route: List<Text> = @trip.route()[..@trip.leaps.size - 1]
   _ = await save_move(latest => Attempt { ..latest, route })
 }
 
+fn discard() {
+  flight.cut_short()
+  restart = page.uuid()
+  @discarded = Discarded { restart, route: @trip.route() }
+  _ = await save_move(latest => Attempt { ..latest, route: [], restart })
+}
+
+fn restore(discarded: Discarded) { _ = await save_move(latest => latest.restored(discarded)) }
+
 // Moving the frog empties the word field, except for what was typed while that was being saved.
-fn save_move(change: fn(Attempt) -> Attempt) -> Bool {
+fn save_move(change: fn(Attempt) -> Attempt?) -> Bool {
   typed = copy @draft
   is_shown = await save(change)
   if is_shown { set_draft(@draft.strip_prefix(typed) else @draft) }
@@ -154,7 +170,7 @@ fn save_move(change: fn(Attempt) -> Attempt) -> Bool {
 
 // Returns whether the change is now on show. It isn't if this tab was behind and has caught up
 // instead, or if another puzzle has been opened meanwhile.
-fn save(change: fn(Attempt) -> Attempt) -> Bool {
+fn save(change: fn(Attempt) -> Attempt?) -> Bool {
   (begun_in, seen) = (@scene, copy @attempt.route)
   if not await saves.save(choice.date, choice.course, seen, change) {
     @scene += 1

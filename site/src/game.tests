@@ -1,7 +1,7 @@
 import random
 import test_tabs { BrowserTab, css, open_blank_tab, open_tab, wait }
 import ./disk { Disk }
-import ./helpers { QuietDisk, leap_home, leap_to, logged, verdict }
+import ./helpers { QuietDisk, leap_home, leap_to, logged, offer_to_restore, verdict }
 
 with test_tabs
 
@@ -157,11 +157,18 @@ table Place   | address: Str       | home: Str | route: Str                  | b
 }
 
 type Step = leap_once | finish | take_back | restart | ask | reload | change_tabs | go_to(Place)
-data ModelAttempt { leaps: Int = 0, had_hint: Bool = false, stars: Int = 0 }
+
+// `discarded` is the tab that can undo a fresh start, and the leaps that it would get back.
+data ModelAttempt {
+  leaps: Int = 0,
+  had_hint: Bool = false,
+  stars: Int = 0,
+  discarded: (BrowserTab, Int)? = none,
+}
 
 const choices: List<Step> = [
-  :leap_once, :leap_once, :finish, :take_back, :restart, :ask, :reload, :change_tabs, :go_to(:hop),
-  :go_to(:vault), :go_to(:earlier_hop),
+  :leap_once, :leap_once, :finish, :take_back, :take_back, :restart, :restart, :ask, :reload,
+  :change_tabs, :go_to(:hop), :go_to(:vault), :go_to(:earlier_hop),
 ]
 
 // Opening a tab is slow, so this plays a few long sessions and not many short ones.
@@ -190,10 +197,16 @@ fn take_step(tab: BrowserTab, place: Place, step: Step, edit model: ModelAttempt
       goal = if step is :finish { route.size } else { model.leaps + 1 }
       leap_to(tab, route[model.leaps..min(goal, route.size - 1)])
       model.leaps = goal
+      model.discarded = none
       if goal == route.size {
         leap_home(tab)
         model.stars = max(model.stars, if model.had_hint { 2 } else { 3 })
       }
+    }
+    :take_back if model.discarded is some((by, leaps)) and by == tab => {
+      tab.click("Undo")
+      model.leaps = leaps
+      model.discarded = none
     }
     :take_back if model.leaps > 0 and not is_home => {
       tab.click("Undo")
@@ -201,6 +214,7 @@ fn take_step(tab: BrowserTab, place: Place, step: Step, edit model: ModelAttempt
     }
     :restart if model.leaps > 0 => {
       tab.click(if is_home { "Play again" } else { "Start over" })
+      model.discarded = (tab, model.leaps)
       model.leaps = 0
     }
     :ask if not is_home and not tab.is_disabled("Hint") => {
@@ -211,6 +225,8 @@ fn take_step(tab: BrowserTab, place: Place, step: Step, edit model: ModelAttempt
     :go_to(other) => tab.visit(other.address)
     else => {}
   }
+
+  if step is :reload | :go_to(_) and model.discarded?.0 == tab { model.discarded = none }
 }
 
 fn expect_to_show(tab: BrowserTab, place: Place, model: ModelAttempt) {
@@ -221,6 +237,9 @@ fn expect_to_show(tab: BrowserTab, place: Place, model: ModelAttempt) {
   (spent, par) = (bills[..model.leaps].join("").size, bills.join("").size)
   if model.leaps < bills.size {
     expect tab.is_visible("Spent {spent} · Par {par}")
+    has_chance = model.discarded?.0 == tab
+    expect tab.is_visible(offer_to_restore) == has_chance
+    expect tab.is_enabled("Undo") == (has_chance or model.leaps > 0)
   } else {
     expect tab.is_visible("{spent} letters spent, and par is {par}")
     expect tab.is_visible(if model.had_hint { "With a hint" } else { "Without a hint" })

@@ -19,6 +19,8 @@ pub QuietDisk is Disk {
   }
 }
 
+pub const offer_to_restore = "Undo will bring your trip back."
+
 // Leaps to each word, and waits for the jumper to land.
 pub fn leap_to(tab: BrowserTab, words: [Str]) {
   for word in words {

@@ -5,7 +5,15 @@ import time { Date }
 import ./daily { Course }
 import ./score { StarCount }
 
-pub data Attempt { route: List<Text> = [], had_hint: Bool = false, best_stars: StarCount = 0 }
+// `restart` names the Start over that emptied the route. A leap has to clear it, so any tab can tell
+// that there's been one, even if it was then undone.
+pub data Attempt {
+  route: List<Text> = [],
+  had_hint: Bool = false,
+  best_stars: StarCount = 0,
+  restart: Text? = none,
+} where restart is none or route.is_empty()
+
 pub Attempt is Json { is_saved = true }
 
 // This trip, with the best stars of the two, and a hint if either had one.
@@ -15,6 +23,23 @@ pub fn Attempt.with_earnings_of(self, other: Attempt) -> Attempt {
     had_hint: @had_hint or other.had_hint,
     best_stars: max(@best_stars, other.best_stars),
   }
+}
+
+// The trip that a Start over took away.
+pub data Discarded { restart: Text, route: List<Text> }
+
+// Brings back a discarded trip, or returns none if the frog has moved since.
+pub fn Attempt.restored(self, discarded: Discarded) -> Attempt? {
+  claim (result is not none) == (@restart == discarded.restart)
+  claim if result is some(back) {
+    back.route == discarded.route and back.had_hint == @had_hint and back.best_stars == @best_stars
+  }
+
+  // It never takes the place of any leaps.
+  claim result is none or @route.is_empty()
+
+  if @restart != discarded.restart { return none }
+  Attempt { ..self, route: discarded.route, restart: none }
 }
 
 // Other files can't write the attempts, so they can take away what was earned only by replacing the
@@ -86,6 +111,7 @@ pub fn Progress.record(
 
   claim if result {
     @attempt(date, course).route == attempt.route
+      and @attempt(date, course).restart == attempt.restart
       and @attempt(date, course).best_stars == max(earlier.best_stars, attempt.best_stars)
       and @attempt(date, course).had_hint == (earlier.had_hint or attempt.had_hint)
   }
@@ -103,19 +129,17 @@ pub fn Progress.record(
 pub fn Progress.take_in(edit self, date: Date, course: Course, known: Attempt, found: Attempt) {
   spec earlier = (old self).attempt(date, course)
 
-  // Another tab's move is shown. If there's been none, leaps that couldn't be saved stay.
-  claim @attempt(date, course).route
-    == if found.route == known.route { earlier.route } else { found.route }
+  // Another tab's move is shown. If there's been none, moves that couldn't be saved stay.
+  spec newest = if found.route == known.route and found.restart == known.restart { earlier } else { found }
+  claim @attempt(date, course).route == newest.route
+  claim @attempt(date, course).restart == newest.restart
   claim @attempt(date, course).best_stars == max(earlier.best_stars, found.best_stars)
   claim @attempt(date, course).had_hint == (earlier.had_hint or found.had_hint)
   claim leaves_others_alone(old self, self, date, course)
 
   own = @attempt(date, course)
-  @attempts[label(date, course)] = if found.route == known.route {
-    own.with_earnings_of(found)
-  } else {
-    found.with_earnings_of(own)
-  }
+  has_moved = found.route != known.route or found.restart != known.restart
+  @attempts[label(date, course)] = if has_moved { found.with_earnings_of(own) } else { own.with_earnings_of(found) }
 }
 
 pub fn label(date: Date, course: Course) -> Text { "{date} {course.name}" }

@@ -53,12 +53,13 @@ pub fn catch_up() {
 }
 
 // Changes the newest attempt, and shows that once it's on disk or has failed to get there. `seen`
-// is the route that the player was looking at. If this tab was behind, it catches up instead, and
-// this returns false.
-pub fn save(date: Date, course: Course, seen: [Text], change: fn(Attempt) -> Attempt) -> Bool {
+// is the route that the player was looking at. If that's no longer the route, or `change` gives
+// none, this tab was behind. It then catches up instead, and this returns false.
+pub fn save(date: Date, course: Course, seen: [Text], change: fn(Attempt) -> Attempt?) -> Bool {
   was_read = await read(date, course)
+  changed = change(@progress.attempt(date, course)) else return false
   var next = copy @progress
-  if not next.record(date, course, seen, change(@progress.attempt(date, course))) { return false }
+  if not next.record(date, course, seen, changed) { return false }
 
   // A file that couldn't be read may hold leaps that haven't been shown.
   if was_read {
