@@ -53,3 +53,17 @@ await test("every kind of move outlasts a crash", async browser => {
   await tabs[3].leap_to("sea", "")
   await tabs[3].expect(".awards li:not(.earned)", ["With a hint"])
 })
+
+await test("what an earlier build saved just before the page was opened outlasts a crash", async browser => {
+  let tab = await browser.open("2027-03-01", "hop", () => {
+    localStorage.progress = `{"attempts":{"2027-02-01 hop":{"best_stars":2},"2027-03-01 hop":{"route":["rule"]}}}`
+  })
+  await tab.expect_trip(["rude", "rule"])
+  await sleep(2000)
+  await browser.kill()
+
+  tab = await browser.open("2027-03-01", "hop")
+  await tab.expect_trip(["rude", "rule"])
+  tab = await browser.open("2027-02-01", "hop")
+  await tab.expect(".stars", ["★★☆"])
+})

@@ -95,6 +95,6 @@ await test("a browser that blocks all storage still plays, and says that it can'
   await tab.leap_to("rule", "able")
   await tab.expect_trip(["rude", "rule", "able"])
   await tab.expect(".unsaved", [
-    "The game can't save in this browser. You can still play, but it will be lost when you leave.",
+    "The game can't save in this browser. You can still play, but new leaps will be lost when you leave.",
   ])
 })

@@ -18,7 +18,7 @@ view Page() {
     <Masthead/>
     if saves.has_failed {
       <p class="unsaved" role="alert">
-        "The game can't save in this browser. You can still play, but it will be lost when you leave."
+        "The game can't save in this browser. You can still play, but new leaps will be lost when you leave."
       </p>
     }
     <Panel id="courses" class="board">

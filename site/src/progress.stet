@@ -88,7 +88,16 @@ fn sound_entries(text: Str) -> Progress? {
   Progress { attempts }
 }
 
-pub fn Progress.has(self, date: Date, course: Course) -> Bool { @attempts.has(label(date, course)) }
+// Adds the puzzles of an older save, but replaces no trip.
+pub fn Progress.add_older(edit self, older: Progress) {
+  claim forgets_nothing(older, self)
+  claim every name, own in old @attempts { @attempts.get(name)?.route == own.route }
+
+  for name, attempt in older.attempts {
+    own = @attempts.get(name) else attempt
+    @attempts[name] = own.with_earnings_of(attempt)
+  }
+}
 
 pub fn Progress.attempt(self, date: Date, course: Course) -> Attempt {
   @attempts.get(label(date, course)) else Attempt {}

@@ -23,6 +23,16 @@ live old_save = storage.slot(
 
 live older_save = storage.slot("progress.unread", Progress(), from_text: Progress.from_text)
 
+const backup_name = "earlier builds"
+var backup: Progress? = none
+
+live carried_over = {
+  var all = copy @old_save.value
+  if @backup is some(backup) { all.add_older(backup) }
+  all.add_older(@older_save.value)
+  all
+}
+
 pub var outside_changes = 0
 live other_tabs = storage.watch(disk.folder, on.outside_change: @outside_changes += 1)
 
@@ -38,6 +48,7 @@ pub live has_read_open_day = Course.all.all(course => @stored.has(label(choice.d
 
 // Reads the day that's open and those that are one click away, and tries any failed saves again.
 pub fn catch_up() {
+  if @backup != @carried_over { await back_up_old_saves() }
   for day in [
     some(choice.date),
     choice.date.plus_days(-1),
@@ -77,7 +88,8 @@ fn read(date: Date, course: Course) -> Bool {
   name = label(date, course)
   answer = await Disk.read(name)
   known = copy @stored.get(name)
-  carried = carried_over(date, course)
+  @old_save.read_again()
+  carried = @carried_over.attempt(date, course)
   found = match answer {
     :found(text) if json.try_decode<Attempt>(text) is some(sound) => sound.with_earnings_of(carried)
     :found(_) => known else Attempt {}
@@ -97,13 +109,18 @@ fn read(date: Date, course: Course) -> Bool {
   @can_read
 }
 
-fn carried_over(date: Date, course: Course) -> Attempt {
-  @old_save.read_again()
-  older = @older_save.value.attempt(date, course)
-  if @old_save.value.has(date, course) {
-    @old_save.value.attempt(date, course).with_earnings_of(older)
-  } else {
-    older
+// A crash or a tab on an earlier build can still take entries out of the old saves, so they're
+// copied to disk. The copy has a file of its own, where it can't land on newer play.
+fn back_up_old_saves() {
+  @backup = match await Disk.read(backup_name) {
+    :found(text) => Progress.from_text(text) else Progress()
+    :missing => Progress()
+    else => return
+  }
+
+  latest = copy @carried_over
+  if latest == @backup or await Disk.write(backup_name, json.encode(latest)) is :on_disk {
+    @backup = latest
   }
 }
 

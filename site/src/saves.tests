@@ -4,8 +4,7 @@ import ./helpers { QuietDisk, leap_home, leap_to, logged, prompt, stars }
 
 with test_tabs
 
-const cannot_save =
-  "The game can't save in this browser. You can still play, but it will be lost when you leave."
+const cannot_save = "The game can't save in this browser. You can still play, but new leaps will be lost when you leave."
 
 test "a damaged file opens as unplayed, can be saved again, and affects no other puzzle" {
   set_time_limit(2m)
@@ -141,6 +140,16 @@ test "history that an earlier build had moved aside as damaged comes back, under
   tab.store(:local, "progress", since)
   tab.visit("/")
   expect logged(tab).size == leaps and stars(tab) == 3
+}
+
+test "a trip that's only been played on an earlier build follows it, and outlasts its save" {
+  tab = open_with(two_days)
+  tab.store(:local, "progress", `{"attempts":{"2027-02-28 hop":{"route":["same","case"]}}}`)
+  tab.store(:local, "progress", each(none, some("nonsense")))
+  tab.reload()
+  expect logged(tab).size == 4 and stars(tab) == 3
+  tab.click("The day before")
+  expect logged(tab) == ["NAME → SAME", "SAME → CASE"] and stars(tab) == 1
 }
 
 test "a damaged file doesn't bring back the trip that it had replaced" {
