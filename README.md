@@ -5,24 +5,16 @@ A daily word game for people who find word ladders too tame. A frog leaps from w
     CAT → COT → COWS → CAT
         1     2      3
 
-Type a word, or tap it out on the tiles, and the page shows how high that leap would go and what it would cost. Press Enter to leap, and the letters act out which were kept, swapped, added and dropped. Undo is free, and Hint spells out a good word a letter at a time.
+Type a word, or tap it out on the tiles, and the page shows how high that leap would go and what it would cost. Press Enter to leap, and the letters act out which were kept, swapped, added and dropped. Undo is free, even of Start over, and Hint spells out a good word a letter at a time.
 
 Each day has three courses, of four, five and six leaps, and you can go back to any earlier day. A trip earns a star for getting home, one for spending no more letters than par, and one for needing no hint. Trips and stars are kept in the browser, and nothing is sent anywhere.
 
 It's written in Stet, whose web pages are experimental. It has only been tried in Chromium. These need Node 22.15 or later:
 
     stet run --watch    # serves it at http://127.0.0.1:8080
-    stet test           # runs the tests, some of them in Chromium
+    stet test --scripts # runs the tests, some of them in Chromium
     stet prove          # proves the claims
     stet release        # writes the site to site/dist
-
-## Open questions for the owner
-
-1. **Should saves move to sturdier storage?** All trips and stars are one value in local storage. A browser that's killed can lose up to a minute of play. If two tabs save at nearly the same moment, or one saves while the other is busy looking for a hint, a save may be lost. One damaged entry hides the whole history, though a copy is kept. `storage.records`, with a record for each puzzle, would mend these except for two tabs on one puzzle. But everyone's saves would have to be moved, and a tab that's still on the old build, or a rollback, wouldn't see the new ones.
-2. **Should the game look ahead when it pays?** It picks among equally short edits without regard to later leaps. In the Hop of 12 January 2027, CLAY → CLAM → CALM pays the only A where an L would do, and so HELP can't get home. That spoils about 1 in 1,200 of the Hop routes that the bag could pay for. It could spare home's letters, or let the player choose. Either would change the claims in trip.stet, and could change pars and saved trips.
-3. **Should a hint always find an answer?** It gives up on about 1 in 170 Moonshot positions reached at random. Some of those need 50 times as long, so a full search would have to run in the background.
-4. **Should Start over and Play again ask first?** They discard the trip's words for good, though its stars stay.
-5. **Should peeking be stopped?** Any future day can be opened by its address, which lets a link work across time zones. And a player who has finished can read the route that set par, and replay it for three stars.
 
 ## The rules
 
@@ -38,15 +30,32 @@ From the brief, SPEC.md:
 Where the brief is silent, this is what was decided:
 
 - A letter is new if it's added or swapped in, even if the old word had it somewhere else. The leap home is paid for like any other, and dropped letters don't go back in the bag.
-- Of the shortest edits that the bag can pay for, the game uses one that takes the fewest letters. If several tie, it doesn't look ahead to see which letters you'll want later, but it shows its choice before you leap.
+- Of the shortest edits that the bag can pay for, the game uses one that takes the fewest letters. If several tie, it doesn't look ahead to see which letters you'll want later, since it shows the price before you leap, and published pars and saved trips must not shift. That spoils about 1 in 1,200 of the Hop routes that the bag could pay for. On 12 January 2027, CLAY → CLAM → CALM pays the only A where an L would do, and so HELP can't get home.
 - A word may be used twice, and passing through the starting word early doesn't end a trip.
 - A leap that would strand the frog is allowed. The page warns of the plain cases: a letter of home that would be gone for good, or a leap home that couldn't be made next.
 - Par is the cost of a thrifty route of everyday words. It can always be matched, and may be beaten.
-- A hint costs its star for that day's course, even after starting over. Being told that there's no way home counts, but a search that gives up is free. The best stars are kept.
+- A hint costs its star for that day's course, even after starting over. Being told that there's no way home counts. The best stars are kept.
+- A hint search may give up, free of charge. It does in about 1 in 170 Moonshot positions reached at random.
+- Nobody competes here. So a future day opens by its address, and the route that set par can be read after finishing, and replayed for three stars.
+- Start over and Play again don't ask first. Instead, Undo then brings back the whole trip, with its result if it was finished. That chance belongs to the tab where the button was pressed. It ends when a leap is made on that puzzle in any tab, when that tab opens another day or course, or at a reload. A hint taken in between still counts, so the result says "With a hint", but stars already earned stay.
 - The day is the player's own. A puzzle that's open at midnight stays open. A reload then opens the new day's, and the trip is under the day before.
-- Tabs share their trips. A tab that has missed another's move catches up and says so, and doesn't save over it.
 - No leap can be made until the frog has landed, which takes as long with reduced motion.
 - There are about 15,500 words, of three to six letters. The list was written for this game and not checked against a dictionary, so it will lack some good words and have a few doubtful ones.
+
+### Saves
+
+These must always hold:
+
+1. Nothing that a player does, and no damage to one puzzle's save, takes away the trip, hint or stars of another puzzle.
+2. Best stars never go down, a hint is never forgotten, and a tab that's behind never saves over leaps that it hasn't shown. The only exceptions are damage to that puzzle's own save, the last two seconds before a crash, and the limit below.
+
+**If two tabs save the very same puzzle at the same instant, either save may stand.** An instant is the time from reading a save to writing it, usually a few hundredths of a second.
+
+- Each puzzle has a save of its own, in IndexedDB. A move shows once it's on disk, and anything that's pressed meanwhile waits its turn. The board isn't drawn until the day's saves have been read.
+- Tabs share their trips. A tab that has missed another's move catches up and says so, in place of making its own.
+- A puzzle whose save can't be read opens as unplayed, and can be played and saved again. A tab that had already read it carries on from what it had.
+- Saves from earlier builds carry over by themselves, including the sound entries beside a damaged one, and any that such a build had moved aside as damaged. Once a puzzle has been played on this build, they can add stars or a hint to it, but never replace its trip. An earlier build doesn't see new saves, and its own last leaps on a trip can still be lost in a crash.
+- If the browser won't store anything, the game can still be played, and says that it can't save. It tries again after each move. If another tab has saved that puzzle by then, that tab's trip stands, with the hint and best stars of both.
 
 ## What's proved
 
@@ -57,7 +66,8 @@ These hold for every input, in any call that returns. They're about the rules, a
 - **A leap pays for just its new letters** (bag.stet, trip.stet, daily.stet). Each letter of the new word is either kept from the old word or paid for, and nothing else is paid for. The letters spent are the sum of the leaps' bills, and par is that sum for a complete trip, so it can be matched.
 - **No fair leap is refused** (bag.stet, trip.stet). A leap to a word that the lookup finds is accepted exactly when it follows the rules and the bag can pay for any one of its shortest edits, which is rule 5. No other shortest edits that the bag could pay for would have cost fewer letters. A refused leap changes nothing, and the reason for it is true.
 - **A saved trip comes back as it was** (trip.stet). Replaying its words on the same puzzle gives the same leaps, edits and bag, and replaying fewer of them, as Undo does, takes back just the later leaps. A replay of any other words stops only at one that the rules refuse.
-- **Saving a trip takes away no stars, and no unseen leaps** (progress.stet). A save is accepted exactly when the route that it finds stored is the one that the player is said to have seen. It keeps that course's best stars and doesn't forget its hint, and it leaves the trip, hint and stars of every other day and course alone.
+- **Saving a trip takes away no stars, and no unseen leaps** (progress.stet). A save is accepted exactly when the route that it finds stored is the one that the player is said to have seen. It keeps that course's best stars and doesn't forget its hint, and it leaves the trip, hint and stars of every other day and course alone. So does taking in what another tab has saved. Adding an earlier build's save to a newer one loses no star or hint, and replaces no trip. These are about one tab's copy of the saves. Reading and writing the disk is only tested.
+- **Undoing Start over takes the place of no leaps** (progress.stet). It's allowed just while the save still bears that fresh start's name, which a save with any leaps can't, and it gives back the words that were set aside, with the hint and stars as they now stand. That the page sets aside the right words, and when it forgets them, is only tested.
 - **Hints are true** (search.stet, hint.stet). A hinted word can be leapt to, and there's a way home after it. "No way home" means that no words at all would finish the trip. A player who has kept to the day's own route always gets a hint. Anywhere else, the proofs allow the search to give up.
 - **The preview is true** (forecast.stet). It accepts just the leaps that would be accepted, and has the height, edits and price that the leap then has. It warns only if there would be no way home. It always warns if a letter of home would be lost, or if the leap home would be next and couldn't be made. The letters in a warning are the ones that would be lost, or before the leap home, as few as the bag would need to pay for it.
 
@@ -69,19 +79,21 @@ Rule 6 is **checked on every call**. Each puzzle's route is played by the real r
 - That published puzzles don't change. Every puzzle from December 2026 to the end of 2027 is pinned, with its par and route, and so are a few days in other years and the word list, to which words may only be added. Which of two equally cheap edits is paid for is pinned on a sample of 10,000 pairs of words.
 - That the hint search usually finds an answer. Now and then, early in a six-leap course, it gives up after about a second, and says so.
 - That par takes some thrift, how stars are awarded, which hints cost one, the copied result, and the wording of every hint, warning and refusal.
-- All that the page does and draws, including that it saves and replays the right trip for the day and course that's open, that it saves only in the proved way, and that it never marks a fair leap as refused. Page tests play whole trips and read back the bag, the log, the arcs and the animated letters. Two tabs are played at random against a plain model of the trips, hints and stars. Tests also try double presses, undoing in midair, reloads, stale tabs, damaged or full storage, midnight, reduced motion, the keyboard's focus and narrow screens.
+- All that the page does and draws, including that it saves and replays the right trip for the day and course that's open, that it saves only in the proved way, and that it never marks a fair leap as refused. Page tests play whole trips and read back the bag, the log, the arcs and the animated letters. Two tabs are played at random against a plain model of the trips, hints and stars. Tests also try double presses, undoing in midair, reloads, stale tabs, damaged, full or refused storage, earlier builds' saves, midnight, reduced motion, the keyboard's focus and narrow screens.
+- That saves outlast a crash, and that tabs don't undo each other's. The scripts in test/ kill a real Chromium, have its tabs save at the same instant or after being busy, and press things while its disk is held up.
+- That damage to one entry of an earlier build's save hides no other. The test replaces every span of each entry with 13 kinds of junk, and cuts the save off at every length.
 
 Nothing tests how the sound sounds, and the page hasn't been tried with a screen reader.
 
 ## The code
 
-It's all in site/src, where a file's tests and styles are beside it. The search's lemmas are in site/src/proofs.
+The page is all in site/src, where a file's tests and styles are beside it. The search's lemmas are in site/src/proofs.
 
 | Part | Files |
 |-|-|
 | The rules | words, distance, edits, bag, trip |
 | Puzzles, advice and scores | daily, search, hint, forecast, score, progress, wording |
-| The state | game, choice, flight, sound |
+| The state | game, saves, disk, choice, flight, sound |
 | The picture | layout and motion work out where things are, and pond, scenery, frog and tiles draw them |
 | The rest of the page | app, masthead, controls, keys, logbook, script_view, homecoming, help |
 

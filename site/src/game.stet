@@ -15,6 +15,7 @@ import ./words
 
 live attempt = saves.progress.attempt(choice.date, choice.course)
 
+// This stands aside for each move, and looks again after it.
 task keep_up_with_saves {
   run while not make.running
   restart on choice.date, saves.outside_changes

@@ -5,8 +5,8 @@ import time { Date }
 import ./daily { Course }
 import ./score { StarCount }
 
-// `restart` names the Start over that emptied the route. A leap has to clear it, so any tab can tell
-// that there's been one, even if it was then undone.
+// `restart` names the Start over that emptied the route. A leap has to clear it, so any tab can
+// tell that there's been one, even if it was then undone.
 pub data Attempt {
   route: List<Text> = [],
   had_hint: Bool = false,
@@ -70,6 +70,7 @@ spec fn leaves_others_alone(was: Progress, now: Progress, date: Date, course: Co
 
 pub fn Progress.new() -> Progress { Progress {} }
 
+// Reads a save that has every puzzle in one text, as earlier builds' did.
 pub fn Progress.from_text(text: Str) -> Progress? {
   json.decode_saved<Progress>(text) catch _ { sound_entries(text) }
 }
@@ -139,7 +140,12 @@ pub fn Progress.take_in(edit self, date: Date, course: Course, known: Attempt, f
   spec earlier = (old self).attempt(date, course)
 
   // Another tab's move is shown. If there's been none, moves that couldn't be saved stay.
-  spec newest = if found.route == known.route and found.restart == known.restart { earlier } else { found }
+  spec newest = if found.route == known.route and found.restart == known.restart {
+    earlier
+  } else {
+    found
+  }
+
   claim @attempt(date, course).route == newest.route
   claim @attempt(date, course).restart == newest.restart
   claim @attempt(date, course).best_stars == max(earlier.best_stars, found.best_stars)
@@ -148,7 +154,11 @@ pub fn Progress.take_in(edit self, date: Date, course: Course, known: Attempt, f
 
   own = @attempt(date, course)
   has_moved = found.route != known.route or found.restart != known.restart
-  @attempts[label(date, course)] = if has_moved { found.with_earnings_of(own) } else { own.with_earnings_of(found) }
+  @attempts[label(date, course)] = if has_moved {
+    found.with_earnings_of(own)
+  } else {
+    own.with_earnings_of(found)
+  }
 }
 
 pub fn label(date: Date, course: Course) -> Text { "{date} {course.name}" }

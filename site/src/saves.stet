@@ -13,7 +13,7 @@ import ./flight
 import ./progress { Attempt, Progress, label }
 
 // Earlier builds kept everything in one value, and moved that aside if any of it was damaged.
-// These are only ever read, so carrying them over can't undo newer play.
+// These are only ever read, and a puzzle's own file comes before them.
 live old_save = storage.slot(
   "progress",
   Progress(),
