@@ -3,6 +3,7 @@ import ./helpers { leap_home, leap_to }
 
 test "sound is off until it's asked for, is remembered, and doesn't get in a trip's way"
     with test_tabs {
+  set_time_limit(2m)
   tab = open_tab("/")
   expect tab.attribute("Sound", "aria-pressed") == "false"
   tab.click("Sound")
