@@ -5,7 +5,7 @@ A daily word game for people who find word ladders too tame. A frog leaps from w
     CAT → COT → COWS → CAT
         1     2      3
 
-Type a word, or tap it out on the tiles, and the page shows how high that leap would go and what it would cost. Press Enter to leap, and the letters act out which were kept, swapped, added and dropped. Undo is free, even of Start over, and Hint spells out a good word a letter at a time.
+Type a word, or tap it out on the tiles, and the page shows how high that leap would go and what it would cost. Press Enter to leap, and the letters act out which were kept, swapped, added and dropped. Undo is free, even of Start over, and Hint spells out a good word a letter at a time. A lookout says whether par and home are still in reach, and Back to par takes back the leaps that lost them.
 
 Each day has three courses, of four, five and six leaps, and you can go back to any earlier day. A trip earns a star for getting home, one for spending no more letters than par, and one for needing no hint. Trips and stars are kept in the browser, and nothing is sent anywhere.
 
@@ -34,13 +34,27 @@ Where the brief is silent, this is what was decided:
 - A word may be used twice, and passing through the starting word early doesn't end a trip.
 - A leap that would strand the frog is allowed. The page warns of the plain cases: a letter of home that would be gone for good, or a leap home that couldn't be made next.
 - Par is the cost of a thrifty route of everyday words. It can always be matched, and may be beaten.
-- A hint costs its star for that day's course, even after starting over. Being told that there's no way home counts. The best stars are kept.
-- A hint search may give up, free of charge. It does in about 1 in 170 Moonshot positions reached at random.
+- A hint costs its star for that day's course, even after starting over. The best stars are kept. A hint that says there's no way home is free, and so is one whose search gave up. Hints that were counted before there was a lookout stay counted.
 - Nobody competes here. So a future day opens by its address, and the route that set par can be read after finishing, and replayed for three stars.
 - Start over and Play again don't ask first. Instead, Undo then brings back the whole trip, with its result if it was finished. That chance belongs to the tab where the button was pressed. It ends when a leap is made on that puzzle in any tab, when that tab opens another day or course, or at a reload. A hint taken in between still counts, so the result says "With a hint", but stars already earned stay.
 - The day is the player's own. A puzzle that's open at midnight stays open. A reload then opens the new day's, and the trip is under the day before.
 - No leap can be made until the frog has landed, which takes as long with reduced motion.
 - There are about 15,500 words, of three to six letters. The list was written for this game and not checked against a dictionary, so it will lack some good words and have a few doubtful ones.
+
+### The lookout
+
+These must always hold:
+
+1. The lookout never says anything false, counts included, about the trip that's on the screen. It never shows an earlier position's report.
+2. Following the hints from where it says that par is in reach always finishes within par.
+3. The rules for saves, below, hold for Back to par and its Undo too.
+
+- **The report.** On an unfinished trip, it says that par is in reach, that home is but par isn't, or that there's no way home. A way home is any that the game would accept. If what's in reach takes more than everyday words from here on, it adds that a less common word is needed. With exactly one word left to choose, it counts the words that get home, and those within par. It's free, names no word, and ignores what's being typed.
+- It's ready within about two seconds of a landing, and until then says that it's looking. Typing, moves and the frog's flight don't wait for it.
+- **If its search gives up,** it says only what it knows, or that it can't tell. That never happens on the route that set par, or with one word or none left to choose. The same position always gets the same report.
+- **Back to par** is offered when the lookout says that par is out of reach or that there's no way home, and on a result that's over par. It takes back the fewest leaps that leave the frog where the lookout says that par is in reach. It's free, and saved like any move. Undo then brings all of those leaps back, with any result. That chance ends as it does after Start over, and at any other change to the trip in any tab. A hint isn't such a change.
+- **Hints agree with it.** Where par is in reach, they keep it in reach, with everyday words if those can do that. Elsewhere they lead home, wherever the lookout found a way.
+- **The switch** is at the top of the page. The lookout starts on, and the browser remembers if it's switched off. There's then no report and no Back to par, and hints, stars and the copied result are the same.
 
 ### Saves
 
