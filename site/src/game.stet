@@ -139,11 +139,10 @@ fn take_leap() {
 
 fn give_hint() {
   given = @current_hint?.fuller() else first_hint(@puzzle_of_day, @trip)
-  if given.costs_a_star() and not await save(latest => Attempt { ..latest, had_hint: true }) {
-    return
-  }
 
-  @latest_hint = (@trip, given)
+  // A free hint is saved too, since that's how a tab finds that it's behind.
+  charge = Attempt { had_hint: given.costs_a_star() }
+  if await save(latest => latest.with_earnings_of(charge)) { @latest_hint = (@trip, given) }
 }
 
 fn take_back() {

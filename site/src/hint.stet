@@ -40,8 +40,8 @@ pub fn Hint.fuller(self) -> Hint? {
   }
 }
 
-// A search that gave up has told the player nothing.
-pub fn Hint.costs_a_star(self) -> Bool { self is not :unknown }
+// Only help with a word is paid for.
+pub fn Hint.costs_a_star(self) -> Bool { self is :spelling(_, _) }
 
 pub fn Hint.message(self) -> Text {
   match self {

@@ -1,5 +1,6 @@
 import test_tabs { BrowserTab, css, open_tab }
-import ./helpers { leap_home, leap_to }
+import ./disk { Disk }
+import ./helpers { QuietDisk, leap_home, leap_to, logged, stars }
 
 with test_tabs
 
@@ -65,12 +66,12 @@ test "a search that gives up costs no star" {
   expect tab.texts(css(".stars")) == ["★★★"]
 }
 
-test "a hint is held against the player exactly when it tells them something" {
+test "a hint is held against the player exactly when it helps with a word" {
   set_time_limit(2m)
   (puzzle, route, answer, is_charged) = each(
     ("2027-03-01 hop", "rule", "Try a word", true),
     ("2027-03-01 hop", "crude", "Try a word", true),
-    ("2027-03-01 hop", "dude dare", "There's no way home", true),
+    ("2027-03-01 hop", "dude dare", "There's no way home", false),
     ("2027-02-20 moonshot", "harp harry lards", "No way home has turned up", false),
   )
   tab = open_tab("/?day={puzzle.replace(" ", "&course=")}")
@@ -79,4 +80,24 @@ test "a hint is held against the player exactly when it tells them something" {
   tab.click("Hint")
   expect hint_shown(tab).starts_with(answer)
   expect tab.stored_file("progress/{puzzle}")?.text().contains(`"had_hint":true`) == is_charged
+}
+
+test "a free hint doesn't clear one that has been counted" {
+  tab = open_tab("/")
+  tab.click("Hint")
+  leap_to(tab, ["dude", "dare"])
+  tab.click("Hint")
+  tab.click("Start over")
+  leap_to(tab, ["rule", "able", "beg"])
+  leap_home(tab)
+  expect tab.is_visible("With a hint") and stars(tab) == 2
+}
+
+test "a tab that's behind catches up, and doesn't report a dead end that the frog has left"
+    with Disk = QuietDisk {} {
+  tab = open_tab("/")
+  leap_to(tab, ["dude", "dare"])
+  Disk.files["2027-03-01 hop"] = `{"route":["rule"]}`
+  tab.click("Hint")
+  expect logged(tab) == ["RUDE → RULE"] and hint_shown(tab) == ""
 }
