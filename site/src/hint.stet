@@ -21,9 +21,9 @@ pub fn first_hint(daily: Daily, trip: Trip) -> Hint {
   }
 
   match way_home(daily, trip) {
-    :found([next, ..]) => :spelling(next, 1)
-    :found(_) | :unknown => :unknown
-    :dead_end => :dead_end
+    :found(whole, _) if not trip.is_complete() => :spelling(whole.leaps[trip.leaps.size].to, 1)
+    :found(_, _) | :unknown => :unknown
+    :out_of_reach => :dead_end
   }
 }
 

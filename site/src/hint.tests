@@ -46,8 +46,8 @@ test "a hint says so if there's no way home" {
 
 test "a search that's too long gives up, and doesn't say that there's no way home" {
   set_time_limit(2m)
-  tab = open_tab("/?course=moonshot&day=2027-03-22")
-  leap_to(tab, ["stock", "stoat"])
+  tab = open_tab("/?course=moonshot&day=2027-01-06")
+  leap_to(tab, ["sore", "rose"])
   tab.click("Hint")
   expect hint_shown(tab)
     == "No way home has turned up, though there may be one. Try undoing a leap."
@@ -55,13 +55,13 @@ test "a search that's too long gives up, and doesn't say that there's no way hom
 
 test "a search that gives up costs no star" {
   set_time_limit(2m)
-  tab = open_tab("/?course=moonshot&day=2027-01-26")
+  tab = open_tab("/?course=moonshot&day=2027-01-06")
   tab.set_frame_rate(4)
-  leap_to(tab, ["shale"])
+  leap_to(tab, ["sore", "rose"])
   tab.click("Hint")
   expect hint_shown(tab).starts_with("No way home has turned up")
-  tab.click("Undo")
-  leap_to(tab, ["stale", "sole", "boil", "ice", "moment"])
+  tab.click("Start over")
+  leap_to(tab, ["share", "sure", "clue", "bed", "pretty"])
   leap_home(tab)
   expect tab.texts(css(".stars")) == ["★★★"]
 }
@@ -72,7 +72,10 @@ test "a hint is held against the player exactly when it helps with a word" {
     ("2027-03-01 hop", "rule", "Try a word", true),
     ("2027-03-01 hop", "crude", "Try a word", true),
     ("2027-03-01 hop", "dude dare", "There's no way home", false),
-    ("2027-02-20 moonshot", "harp harry lards", "No way home has turned up", false),
+    ("2027-03-22 moonshot", "stock stoat", "Try a word", true),
+    ("2027-01-26 moonshot", "shale", "Try a word", true),
+    ("2027-02-20 moonshot", "harp harry lards", "There's no way home", false),
+    ("2027-01-06 moonshot", "sore rose", "No way home has turned up", false),
   )
   tab = open_tab("/?day={puzzle.replace(" ", "&course=")}")
   tab.set_frame_rate(4)

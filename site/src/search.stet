@@ -1,37 +1,125 @@
-// Looks for a way home from the middle of a trip, for hints.
-import ./bag { can_pay, minus }
+// Looks for a way home from the middle of a trip.
+import ./bag { minus }
 import ./daily { Daily }
 import ./distance { distance }
-import ./trip { Trip, letters_only_dwindle, ways_home_start_fairly, words_decide_the_trip }
+import ./stops { Stops }
+import ./trip { Trip, letters_only_dwindle, replay }
 import ./words
 
 part proofs/search
 
-pub type Way = found(List<Text>) | dead_end | unknown
+// Whether everyday words are enough. It's `unsure` if the search among them gave up.
+pub type Rarity = everyday | less_common | unsure
 
-// A search that has looked at this many words gives up, so that the page isn't held up for long.
-const patience = 750_000
+pub type Way = found(whole: Trip, rarity: Rarity) | out_of_reach | unknown
+
+// Whether this tells the truth about finishing the trip with no more than `limit` letters spent.
+pub spec fn Way.is_true(self, trip: Trip, limit: Int) -> Bool {
+  match self {
+    :found(whole, rarity) => trip.ends_within(whole, limit) and rarity.is_true(trip, whole, limit)
+    :out_of_reach => every whole: Trip { not trip.ends_within(whole, limit) }
+    :unknown => true
+  }
+}
+
+spec fn Rarity.is_true(self, trip: Trip, whole: Trip, limit: Int) -> Bool {
+  match self {
+    :everyday => trip.keeps_to(whole, words.everyday)
+    :less_common => has_no_way(trip, words.everyday, limit)
+    :unsure => true
+  }
+}
+
+spec fn has_no_way(trip: Trip, vocabulary: [Text], limit: Int) -> Bool {
+  every whole: Trip {
+    not (trip.ends_within(whole, limit) and trip.keeps_to(whole, vocabulary))
+  }
+}
+
+pub fn Way.gave_up(self) -> Bool { self is :unknown | :found(_, :unsure) }
+
+// A search gives up after this many looks at a word, which take about half a second. It counts them
+// and doesn't watch the clock, so that a position gets the same answer on any device.
+const patience = 4_000_000
+const looks_per_leap = 100
 
 type OutOfPatience {}
 
-// Returns the words that would finish the trip, which are everyday ones if that's possible.
+// Finds a way to finish the trip, with everyday words if that's possible.
 pub fn way_home(daily: Daily, trip: Trip) -> Way {
-  claim if result is :found(rest) { trip.is_finished_by(rest) }
-  claim if result is :dead_end { trip.is_stranded() }
+  claim result.is_true(trip, trip.puzzle.bag.size)
 
   // A search may give up, but not on a player who has kept to the day's own route.
   claim if trip.puzzle == daily.puzzle and trip.route().is_prefix_of(daily.route) {
-    result is :found(_)
+    result is :found(_, _)
   }
 
-  done = trip.leaps.size
   if trip.puzzle == daily.puzzle and daily.route.starts_with(trip.route()) {
-    proof follows_the_daily_route(daily, trip)
-    return :found(daily.route[done..])
+    return known_way(trip, replay(daily.puzzle, daily.route))
   }
 
-  if search(trip, words.everyday, patience / 3) is :found(route) { return :found(route) }
-  search(trip, words.all, patience)
+  way_within(trip, trip.puzzle.bag.size)
+}
+
+fn known_way(trip: Trip, whole: Trip) -> Way {
+  is_everyday = whole.leaps[trip.leaps.size..].all(leap => words.everyday.has(leap.to))
+  :found(whole, if is_everyday { :everyday } else { :unsure })
+}
+
+// Finds a way to finish with no more than `limit` letters spent, with everyday words if they'll do.
+fn way_within(trip: Trip, limit: Int, looks: Int = patience) -> Way {
+  claim result.is_true(trip, limit)
+  claim if trip.words_to_choose() <= 1 { not result.gave_up() }
+
+  var rarity = Rarity.less_common
+  plain = search(trip, words.everyday, limit, looks) catch OutOfPatience {} {
+    rarity = :unsure
+    none
+  }
+
+  if plain is some(whole) { return :found(whole, :everyday) }
+  finished = search(trip, words.all, limit, looks) catch OutOfPatience {} { return :unknown }
+  if finished is some(whole) { :found(whole, rarity) } else { :out_of_reach }
+}
+
+fn search(trip: Trip, vocabulary: [Text], limit: Int, looks: Int) -> Trip? {
+  claim if trip.words_to_choose() <= 1 { succeeds }
+  claim if succeeds and result is none { has_no_way(trip, vocabulary, limit) }
+  claim if succeeds and result is some(whole) {
+    trip.ends_within(whole, limit) and trip.keeps_to(whole, vocabulary)
+  }
+
+  var looks_left = looks
+  finish(trip, Stops(trip, vocabulary), limit, edit looks_left)
+}
+
+// Every leap is made by the trip's own rules, so a trip that's returned is one that can be played.
+fn finish(trip: Trip, stops: Stops, limit: Int, edit looks_left: Int) -> Trip? {
+  claim if trip.words_to_choose() <= 1 { succeeds }
+  claim if succeeds and result is some(whole) { trip.ends_within(whole, limit) }
+  claim if succeeds and result is none {
+    every whole: Trip {
+      not (stops.allow(trip, whole) and whole.letters_spent() <= limit)
+    }
+  }
+
+  if trip.words_to_choose() == 0 {
+    whole = if trip.is_complete() { trip } else { try trip.after(trip.puzzle.home) }
+    return if whole.letters_spent() <= limit { whole } else { none }
+  }
+
+  left = stops.narrowed(trip, limit)
+  (here, is_last_word) = (concat([trip.word()]), trip.words_to_choose() == 1)
+  for stop in if is_last_word { left.last } else { left.midway } {
+    if looks_left < 0 and not is_last_word { fail OutOfPatience {} }
+    looks_left -= 1
+    if distance(here, stop.letters) != trip.next_height() { continue }
+    looks_left -= looks_per_leap
+    further = trip.after(stop.word) else continue
+    if finish(further, left, limit, edit looks_left) is some(whole) { return whole }
+  }
+
+  none
 }
 
 // The letters of home that are no longer in the bag or underfoot. No leap can bring one back.
@@ -44,78 +132,5 @@ pub fn lost_letters(trip: Trip) -> List<u8> {
   claim if not result.is_empty() { trip.is_stranded() }
 
   proof home_is_in_reach(trip)
-  minus(trip.puzzle.home, letters_in_reach(trip))
-}
-
-fn letters_in_reach(trip: Trip) -> List<u8> {
-  claim result == trip.bag + trip.word().bytes
-
-  concat([trip.bag, trip.word()])
-}
-
-fn search(trip: Trip, vocabulary: [Text], limit: Int) -> Way {
-  claim if result is :found(rest) { trip.is_finished_by(rest) }
-  claim if result is :dead_end {
-    every whole: Trip { not ends_within(trip, whole, vocabulary) }
-  }
-
-  var looks_left = limit
-  finished = finish(trip, vocabulary, edit looks_left) catch OutOfPatience {} { return :unknown }
-  if finished is some(whole) { :found(whole.route()[trip.leaps.size..]) } else { :dead_end }
-}
-
-// Whether the trip could end as `whole`, which takes only these words until its leap home.
-spec fn ends_within(trip: Trip, whole: Trip, vocabulary: [Text]) -> Bool {
-  trip.could_end_as(whole)
-    and every at in trip.leaps.size..whole.leaps.size - 1 { vocabulary.has(whole.leaps[at].to) }
-}
-
-spec fn next_word(trip: Trip, whole: Trip) -> Text {
-  require trip.leaps.size < whole.leaps.size
-
-  whole.leaps[trip.leaps.size].to
-}
-
-// Every leap is made by the trip's own rules, so a trip that's returned is one that can be played.
-fn finish(trip: Trip, vocabulary: [Text], edit looks_left: Int) -> Trip? {
-  claim if succeeds and result is some(whole) { trip.could_end_as(whole) }
-  claim if succeeds and result is none {
-    every whole: Trip { not ends_within(trip, whole, vocabulary) }
-  }
-
-  if trip.is_complete() { return trip }
-  if not lost_letters(trip).is_empty() { return none }
-  proof ways_home_start_fairly(trip)
-  if trip.is_last_leap() { return trip.after(trip.puzzle.home) }
-
-  looks_left -= vocabulary.size
-  if looks_left < 0 { fail OutOfPatience {} }
-
-  // The letters in reach only ever dwindle, so later leaps need only look at these words.
-  letters = letters_in_reach(trip)
-  in_reach = vocabulary.filter(word => can_pay(letters, word))
-  proof ways_home_stay_in_reach(trip, vocabulary, in_reach)
-  for tried, word in in_reach {
-    invariant every whole: Trip {
-      not (ends_within(trip, whole, in_reach) and in_reach[..tried].has(next_word(trip, whole)))
-    }
-
-    if not is_worth_trying(trip, word) { continue }
-    further = trip.after(word) else continue
-    if finish(further, in_reach, edit looks_left) is some(whole) { return whole }
-  }
-
-  none
-}
-
-// These tests are much quicker than a leap, and rule out most words.
-fn is_worth_trying(trip: Trip, word: Str) -> Bool {
-  proved require trip.next_height() < trip.puzzle.leap_count
-  claim every whole: Trip {
-    if trip.could_end_as(whole) and next_word(trip, whole) == word { result }
-  }
-
-  (height, last_height) = (trip.next_height(), trip.puzzle.leap_count)
-  distance(trip.word(), word) == height
-    and (height + 1 < last_height or distance(word, trip.puzzle.home) == last_height)
+  minus(trip.puzzle.home, trip.letters_in_reach())
 }

@@ -1,5 +1,6 @@
 import random
 import time { Date }
+import ./bag { can_pay }
 import ./daily { Course }
 import ./trip { Puzzle, replay }
 
@@ -13,7 +14,7 @@ fn wandered(puzzle: Puzzle, leaps: Int, seed: Int) -> Trip {
   for _ in 0..leaps {
     near = words.all.filter(
       word => distance(trip.word(), word) == trip.next_height()
-        and can_pay(letters_in_reach(trip), word)
+        and can_pay(trip.letters_in_reach(), word)
     )
     trip = rng.choice(near.filter_map(word => trip.after(word))) else break
   }
@@ -36,7 +37,8 @@ test "a way home can be played, and the search doesn't give up on a real puzzle"
     trip = wandered(made.puzzle, leaps, day)
     way = way_home(made, trip)
     expect way is not :unknown
-    if way is :found(rest) {
+    if way is :found(whole, _) {
+      rest = whole.route()[trip.leaps.size..]
       expect replay(made.puzzle, trip.route() + rest).is_complete()
     }
   }
@@ -48,7 +50,7 @@ test "a dead end is one that a plain search can't get out of either" {
   for day in 1..=28 {
     trip = wandered(daily_on(day, :hop).puzzle, 2, day)
     vocabulary = words.everyday.filter(word => word.size <= 4)
-    is_dead_end = search(trip, vocabulary, patience) is :dead_end
+    is_dead_end = search(trip, vocabulary, trip.puzzle.bag.size, patience) is none
     expect is_dead_end == not can_finish(trip, vocabulary)
     if is_dead_end { dead_ends += 1 }
   }
@@ -71,7 +73,7 @@ test "on every course, a hint for the last word agrees with trying the whole lis
       if trip.leaps.size < near_the_end { continue }
       has_way = words.all.any(word => trip.after(word)?.after(made.puzzle.home) is not none)
       way = way_home(made, trip)
-      expect if has_way { way is :found(_) } else { way is :dead_end }
+      expect if has_way { way is :found(_, _) } else { way is :out_of_reach }
       if has_way { ways += 1 } else { dead_ends += 1 }
     }
   }
@@ -80,7 +82,30 @@ test "on every course, a hint for the last word agrees with trying the whole lis
 }
 
 test "a search that runs out of patience doesn't call it a dead end" {
-  expect search(Trip(daily_on(1, :hop).puzzle), words.all, 100) is :unknown
+  expect way_within(Trip(daily_on(1, :hop).puzzle), 99, looks: 100) is :unknown
+}
+
+// The fewest letters that any way home spends, found with none of the real search's shortcuts.
+fn least_spent(trip: Trip, vocabulary: [Text]) -> Int? {
+  if trip.is_complete() { return trip.letters_spent() }
+  choices = if trip.is_last_leap() { [trip.puzzle.home] } else { vocabulary }
+  choices.filter_map(word => least_spent(try trip.after(word), vocabulary)).min()
+}
+
+test "a search finds a way that costs just its limit, and none if the limit is one less" {
+  set_time_limit(2m)
+  course = each(Course.hop, Course.vault, Course.moonshot)
+  var ways = 0
+  for day in 1..=12 {
+    trip = wandered(daily_on(day, course).puzzle, course.leap_count - 3, day)
+    vocabulary = words.everyday.filter(word => can_pay(trip.letters_in_reach(), word))
+    least = least_spent(trip, vocabulary) else continue
+    expect search(trip, vocabulary, least, patience)?.letters_spent() == least
+    expect search(trip, vocabulary, least - 1, patience) is none
+    ways += 1
+  }
+
+  expect ways > 3
 }
 
 test "a letter of home is lost once it's neither in the bag nor underfoot" {

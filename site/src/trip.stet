@@ -66,8 +66,18 @@ pub fn Trip.is_last_leap(self) -> Bool { @next_height() == @puzzle.leap_count }
 
 pub fn Trip.is_complete(self) -> Bool { @leaps.size == @puzzle.leap_count }
 
+// The last leap can only go home, so its word isn't one of these.
+pub fn Trip.words_to_choose(self) -> Int { max(@puzzle.leap_count - @next_height(), 0) }
+
 // The words that the jumper has landed on.
 pub fn Trip.route(self) -> List<Text> { @leaps.map(leap => leap.to) }
+
+// Every word that's still to come has to be made of these.
+pub fn Trip.letters_in_reach(self) -> List<u8> {
+  claim result == @bag + @word().bytes
+
+  concat([@bag, @word()])
+}
 
 pub fn Trip.letters_spent(self) -> Int {
   claim result == @leaps.sum(leap => bill_for(leap.script).size)
@@ -160,6 +170,16 @@ pub spec fn Trip.leads_to(self, later: Trip) -> Bool {
 // Whether `whole` is one of the ways in which this trip could be finished.
 pub spec fn Trip.could_end_as(self, whole: Trip) -> Bool {
   @leads_to(whole) and whole.is_complete()
+}
+
+// Whether the trip could be finished as `whole`, with no more than this many letters spent in all.
+pub spec fn Trip.ends_within(self, whole: Trip, limit: Int) -> Bool {
+  @could_end_as(whole) and whole.letters_spent() <= limit
+}
+
+// Whether `whole` takes only these words from here until its leap home.
+pub spec fn Trip.keeps_to(self, whole: Trip, vocabulary: [Text]) -> Bool {
+  every at in @leaps.size..whole.leaps.size - 1 { vocabulary.has(whole.leaps[at].to) }
 }
 
 // Whether leaping to each of these words in turn would get the jumper home.
