@@ -57,6 +57,13 @@ pub fn Daily.par(self) -> Int {
   replay(@puzzle, @route).letters_spent()
 }
 
+// Whether the trip has kept to the route that set par.
+pub fn Daily.is_followed_by(self, trip: Trip) -> Bool {
+  claim result == (trip.puzzle == @puzzle and trip.route().is_prefix_of(@route))
+
+  trip.puzzle == @puzzle and @route.starts_with(trip.route())
+}
+
 fn checked(puzzle: Puzzle, route: [Text]) -> Daily? {
   if route.size != puzzle.leap_count { return none }
   if replay(puzzle, route).is_complete() { Daily { puzzle, route } } else { none }

@@ -1,7 +1,14 @@
 // A test's clock starts on 1 March 2027. That day's Hop starts from RUDE, its bag has
 // A B C D E G I L L M O R S U, and its par of 7 is set by RULE, ABLE, BEG, RUDE.
+import random
 import test_tabs { BrowserTab, css, wait }
+import time { Date }
+import ./bag { can_pay }
+import ./daily { Course, Daily }
 import ./disk { Disk }
+import ./distance { distance }
+import ./trip { Puzzle, Trip }
+import ./words
 
 // No tab hears of a change to this disk, just as a frozen tab wouldn't.
 pub data QuietDisk { files: Map<Text, Text> = Map(), can_read: Bool = true, can_write: Bool = true }
@@ -22,8 +29,8 @@ pub QuietDisk is Disk {
 pub const offer_to_restore = "Undo will bring your trip back."
 
 // Leaps to each word, and waits for the jumper to land.
-pub fn leap_to(tab: BrowserTab, words: [Str]) {
-  for word in words {
+pub fn leap_to(tab: BrowserTab, route: [Str]) {
+  for word in route {
     tab.type("Your word", word)
     tab.click("Leap")
     wait(3s)
@@ -44,4 +51,22 @@ pub fn logged(tab: BrowserTab) -> List<Text> { tab.texts(css(".made b")) }
 // The best stars of the course that's open.
 pub fn stars(tab: BrowserTab) -> Int {
   tab.texts(css("[role=tab][aria-selected=true] .stars")).join("").replace("☆", "").char_count()
+}
+
+pub fn daily_on(day: Int, course: Course) -> Daily {
+  daily.daily(Date.of(2027, 3, day) else panic("March has no such day"), course)
+}
+
+// A trip of random leaps, which is shorter than asked if it gets stuck.
+pub fn wandered(puzzle: Puzzle, leaps: Int, seed: Int) -> Trip {
+  var rng = random.new(seed), trip = Trip(puzzle)
+  for _ in 0..leaps {
+    near = words.all.filter(
+      word => distance(trip.word(), word) == trip.next_height()
+        and can_pay(trip.letters_in_reach(), word)
+    )
+    trip = rng.choice(near.filter_map(word => trip.after(word))) else break
+  }
+
+  trip
 }

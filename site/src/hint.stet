@@ -1,6 +1,6 @@
 // Hints, which spell out a good next word one letter at a time.
 import ./daily { Daily }
-import ./search { way_home }
+import ./prospect { prospect }
 import ./trip { Trip }
 import ./wording { capitals }
 
@@ -20,10 +20,32 @@ pub fn first_hint(daily: Daily, trip: Trip) -> Hint {
     trip.is_complete() or result is :spelling(_, 1)
   }
 
-  match way_home(daily, trip) {
-    :found(whole, _) if not trip.is_complete() => :spelling(whole.leaps[trip.leaps.size].to, 1)
-    :found(_, _) | :unknown => :unknown
-    :out_of_reach => :dead_end
+  // It agrees with the lookout, and gives the next word of whatever way that has found.
+  spec seen = prospect(daily, trip)
+  claim (result is :dead_end) == (seen is :dead_end)
+  claim if seen.way() is some(whole) and not trip.is_complete() {
+    result == :spelling(whole.leaps[trip.leaps.size].to, 1)
+  }
+
+  found = prospect(daily, trip)
+  if found is :dead_end { return :dead_end }
+  if found.way()?.leaps.get(trip.leaps.size) is some(next) {
+    :spelling(next.to, 1)
+  } else {
+    :unknown
+  }
+}
+
+// Following the hints from where par is said to be in reach always finishes within par, since
+// that's said again after each of them.
+pub proof fn hints_keep_par(daily: Daily, trip: Trip) {
+  require prospect(daily, trip) is :par(_, _)
+  claim if trip.is_complete() {
+    trip.letters_spent() <= daily.par()
+  } else {
+    first_hint(daily, trip) is :spelling(word, _)
+      and trip.after(word) is some(further)
+      and prospect(daily, further) is :par(_, _)
   }
 }
 

@@ -104,3 +104,13 @@ test "a tab that's behind catches up, and doesn't report a dead end that the fro
   tab.click("Hint")
   expect logged(tab) == ["RUDE → RULE"] and hint_shown(tab) == ""
 }
+
+test "a hint keeps par in reach, with a less common word if it takes one" {
+  (route, word) = each(("ride dime", "DOES"), ("rule sure", "URGED"))
+  tab = open_tab("/")
+  leap_to(tab, route.words().list())
+  expect hinted_word(tab) == word
+  leap_to(tab, [word])
+  leap_home(tab)
+  expect tab.is_visible("7 letters spent, and par is 7") and stars(tab) == 2
+}

@@ -1,9 +1,8 @@
 // Looks for a way home from the middle of a trip.
 import ./bag { minus }
-import ./daily { Daily }
 import ./distance { distance }
 import ./stops { Stops }
-import ./trip { Trip, letters_only_dwindle, replay }
+import ./trip { Trip, letters_only_dwindle }
 import ./words
 
 part proofs/search
@@ -40,34 +39,13 @@ pub fn Way.gave_up(self) -> Bool { self is :unknown | :found(_, :unsure) }
 
 // A search gives up after this many looks at a word, which take about half a second. It counts them
 // and doesn't watch the clock, so that a position gets the same answer on any device.
-const patience = 4_000_000
+pub const patience = 4_000_000
 const looks_per_leap = 100
 
 type OutOfPatience {}
 
-// Finds a way to finish the trip, with everyday words if that's possible.
-pub fn way_home(daily: Daily, trip: Trip) -> Way {
-  claim result.is_true(trip, trip.puzzle.bag.size)
-
-  // A search may give up, but not on a player who has kept to the day's own route.
-  claim if trip.puzzle == daily.puzzle and trip.route().is_prefix_of(daily.route) {
-    result is :found(_, _)
-  }
-
-  if trip.puzzle == daily.puzzle and daily.route.starts_with(trip.route()) {
-    return known_way(trip, replay(daily.puzzle, daily.route))
-  }
-
-  way_within(trip, trip.puzzle.bag.size)
-}
-
-fn known_way(trip: Trip, whole: Trip) -> Way {
-  is_everyday = whole.leaps[trip.leaps.size..].all(leap => words.everyday.has(leap.to))
-  :found(whole, if is_everyday { :everyday } else { :unsure })
-}
-
 // Finds a way to finish with no more than `limit` letters spent, with everyday words if they'll do.
-fn way_within(trip: Trip, limit: Int, looks: Int = patience) -> Way {
+pub fn way_within(trip: Trip, limit: Int, looks: Int) -> Way {
   claim result.is_true(trip, limit)
   claim if trip.words_to_choose() <= 1 { not result.gave_up() }
 

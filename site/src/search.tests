@@ -1,26 +1,7 @@
-import random
-import time { Date }
 import ./bag { can_pay }
 import ./daily { Course }
+import ./helpers { daily_on, wandered }
 import ./trip { Puzzle, replay }
-
-fn daily_on(day: Int, course: Course) -> Daily {
-  daily.daily(Date.of(2027, 3, day) else panic("March has no such day"), course)
-}
-
-// A trip of random leaps, which is shorter than asked if it gets stuck.
-fn wandered(puzzle: Puzzle, leaps: Int, seed: Int) -> Trip {
-  var rng = random.new(seed), trip = Trip(puzzle)
-  for _ in 0..leaps {
-    near = words.all.filter(
-      word => distance(trip.word(), word) == trip.next_height()
-        and can_pay(trip.letters_in_reach(), word)
-    )
-    trip = rng.choice(near.filter_map(word => trip.after(word))) else break
-  }
-
-  trip
-}
 
 // Tries every word at every turn, with none of the real search's shortcuts.
 fn can_finish(trip: Trip, vocabulary: [Text]) -> Bool {
@@ -35,7 +16,7 @@ test "a way home can be played, and the search doesn't give up on a real puzzle"
   for day in 1..=6 {
     made = daily_on(day, course)
     trip = wandered(made.puzzle, leaps, day)
-    way = way_home(made, trip)
+    way = way_within(trip, made.puzzle.bag.size, patience)
     expect way is not :unknown
     if way is :found(whole, _) {
       rest = whole.route()[trip.leaps.size..]
@@ -72,7 +53,7 @@ test "on every course, a hint for the last word agrees with trying the whole lis
     ] {
       if trip.leaps.size < near_the_end { continue }
       has_way = words.all.any(word => trip.after(word)?.after(made.puzzle.home) is not none)
-      way = way_home(made, trip)
+      way = way_within(trip, made.puzzle.bag.size, patience)
       expect if has_way { way is :found(_, _) } else { way is :out_of_reach }
       if has_way { ways += 1 } else { dead_ends += 1 }
     }
@@ -82,7 +63,7 @@ test "on every course, a hint for the last word agrees with trying the whole lis
 }
 
 test "a search that runs out of patience doesn't call it a dead end" {
-  expect way_within(Trip(daily_on(1, :hop).puzzle), 99, looks: 100) is :unknown
+  expect way_within(Trip(daily_on(1, :hop).puzzle), 99, 100) is :unknown
 }
 
 // The fewest letters that any way home spends, found with none of the real search's shortcuts.

@@ -162,6 +162,15 @@ pub fn replay(puzzle: Puzzle, route: [Text]) -> Trip {
   trip
 }
 
+// The trip as it was after this many leaps.
+pub fn Trip.cut_to(self, count: Int) -> Trip {
+  require 0 <= count <= @leaps.size
+  claim result.puzzle == @puzzle and result.leaps == @leaps[..count]
+
+  proof replays_unchanged(self, count)
+  replay(@puzzle, @route()[..count])
+}
+
 // Whether `later` is this trip, with any number of leaps added.
 pub spec fn Trip.leads_to(self, later: Trip) -> Bool {
   later.puzzle == @puzzle and @leaps.is_prefix_of(later.leaps)
