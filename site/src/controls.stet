@@ -4,12 +4,15 @@ import ./flight
 import ./forecast
 import ./game
 import ./keys { Keys }
+import ./lookout
+import ./lookout_view { LookoutReport }
 import ./script_view { ScriptView }
 import ./wording { capitals, edit_count }
 
 pub view Controls() {
   <section class="controls" aria-label="Your next leap">
     <Prompt/>
+    if lookout.is_on { <LookoutReport/> }
     <WordForm/>
     <Verdict/>
     <Keys/>

@@ -46,6 +46,12 @@ pub fn verdict(tab: BrowserTab) -> Text { tab.texts(css("#verdict")).join("") }
 
 pub fn prompt(tab: BrowserTab) -> Text { tab.texts(css(".controls h2")).join("") }
 
+// What the lookout says, once it has had a moment to look.
+pub fn reported(tab: BrowserTab) -> Text {
+  wait(100ms)
+  tab.texts(css(".lookout [role=status] p")).join(" ").trim()
+}
+
 pub fn logged(tab: BrowserTab) -> List<Text> { tab.texts(css(".made b")) }
 
 // The best stars of the course that's open.

@@ -17,8 +17,8 @@ h1 span + span { top: -0.32em; color: var(--primary-text); }
 @media (max-width: 54rem) {
   header { gap: 0.25rem 0; margin-bottom: 0.6rem; }
   h1 { flex: 1; font-size: 1.05rem; }
-  .courses { flex: 1 1 70%; order: 1; }
+  .courses { flex: 1 1 60%; order: 1; }
   .tools { order: 2; margin-left: 0.25rem; }
-  .courses :global([role="tab"]) { min-width: 0; padding-inline: 0.2rem; font-size: 0.85rem; }
+  .courses :global([role="tab"]) { flex: auto; min-width: 0; padding-inline: 0.2rem; font-size: 0.85rem; }
   .day { min-width: 0; font-size: 0.85rem; }
 }

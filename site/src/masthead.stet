@@ -6,6 +6,7 @@ import ./choice
 import ./daily { Course }
 import ./game
 import ./help { HelpButton }
+import ./lookout_view { LookoutSwitch }
 import ./score { star_row }
 import ./sound
 
@@ -34,6 +35,7 @@ pub view Masthead() {
     </Tabs>
     <DayPicker/>
     <div class="tools">
+      <LookoutSwitch/>
       <button
         class="ghost icon"
         aria-label="Sound"
