@@ -7,7 +7,7 @@ import ./daily { Course, daily }
 import ./flight
 import ./forecast { forecast }
 import ./hint { Hint, first_hint }
-import ./progress { Attempt, Discarded }
+import ./progress { Attempt, Discarded, Rewind }
 import ./saves
 import ./score { Score, StarCount }
 import ./trip { Trip, replay }
@@ -115,7 +115,7 @@ action make(move: Move, pressed_in: Int) {
     :hint if @can_hint => await give_hint()
     :undo if @can_restore and @discarded is some(discarded) => await restore(discarded)
     :undo if made > 0 and not @trip.is_complete() => await take_back()
-    :start_over if made > 0 => await discard()
+    :start_over if made > 0 => await rewind_to(0)
     else => {}
   }
 }
@@ -131,7 +131,7 @@ fn take_leap() {
   is_shown = await save_move(latest => {
     score = Score { spent: further.letters_spent(), par, had_hint: latest.had_hint }
     stars = if further.is_complete() { score.stars() } else { 0 }
-    Attempt { ..latest, route: further.route(), best_stars: stars, restart: none }
+    Attempt { ..latest, route: further.route(), best_stars: stars, rewind: none }
   })
 
   if is_shown { flight.play(further.leaps.size, further.is_complete()) }
@@ -148,14 +148,15 @@ fn give_hint() {
 fn take_back() {
   flight.cut_short()
   route: List<Text> = @trip.route()[..@trip.leaps.size - 1]
-  _ = await save_move(latest => Attempt { ..latest, route })
+  _ = await save_move(latest => Attempt { ..latest, route, rewind: none })
 }
 
-fn discard() {
+fn rewind_to(leaps_kept: Int) {
   flight.cut_short()
-  restart = page.uuid()
-  @discarded = Discarded { restart, route: @trip.route() }
-  _ = await save_move(latest => Attempt { ..latest, route: [], restart })
+  rewind = Rewind { name: page.uuid(), leaps_kept }
+  route: List<Text> = @trip.route()[..leaps_kept]
+  @discarded = Discarded { rewind, route: @trip.route() }
+  _ = await save_move(latest => Attempt { ..latest, route, rewind })
 }
 
 fn restore(discarded: Discarded) { _ = await save_move(latest => latest.restored(discarded)) }

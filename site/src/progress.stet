@@ -5,16 +5,26 @@ import time { Date }
 import ./daily { Course }
 import ./score { StarCount }
 
-// `restart` names the Start over that emptied the route. A leap has to clear it, so any tab can
-// tell that there's been one, even if it was then undone.
+// Names a Start over or a Back to par, and says how many leaps it left.
+pub data Rewind { name: Text, leaps_kept: Int }
+
+pub Rewind is Json
+
+// `rewind` is there if that was the trip's latest change. Any other move has to clear it, so any
+// tab can tell that there's been one, even if it was then undone.
 pub data Attempt {
   route: List<Text> = [],
   had_hint: Bool = false,
   best_stars: StarCount = 0,
-  restart: Text? = none,
-} where restart is none or route.is_empty()
+  rewind: Rewind? = none,
+} where rewind is none or rewind?.leaps_kept == route.size
 
-pub Attempt is Json { is_saved = true }
+// The build before this would take a `restart` beside any leaps for damage, so that name is
+// retired.
+pub Attempt is Json {
+  is_saved = true
+  removed = ["restart"]
+}
 
 // This trip, with the best stars of the two, and a hint if either had one.
 pub fn Attempt.with_earnings_of(self, other: Attempt) -> Attempt {
@@ -25,21 +35,22 @@ pub fn Attempt.with_earnings_of(self, other: Attempt) -> Attempt {
   }
 }
 
-// The trip that a Start over took away.
-pub data Discarded { restart: Text, route: List<Text> }
+// The trip that a rewind took leaps from.
+pub data Discarded { rewind: Rewind, route: List<Text> }
 
 // Brings back a discarded trip, or returns none if the frog has moved since.
 pub fn Attempt.restored(self, discarded: Discarded) -> Attempt? {
-  claim (result is not none) == (@restart == discarded.restart)
+  claim (result is not none)
+    == (@rewind == discarded.rewind and @route.is_prefix_of(discarded.route))
   claim if result is some(back) {
     back.route == discarded.route and back.had_hint == @had_hint and back.best_stars == @best_stars
   }
 
   // It never takes the place of any leaps.
-  claim result is none or @route.is_empty()
+  claim if result is some(back) { @route.is_prefix_of(back.route) }
 
-  if @restart != discarded.restart { return none }
-  Attempt { ..self, route: discarded.route, restart: none }
+  if @rewind != discarded.rewind or not discarded.route.starts_with(@route) { return none }
+  Attempt { ..self, route: discarded.route, rewind: none }
 }
 
 // Other files can't write the attempts, so they can take away what was earned only by replacing the
@@ -121,7 +132,7 @@ pub fn Progress.record(
 
   claim if result {
     @attempt(date, course).route == attempt.route
-      and @attempt(date, course).restart == attempt.restart
+      and @attempt(date, course).rewind == attempt.rewind
       and @attempt(date, course).best_stars == max(earlier.best_stars, attempt.best_stars)
       and @attempt(date, course).had_hint == (earlier.had_hint or attempt.had_hint)
   }
@@ -140,20 +151,20 @@ pub fn Progress.take_in(edit self, date: Date, course: Course, known: Attempt, f
   spec earlier = (old self).attempt(date, course)
 
   // Another tab's move is shown. If there's been none, moves that couldn't be saved stay.
-  spec newest = if found.route == known.route and found.restart == known.restart {
+  spec newest = if found.route == known.route and found.rewind == known.rewind {
     earlier
   } else {
     found
   }
 
   claim @attempt(date, course).route == newest.route
-  claim @attempt(date, course).restart == newest.restart
+  claim @attempt(date, course).rewind == newest.rewind
   claim @attempt(date, course).best_stars == max(earlier.best_stars, found.best_stars)
   claim @attempt(date, course).had_hint == (earlier.had_hint or found.had_hint)
   claim leaves_others_alone(old self, self, date, course)
 
   own = @attempt(date, course)
-  has_moved = found.route != known.route or found.restart != known.restart
+  has_moved = found.route != known.route or found.rewind != known.rewind
   @attempts[label(date, course)] = if has_moved {
     found.with_earnings_of(own)
   } else {

@@ -164,3 +164,16 @@ test "an earlier build's trips show even if files are refused"
   tab = open_with(two_days)
   expect logged(tab).size == 4 and stars(tab) == 3 and tab.is_visible(cannot_save)
 }
+
+test "a save that the last build marked as started over still opens, with its hint and stars" {
+  tab = open_tab("/")
+  tab.store_file(
+    "progress/2027-03-01 hop",
+    `{"route":[],"had_hint":true,"best_stars":1,"restart":"a1"}`,
+  )
+  tab.reload()
+  expect tab.is_visible("Leap 1 of 4") and stars(tab) == 1
+  leap_to(tab, ["rule", "able", "beg"])
+  leap_home(tab)
+  expect tab.is_visible("With a hint")
+}
