@@ -7,7 +7,9 @@ import ./daily { Course, daily }
 import ./flight
 import ./forecast { forecast }
 import ./hint { Hint, first_hint }
+import ./lookout
 import ./progress { Attempt, Discarded, Rewind }
+import ./prospect { leaps_to_keep }
 import ./saves
 import ./score { Score, StarCount }
 import ./trip { Trip, replay }
@@ -60,7 +62,14 @@ pub live current_hint: Hint? = if @latest_hint is some((asked_at, given)) and as
 
 pub live can_hint = @is_choosing and (@current_hint is none or @current_hint?.fuller() is not none)
 
-// What this tab's latest Start over or Play again took away.
+// A result is known to be over par without waiting for the lookout.
+pub live can_go_back_to_par = if @trip.is_complete() {
+  lookout.is_on and not @current_score.is_within_par()
+} else {
+  lookout.current?.leaps_kept is not none
+}
+
+// What this tab's latest Start over, Play again or Back to par took away.
 var discarded: Discarded? = none
 pub live can_restore = @discarded is some(discarded) and @attempt.restored(discarded) is not none
 
@@ -89,7 +98,7 @@ pub fn type_letter(letter: u8) {
 
 pub fn erase_letter() { set_draft(@draft.first_bytes(max(@draft.size - 1, 0))) }
 
-type Move = leap | hint | undo | start_over
+type Move = leap | hint | undo | start_over | back_to_par
 
 // This goes up when the player is shown another trip than the one that they were playing.
 var scene = 0
@@ -101,6 +110,8 @@ pub fn ask_for_hint() { make(:hint, @scene) }
 pub fn undo() { make(:undo, @scene) }
 
 pub fn start_over() { make(:start_over, @scene) }
+
+pub fn go_back_to_par() { make(:back_to_par, @scene) }
 
 // A move shows once it's been saved, which takes a moment. One that's pressed meanwhile waits its
 // turn, and may no longer apply by then.
@@ -116,6 +127,7 @@ action make(move: Move, pressed_in: Int) {
     :undo if @can_restore and @discarded is some(discarded) => await restore(discarded)
     :undo if made > 0 and not @trip.is_complete() => await take_back()
     :start_over if made > 0 => await rewind_to(0)
+    :back_to_par if @can_go_back_to_par => await rewind_to_par()
     else => {}
   }
 }
@@ -149,6 +161,11 @@ fn take_back() {
   flight.cut_short()
   route: List<Text> = @trip.route()[..@trip.leaps.size - 1]
   _ = await save_move(latest => Attempt { ..latest, route, rewind: none })
+}
+
+fn rewind_to_par() {
+  kept = lookout.current?.leaps_kept else leaps_to_keep(@puzzle_of_day, @trip)
+  await rewind_to(kept else panic("par is always in reach at the start"))
 }
 
 fn rewind_to(leaps_kept: Int) {

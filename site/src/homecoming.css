@@ -9,7 +9,8 @@ h2 { margin: 0; font-size: 2.1rem; font-weight: 800; text-align: center; outline
 .earned .star :global(svg) { fill: #ffcf33; stroke: #d69a12; }
 
 .choices { display: grid; grid-template-columns: 1fr 1fr; gap: 0.5rem; }
-.choices button:not(.primary) { height: 2.6rem; background: var(--card); border: 1px solid var(--border); }
+.choices :global(button:not(.primary)) { height: 2.6rem; background: var(--card); border: 1px solid var(--border); }
+.choices .back { grid-column: 1 / -1; }
 .choices .primary { grid-column: 1 / -1; height: 3.25rem; font-size: 1.1rem; font-weight: 700; }
 
 details { font-size: 0.9rem; }

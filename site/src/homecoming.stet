@@ -6,6 +6,7 @@ import ./choice
 import ./daily { Course }
 import ./flight
 import ./game
+import ./lookout_view { BackToPar }
 import ./score { share_text }
 import ./wording { capitals }
 
@@ -34,6 +35,7 @@ view Result() {
     <OnwardButton/>
     <button on.click={copy_result()}><Icon name={icons.share_2}/>"Copy result"</button>
     <button on.click={game.start_over()}><Icon name={icons.rotate_ccw}/>"Play again"</button>
+    if game.can_go_back_to_par { <BackToPar class="back"/> }
   </div>
   <details>
     <summary>"See the route that set par"</summary>

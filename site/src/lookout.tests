@@ -1,5 +1,6 @@
 import test_tabs { BrowserTab, css, open_tab, wait }
-import ./helpers { leap_home, leap_to, logged, reported, stars }
+import ./disk { Disk }
+import ./helpers { QuietDisk, leap_home, leap_to, logged, offer_to_restore, reported, stars }
 
 with test_tabs
 
@@ -106,4 +107,160 @@ test "hints, stars and the copied result are the same whether it's on or off" {
   leap_home(tab)
   tab.click("Copy result")
   expect (tab.copied() else "").lines().get(5) == "★★☆ 7 letters, par 7"
+}
+
+fn gone_back_from(route: [Str]) -> BrowserTab {
+  tab = open_tab("/")
+  tab.set_frame_rate(4)
+  leap_to(tab, route)
+  tab.click("Back to par")
+  tab
+}
+
+test "Back to par is offered just where par is known to be lost, while the lookout is on" {
+  set_time_limit(2m)
+  tab = open_tab("/")
+  tab.set_frame_rate(4)
+  (route, offers) = each(("rule able beg", [0, 0, 0, 0]), ("rule bull bag", [0, 1, 1, 1]))
+  for i, offered in offers {
+    if route.words().list().get(i) is some(word) { leap_to(tab, [word]) } else { leap_home(tab) }
+    expect tab.count(css("button", text: "Back to par")) == offered
+    tab.click("Lookout")
+    expect tab.count(css("button", text: "Back to par")) == 0
+    tab.click("Lookout")
+  }
+}
+
+test "Back to par from a result keeps its stars, can be undone, and is saved" {
+  tab = open_tab("/")
+  leap_to(tab, ["rule", "bull", "bag"])
+  leap_home(tab)
+  expect tab.is_visible("9 letters spent, and par is 7") and stars(tab) == 2
+  tab.click("Back to par")
+  expect logged(tab) == ["RUDE → RULE"] and tab.is_visible("Spent 1 · Par 7") and stars(tab) == 2
+  expect tab.is_visible(offer_to_restore) and reported(tab) == at_par
+  tab.click("Undo")
+  expect logged(tab).size == 4 and tab.is_visible("9 letters spent, and par is 7")
+
+  // The lookout is still looking when this is pressed.
+  tab.click("Back to par")
+  tab.reload()
+  expect logged(tab) == ["RUDE → RULE"] and not tab.is_visible(offer_to_restore)
+  tab.click("Undo")
+  expect logged(tab).is_empty()
+}
+
+test "a dead end, its hint and Back to par cost no star" {
+  set_time_limit(2m)
+  tab = open_tab("/?course=moonshot")
+  tab.set_frame_rate(4)
+  leap_to(tab, ["sound", "son"])
+  expect reported(tab) == at_par
+  for word in ["mind", "model"] {
+    leap_to(tab, [word])
+    expect reported(tab).starts_with("Dead end! There's no way home.")
+  }
+
+  tab.click("Hint")
+  expect tab.is_visible("There's no way home from here. Undo a leap.")
+  tab.click("Back to par")
+  expect logged(tab) == ["MOUND → SOUND", "SOUND → SON"] and tab.is_visible("Spent 1 · Par 14")
+  leap_to(tab, ["snap", "aid", "needle"])
+  leap_home(tab)
+  expect tab.is_visible("14 letters spent, and par is 14") and stars(tab) == 3
+}
+
+test "Back to par stops where par needs a less common word" {
+  tab = open_tab("/?course=moonshot")
+  tab.set_frame_rate(4)
+  leap_to(tab, ["sound", "son", "mole", "match"])
+  tab.click("Back to par")
+  expect logged(tab).last() == "SON → MOLE"
+  expect reported(tab) == "Par is in reach. A less common word is needed."
+}
+
+test "a hint or the switch doesn't end the chance to undo Back to par" {
+  tab = gone_back_from(["rule", "bull", "bag"])
+  tab.click("Hint")
+  tab.click("Lookout")
+  open_tab("/").click("Hint")
+  expect tab.is_visible(offer_to_restore)
+  tab.click("Undo")
+  expect logged(tab).size == 3 and not tab.is_visible(offer_to_restore)
+  tab.click("Undo")
+  expect logged(tab).size == 2
+}
+
+test "the chance to undo Back to par ends at a leap, or on opening another puzzle" {
+  tab = gone_back_from(["rule", "bull", "bag"])
+  if each(true, false) {
+    leap_to(tab, ["able"])
+    tab.click("Undo")
+  } else {
+    for label in ["The day before", "The day after"] { tab.click(label) }
+  }
+
+  expect logged(tab) == ["RUDE → RULE"] and not tab.is_visible(offer_to_restore)
+  tab.click("Undo")
+  expect logged(tab).is_empty()
+}
+
+test "Undo of Back to par in a tab that missed any change catches up, and saves nothing"
+    with Disk = QuietDisk {} {
+  set_time_limit(2m)
+  tab = gone_back_from(["rule", "bull"])
+  other = open_tab("/")
+  (steps, log) = each(
+    ("able", "RUDE → RULE, RULE → ABLE"),
+    ("able,Undo", "RUDE → RULE"),
+    ("Undo", ""),
+    ("Undo,rule", "RUDE → RULE"),
+    ("Start over,Undo", "RUDE → RULE"),
+    ("bull,Back to par", "RUDE → RULE"),
+  )
+  for step in steps.split(',') {
+    if step[0] is 'a'..='z' { leap_to(other, [step]) } else { other.click(step) }
+  }
+
+  saved = copy Disk.files
+  tab.click("Undo")
+  expect logged(tab).join(", ") == log and reported(tab) == truth_for(tab)
+  expect tab.is_visible("This trip had changed in another tab. Here's how it stands now.")
+  expect Disk.files == saved and not tab.is_visible(offer_to_restore)
+}
+
+test "Back to par in a tab that's behind takes back none of the leaps that it missed"
+    with Disk = QuietDisk {} {
+  tab = open_tab("/")
+  leap_to(tab, ["rule", "bull"])
+  newer = `{"route":["rule","able"]}`
+  Disk.files["2027-03-01 hop"] = newer
+  tab.click("Back to par")
+  expect reported(tab) == on_able and Disk.files.get("2027-03-01 hop") == newer
+  expect not tab.is_visible(offer_to_restore)
+}
+
+test "Back to par and its Undo work even if nothing can be saved"
+    with Disk = QuietDisk { can_write: false } {
+  tab = gone_back_from(["rule", "bull", "bag"])
+  expect logged(tab).size == 1
+  tab.click("Undo")
+  expect logged(tab).size == 3
+}
+
+test "the longest reports are in view with the word field, and don't move it when they come" {
+  set_time_limit(2m)
+  tab = open_tab("/?course=moonshot")
+  tab.resize(each(360, 900), 640)
+  tab.set_frame_rate(4)
+  leap_to(tab, ["sound", "son"])
+  for (third, fourth) in [("mole", "match"), ("mind", "model")] {
+    leap_to(tab, [third, fourth])
+    (box, field) = (tab.bounding_box(css(".lookout")), tab.bounding_box("Your word"))
+    expect 0.0 <= box.y and box.y + box.height <= field.y and field.y + field.height <= 640.0
+    expect not tab.overflows_horizontally(css("html"))
+    tab.click("Undo")
+    expect tab.bounding_box(css(".lookout")).height == box.height
+    tab.click("Undo")
+  }
 }

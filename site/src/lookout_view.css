@@ -1,18 +1,26 @@
 /* It has room for the longest report, so that the word field and the keys stay put when one comes. */
 .lookout {
   display: grid;
+  grid-template-columns: 1fr auto;
+  gap: 0.1rem 0.4rem;
   align-content: center;
-  min-height: 4.9rem;
+  align-items: center;
+  min-height: 5.1rem;
   padding: 0.2rem 0.7rem;
   font-size: 0.85rem;
-  line-height: 1.25;
+  line-height: 1.2;
   background: var(--card);
   border: 2px solid var(--border);
   border-radius: var(--radius);
 }
 .lookout p { margin: 0; }
-.headline { display: flex; gap: 0.4rem; align-items: center; font-size: 1rem; font-weight: 700; }
+.report { display: grid; grid-area: 1 / 1 / 3 / 3; grid-template: subgrid / subgrid; align-items: center; }
+.headline { display: flex; grid-column: 1 / -1; gap: 0.4rem; align-items: center; font-size: 1rem; font-weight: 700; }
 .headline :global(svg) { flex: none; }
+.offer { grid-column: 1 / -1; font-weight: 600; color: var(--primary-text); }
+
+.lookout :global(button) { grid-area: 2 / 2; padding-inline: 0.55rem; font-size: inherit; font-weight: 700; color: var(--tile-ink); background: var(--tile); border: 1px solid var(--tile-edge); }
+.lookout :global(button svg) { display: none; }
 
 .looking, .unsure { color: var(--muted-foreground); background: none; border-style: dotted; }
 .par .headline { color: var(--primary-text); }
@@ -29,7 +37,7 @@
 .switch { padding-inline: 0.5rem; }
 
 @media (max-width: 54rem) {
-  .lookout { min-height: 4.6rem; font-size: 0.78rem; line-height: 1.2; }
+  .lookout { min-height: 4.7rem; font-size: 0.78rem; }
   .headline { font-size: 0.88rem; }
 }
 

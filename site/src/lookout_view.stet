@@ -1,5 +1,6 @@
 // The lookout's report, and its switch.
 import icons { Icon }
+import ./game
 import ./lookout
 import ./report { Report, details, headline }
 
@@ -39,7 +40,19 @@ pub view LookoutReport() {
         <p class="details">{details(report.prospect, report.counts)}</p>
       }
     </div>
+    if game.can_go_back_to_par { <BackToPar class="small"/> }
+
+    // On a phone, the same line beside Undo is out of sight from here.
+    if game.can_restore {
+      <p class="offer narrow-only" aria-hidden="true">"Undo will bring your trip back."</p>
+    }
   </div>
+}
+
+pub view BackToPar(...button) {
+  <button title="Take back the leaps that lost par" on.click={game.go_back_to_par()} ...>
+    <Icon name={icons.rewind}/>"Back to par"
+  </button>
 }
 
 pub view LookoutSwitch() {

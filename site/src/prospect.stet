@@ -56,7 +56,26 @@ pub fn prospect(daily: Daily, trip: Trip, looks: Int = patience) -> Prospect {
   }
 }
 
-pub fn way_to_par(daily: Daily, trip: Trip, looks: Int = patience) -> Way {
+// How many leaps Back to par would keep, which is as many as leave par in reach.
+pub fn leaps_to_keep(daily: Daily, trip: Trip) -> Int? {
+  claim if result is some(kept) {
+    0 <= kept < trip.leaps.size and prospect(daily, trip.cut_to(kept)) is :par(_, _)
+  }
+
+  claim every more in (result else -1) + 1..trip.leaps.size {
+    prospect(daily, trip.cut_to(more)) is not :par(_, _)
+  }
+
+  claim if trip.puzzle == daily.puzzle and trip.leaps.size > 0 { result is not none }
+
+  for kept in reverse 0..trip.leaps.size {
+    if way_to_par(daily, trip.cut_to(kept), patience) is :found(_, _) { return kept }
+  }
+
+  none
+}
+
+fn way_to_par(daily: Daily, trip: Trip, looks: Int) -> Way {
   claim result.is_true(trip, daily.par())
   claim if daily.is_followed_by(trip) {
     result is :found(_, _)

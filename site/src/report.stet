@@ -1,7 +1,7 @@
 // What the lookout says about a trip.
 import ./daily { Daily }
 import ./distance { distance }
-import ./prospect { Prospect, prospect }
+import ./prospect { Prospect, leaps_to_keep, prospect }
 import ./trip { Trip }
 import ./words
 
@@ -14,10 +14,13 @@ pub type Report {
   pub readonly trip: Trip,
   pub readonly prospect: Prospect,
   pub readonly counts: Counts?,
+  // How many leaps Back to par would keep, if par has been lost.
+  pub readonly leaps_kept: Int?,
 }
   claim @prospect == prospect(@daily, @trip) and @prospect.is_true(@trip, @daily.par())
   claim (@counts is not none) == (@trip.words_to_choose() == 1)
   claim if @counts is some(counts) { counts.are_true(@trip, @daily.par()) }
+  claim @leaps_kept == if @prospect.is_par_lost() { leaps_to_keep(@daily, @trip) } else { none }
 
 spec fn Counts.are_true(self, trip: Trip, par: Int) -> Bool {
   @home == words.all.count(word => gets_home(trip, word, trip.puzzle.bag.size))
@@ -40,7 +43,9 @@ pub fn Report.new(daily: Daily, trip: Trip) -> Report {
     none
   }
 
-  Report { daily, trip, prospect: prospect(daily, trip), counts }
+  seen = prospect(daily, trip)
+  leaps_kept = if seen.is_par_lost() { leaps_to_keep(daily, trip) } else { none }
+  Report { daily, trip, prospect: seen, counts, leaps_kept }
 }
 
 fn count_last_words(trip: Trip, par: Int) -> Counts {
