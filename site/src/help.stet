@@ -51,4 +51,20 @@ view Rules() {
     "Words have {words.shortest} to {words.longest} letters. Every bag has a way home, and undoing is free."
     " You get a star for coming home, one for spending no more letters than par, and one for needing no hint."
   </p>
+  <ul>
+    <li>
+      <b>"The lookout"</b>
+      " says, for free, whether par is still in reach, or only home, or whether you're at a dead end."
+      " It adds if a less common word is needed, and for your last word it counts the ones that get home."
+      " Once in a while it can't tell. The eye at the top switches it off and on."
+    </li>
+    <li>
+      <b>"Back to par"</b>
+      " is offered once par is lost. It takes back the fewest leaps that put par in reach again. It's free, and Undo brings them back."
+    </li>
+    <li>
+      <b>"Hints"</b>
+      " keep you within par wherever the lookout would say that it's in reach. One that says there's no way home is free."
+    </li>
+  </ul>
 }
