@@ -31,6 +31,20 @@ pub proof fn pays_for_new_letters(script: [Edit], from: [u8], to: [u8]) {
   keeps_only_old_letters(script, from, to)
 }
 
+// Each free edit drops a letter, so a script that ends on a long word has to pay for many of them.
+pub proof fn drops_only_what_it_has(script: [Edit], from: [u8], to: [u8]) {
+  require turns(script, from, to)
+  claim changes(script) + to.size <= 2 * bill_for(script).size + from.size
+
+  if script.last() is some(ending) {
+    drops_only_what_it_has(
+      script[..script.size - 1],
+      if ending.before() is none { from } else { from[..from.size - 1] },
+      if ending.after() is none { to } else { to[..to.size - 1] },
+    )
+  }
+}
+
 pub fn can_pay(bag: [u8], bill: [u8]) -> Bool {
   claim result == every letter: u8 { bill.count_of(letter) <= bag.count_of(letter) }
 

@@ -164,8 +164,7 @@ fn take_back() {
 }
 
 fn rewind_to_par() {
-  kept = lookout.current?.leaps_kept else leaps_to_keep(@puzzle_of_day, @trip)
-  await rewind_to(kept else panic("par is always in reach at the start"))
+  await rewind_to(lookout.current?.leaps_kept else leaps_to_keep(@puzzle_of_day, @trip))
 }
 
 fn rewind_to(leaps_kept: Int) {

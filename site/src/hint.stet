@@ -1,7 +1,8 @@
 // Hints, which spell out a good next word one letter at a time.
 import ./daily { Daily }
-import ./prospect { prospect }
-import ./trip { Trip }
+import ./prospect { prospect, was_found }
+import ./search { patience }
+import ./trip { Trip, same_word_same_leap, ways_home_start_fairly }
 import ./wording { capitals }
 
 pub type Hint = spelling(word: Text, shown: Int) | dead_end | unknown
@@ -46,6 +47,14 @@ pub proof fn hints_keep_par(daily: Daily, trip: Trip) {
     first_hint(daily, trip) is :spelling(word, _)
       and trip.after(word) is some(further)
       and prospect(daily, further) is :par(_, _)
+  }
+
+  if prospect(daily, trip) is :par(whole, _) and not trip.is_complete() {
+    ways_home_start_fairly(trip)
+    if trip.after(whole.leaps[trip.leaps.size].to) is some(further) {
+      same_word_same_leap(trip, further)
+      prove was_found(daily, further, whole, patience)
+    }
   }
 }
 

@@ -2,7 +2,7 @@
 // this, so they can't disagree.
 import ./daily { Daily }
 import ./search { Rarity, Way, patience, way_within }
-import ./trip { Trip, replay }
+import ./trip { Trip, replay, words_decide_the_trip }
 import ./words
 
 // If `is_par_lost` is false, the search for par gave up.
@@ -57,22 +57,20 @@ pub fn prospect(daily: Daily, trip: Trip, looks: Int = patience) -> Prospect {
 }
 
 // How many leaps Back to par would keep, which is as many as leave par in reach.
-pub fn leaps_to_keep(daily: Daily, trip: Trip) -> Int? {
-  claim if result is some(kept) {
-    0 <= kept < trip.leaps.size and prospect(daily, trip.cut_to(kept)) is :par(_, _)
+pub fn leaps_to_keep(daily: Daily, trip: Trip) -> Int {
+  claim 0 <= result < max(trip.leaps.size, 1)
+  claim if trip.puzzle == daily.puzzle { prospect(daily, trip.cut_to(result)) is :par(_, _) }
+  claim every more in result + 1..trip.leaps.size {
+    if trip.cut_to(more) returns later {
+      if prospect(daily, later) returns seen { seen is not :par(_, _) }
+    }
   }
 
-  claim every more in (result else -1) + 1..trip.leaps.size {
-    prospect(daily, trip.cut_to(more)) is not :par(_, _)
-  }
-
-  claim if trip.puzzle == daily.puzzle and trip.leaps.size > 0 { result is not none }
-
-  for kept in reverse 0..trip.leaps.size {
+  for kept in reverse 1..trip.leaps.size {
     if way_to_par(daily, trip.cut_to(kept), patience) is :found(_, _) { return kept }
   }
 
-  none
+  0
 }
 
 fn way_to_par(daily: Daily, trip: Trip, looks: Int) -> Way {
@@ -83,26 +81,71 @@ fn way_to_par(daily: Daily, trip: Trip, looks: Int) -> Way {
     trip.words_to_choose() > 1 or not result.gave_up()
   }
 
-  // Once a way has been found, whoever takes its next leap is shown one again.
-  claim if trip.leaps.size > 0
-      and way_to_par(daily, trip.cut_to(trip.leaps.size - 1), looks) is :found(whole, _) {
-    result is :found(_, _) or not trip.leads_to(whole)
+  // A way that has been found stays in sight for as long as the trip keeps to it.
+  claim if result is :found(whole, _) { was_found(daily, trip, whole, looks) }
+  claim every whole: Trip {
+    if was_found(daily, trip, whole, looks) and trip.leads_to(whole) { result is :found(_, _) }
   }
 
-  if daily.is_followed_by(trip) { return known_way(trip, replay(daily.puzzle, daily.route)) }
-  way = way_within(trip, daily.par(), looks)
-  if way is not :unknown or trip.leaps.is_empty() { return way }
+  way = search_for_par(daily, trip, looks)
+  if way is not :unknown { return way }
 
   // This keeps that promise without relying on how much work a search takes.
-  earlier = way_to_par(daily, trip.cut_to(trip.leaps.size - 1), looks)
-  if earlier is :found(whole, _) and whole.route().starts_with(trip.route()) {
-    known_way(trip, whole)
+  for kept in 0..trip.leaps.size {
+    invariant every earlier: Trip {
+      if earlier.leads_to(trip)
+          and earlier.leaps.size < kept
+          and found_from(daily, earlier, looks) is some(whole) {
+        not trip.leads_to(whole)
+      }
+    }
+
+    earlier = trip.cut_to(kept)
+    proof only_one_earlier_trip(trip, earlier)
+    whole = found_from(daily, earlier, looks) else continue
+    if whole.leaps.starts_with(trip.leaps) { return known_way(trip, whole) }
+  }
+
+  :unknown
+}
+
+// Whether a search from this trip's position, or from an earlier one, finds this way.
+pub spec fn was_found(daily: Daily, trip: Trip, whole: Trip, looks: Int) -> Bool {
+  any earlier: Trip {
+    earlier.leads_to(trip) and found_from(daily, earlier, looks) == whole
+  }
+}
+
+fn found_from(daily: Daily, trip: Trip, looks: Int) -> Trip? {
+  if search_for_par(daily, trip, looks) is :found(whole, _) { whole } else { none }
+}
+
+fn search_for_par(daily: Daily, trip: Trip, looks: Int) -> Way {
+  claim result.is_true(trip, daily.par())
+  claim if daily.is_followed_by(trip) {
+    result is :found(_, _)
   } else {
-    :unknown
+    trip.words_to_choose() > 1 or not result.gave_up()
+  }
+
+  if not daily.is_followed_by(trip) { return way_within(trip, daily.par(), looks) }
+  whole = replay(daily.puzzle, daily.route)
+  proof words_decide_the_trip(trip, whole)
+  known_way(trip, whole)
+}
+
+proof fn only_one_earlier_trip(trip: Trip, earlier: Trip) {
+  require earlier.leads_to(trip)
+  claim every other: Trip {
+    if other.leads_to(trip) and other.leaps.size == earlier.leaps.size { other == earlier }
+  } by {
+    words_decide_the_trip(other, earlier)
   }
 }
 
 fn known_way(trip: Trip, whole: Trip) -> Way {
+  proved require trip.could_end_as(whole)
+
   is_everyday = whole.leaps[trip.leaps.size..].all(leap => words.everyday.has(leap.to))
   :found(whole, if is_everyday { :everyday } else { :unsure })
 }

@@ -19,12 +19,12 @@ pub type Report {
 }
   claim @prospect == prospect(@daily, @trip) and @prospect.is_true(@trip, @daily.par())
   claim (@counts is not none) == (@trip.words_to_choose() == 1)
-  claim if @counts is some(counts) { counts.are_true(@trip, @daily.par()) }
+  claim if @counts is some(counts) { counts.are_true(@trip, @daily.par(), words.all) }
   claim @leaps_kept == if @prospect.is_par_lost() { leaps_to_keep(@daily, @trip) } else { none }
 
-spec fn Counts.are_true(self, trip: Trip, par: Int) -> Bool {
-  @home == words.all.count(word => gets_home(trip, word, trip.puzzle.bag.size))
-    and @within_par == words.all.count(word => gets_home(trip, word, par))
+spec fn Counts.are_true(self, trip: Trip, par: Int, vocabulary: [Text]) -> Bool {
+  @home == vocabulary.count(word => gets_home(trip, word, trip.puzzle.bag.size))
+    and @within_par == vocabulary.count(word => gets_home(trip, word, par))
 }
 
 // Whether the trip can leap to this word, and be finished with no more than `limit` letters spent.
@@ -38,7 +38,7 @@ pub fn Report.new(daily: Daily, trip: Trip) -> Report {
   claim result.daily == daily and result.trip == trip
 
   counts = if trip.words_to_choose() == 1 {
-    some(count_last_words(trip, daily.par()))
+    some(count_last_words(trip, daily.par(), words.all))
   } else {
     none
   }
@@ -48,12 +48,14 @@ pub fn Report.new(daily: Daily, trip: Trip) -> Report {
   Report { daily, trip, prospect: seen, counts, leaps_kept }
 }
 
-fn count_last_words(trip: Trip, par: Int) -> Counts {
+fn count_last_words(trip: Trip, par: Int, vocabulary: [Text]) -> Counts {
   proved require trip.words_to_choose() == 1
-  claim result.are_true(trip, par)
+  claim result.are_true(trip, par, vocabulary)
 
   var counts = Counts { home: 0, within_par: 0 }
-  for word in words.all {
+  for done, word in vocabulary {
+    invariant counts.are_true(trip, par, vocabulary[..done])
+
     spent = spent_by_way_of(trip, word) else continue
     counts.home += 1
     if spent <= par { counts.within_par += 1 }

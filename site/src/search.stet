@@ -2,7 +2,9 @@
 import ./bag { minus }
 import ./distance { distance }
 import ./stops { Stops }
-import ./trip { Trip, letters_only_dwindle }
+import ./trip {
+  Trip, letters_only_dwindle, same_word_same_leap, ways_home_start_fairly, words_decide_the_trip,
+}
 import ./words
 
 part proofs/search
@@ -74,26 +76,45 @@ fn search(trip: Trip, vocabulary: [Text], limit: Int, looks: Int) -> Trip? {
 // Every leap is made by the trip's own rules, so a trip that's returned is one that can be played.
 fn finish(trip: Trip, stops: Stops, limit: Int, edit looks_left: Int) -> Trip? {
   claim if trip.words_to_choose() <= 1 { succeeds }
-  claim if succeeds and result is some(whole) { trip.ends_within(whole, limit) }
+  claim if succeeds and result is some(whole) {
+    trip.ends_within(whole, limit)
+      and every at in trip.leaps.size..whole.leaps.size - 1 { stops.has_word(whole.leaps[at].to) }
+  }
+
   claim if succeeds and result is none {
     every whole: Trip {
       not (stops.allow(trip, whole) and whole.letters_spent() <= limit)
     }
   }
 
+  proof ways_home_start_fairly(trip)
   if trip.words_to_choose() == 0 {
     whole = if trip.is_complete() { trip } else { try trip.after(trip.puzzle.home) }
+    prove every other: Trip {
+      if trip.could_end_as(other) { other == whole }
+    } by {
+      words_decide_the_trip(whole, other)
+    }
+
     return if whole.letters_spent() <= limit { whole } else { none }
   }
 
   left = stops.narrowed(trip, limit)
   (here, is_last_word) = (concat([trip.word()]), trip.words_to_choose() == 1)
-  for stop in if is_last_word { left.last } else { left.midway } {
+  choices = if is_last_word { left.last } else { left.midway }
+  for tried, stop in choices {
+    invariant every whole: Trip {
+      if left.allow(trip, whole) and whole.letters_spent() <= limit {
+        every earlier in choices[..tried] { earlier.word != whole.leaps[trip.leaps.size].to }
+      }
+    }
+
     if looks_left < 0 and not is_last_word { fail OutOfPatience {} }
     looks_left -= 1
     if distance(here, stop.letters) != trip.next_height() { continue }
     looks_left -= looks_per_leap
     further = trip.after(stop.word) else continue
+    proof same_word_same_leap(trip, further)
     if finish(further, left, limit, edit looks_left) is some(whole) { return whole }
   }
 

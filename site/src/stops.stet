@@ -1,9 +1,11 @@
 // The words that are still worth a search's while. Each leap rules more of them out.
-import ./bag { bill_for, can_pay }
+import ./bag { bill_for, can_pay, drops_only_what_it_has }
 import ./distance { distance, fewest_edits }
 import ./edits { Edit, is_shortest, shortest_scripts }
-import ./sketch { Sketch }
-import ./trip { Trip }
+import ./sketch { Sketch, covers_what_can_be_paid }
+import ./trip { Puzzle, Trip, leaves_enough_for_the_last_leap, letters_only_dwindle }
+
+part proofs/stops
 
 // A word to land on. If it's to be the last before home, `bill` is what the leap home might cost.
 pub type Stop {
@@ -18,6 +20,8 @@ pub type Stop {
   claim @bill_sketch.depicts(@bill) and @total_sketch.depicts(@letters + @bill)
 
 fn stop_at(word: Str, bill: [u8]) -> Frozen<Stop> {
+  claim result.word == word and result.bill == bill
+
   letters = concat([word])
   (bill_sketch, total_sketch) = (Sketch(bill), Sketch(letters + bill))
   Frozen.of(Stop { word, letters, bill, bill_sketch, total_sketch })
@@ -39,28 +43,69 @@ spec fn lists(stops: [Frozen<Stop>], word: Text, bill: [u8]) -> Bool {
   any stop in stops { stop.word == word and stop.bill == bill }
 }
 
-pub spec fn Stops.are_among(self, vocabulary: [Text]) -> Bool {
-  (every stop in @midway { vocabulary.has(stop.word) })
-    and every stop in @last { vocabulary.has(stop.word) }
+pub spec fn Stops.has_word(self, word: Text) -> Bool {
+  (any stop in @midway { stop.word == word }) or any stop in @last { stop.word == word }
 }
 
 pub fn Stops.new(trip: Trip, vocabulary: [Text]) -> Stops {
-  claim result.are_among(vocabulary)
+  claim every word: Text {
+    if result.has_word(word) { vocabulary.has(word) }
+  }
+
   claim every whole: Trip {
     if trip.could_end_as(whole) and trip.keeps_to(whole, vocabulary) { result.allow(trip, whole) }
   }
 
-  in_reach = trip.letters_in_reach()
-  var midway = List<Frozen<Stop>>(), last = List<Frozen<Stop>>()
-  for word in vocabulary {
-    if not can_pay(in_reach, word) { continue }
-    midway.push(stop_at(word, []))
-    for bill in bills_at(trip.puzzle.leap_count, concat([word]), concat([trip.puzzle.home])) {
-      last.push(stop_at(word, bill))
+  letters = trip.letters_in_reach()
+  in_reach = vocabulary.filter(word => can_pay(letters, word))
+  midway = in_reach.map(word => stop_at(word, []))
+  last = last_stops(trip.puzzle, in_reach)
+  prove every whole: Trip {
+    if trip.could_end_as(whole) and trip.keeps_to(whole, vocabulary) {
+      every at in trip.leaps.size..whole.leaps.size - 1 { in_reach.has(whole.leaps[at].to) }
+    }
+  } by {
+    prove every at in trip.leaps.size..whole.leaps.size - 1 {
+      in_reach.has(whole.leaps[at].to)
+    } by {
+      way_home_is_in_reach(trip, whole, at)
     }
   }
 
+  prove every word in in_reach { lists(midway, word, []) }
   Stops { midway, last }
+}
+
+fn last_stops(puzzle: Puzzle, vocabulary: [Text]) -> List<Frozen<Stop>> {
+  claim every stop in result { vocabulary.has(stop.word) }
+  claim every word in vocabulary { lists_all_bills(result, puzzle, word) }
+
+  var stops = List<Frozen<Stop>>()
+  for done, word in vocabulary {
+    invariant every stop in stops { vocabulary.has(stop.word) }
+    invariant every earlier in vocabulary[..done] { lists_all_bills(stops, puzzle, earlier) }
+
+    stops.append(last_stops_at(puzzle, word))
+  }
+
+  stops
+}
+
+fn last_stops_at(puzzle: Puzzle, word: Text) -> List<Frozen<Stop>> {
+  claim every stop in result { stop.word == word }
+  claim lists_all_bills(result, puzzle, word)
+
+  bills = bills_at(puzzle.leap_count, concat([word]), concat([puzzle.home]))
+  bills.map(bill => stop_at(word, bill))
+}
+
+spec fn lists_all_bills(stops: [Frozen<Stop>], puzzle: Puzzle, word: Text) -> Bool {
+  every script: List<Edit> {
+    if is_shortest(script, word, puzzle.home)
+        and fewest_edits(word, puzzle.home) == puzzle.leap_count {
+      lists(stops, word, bill_for(script))
+    }
+  }
 }
 
 // All that a leap between these words might cost, or nothing if it would have another height.
@@ -84,8 +129,10 @@ fn bills_at(height: Int, from: [u8], to: [u8]) -> List<List<u8>> {
 // Leaves out stops that the trip has no letters for, or that would take its cost over the limit.
 pub fn Stops.narrowed(self, trip: Trip, limit: Int) -> Stops {
   proved require trip.words_to_choose() > 0
-  claim every stop in result.midway { @midway.has(stop) }
-  claim every stop in result.last { @last.has(stop) }
+  claim every word: Text {
+    if result.has_word(word) { @has_word(word) }
+  }
+
   claim every whole: Trip {
     if @allow(trip, whole) and whole.letters_spent() <= limit { result.allow(trip, whole) }
   }
@@ -102,8 +149,28 @@ pub fn Stops.narrowed(self, trip: Trip, limit: Int) -> Stops {
       and in_reach.might_cover(stop.total_sketch)
   )
 
+  prove every whole: Trip {
+    if @allow(trip, whole) and whole.letters_spent() <= limit {
+      lists(
+        last,
+        whole.leaps[whole.leaps.size - 1].from,
+        bill_for(whole.leaps[whole.leaps.size - 1].script),
+      )
+    }
+  } by {
+    leap = whole.leaps[whole.leaps.size - 1]
+    last_stop_is_affordable(trip, whole)
+    prove every stop in @last {
+      if stop.word == leap.from and stop.bill == bill_for(leap.script) { last.has(stop) }
+    } by {
+      last_stop_stays(trip, whole, stop, bag, in_reach)
+    }
+  }
+
   if last.is_empty() or trip.words_to_choose() == 1 { return Stops { midway: [], last } }
-  Stops { midway: @midway.filter(stop => in_reach.might_cover(stop.total_sketch)), last }
+  midway = @midway.filter(stop => in_reach.might_cover(stop.total_sketch))
+  proof midway_stops_stay(trip, @midway, midway, in_reach)
+  Stops { midway, last }
 }
 
 // How many edits a trip makes in its first leaps.

@@ -220,6 +220,17 @@ proof fn same_leaps(trip: Trip, later: Trip, count: Int) {
   if count > 0 { same_leaps(trip, later, count - 1) }
 }
 
+pub proof fn same_word_same_leap(trip: Trip, further: Trip) {
+  require trip.leads_to(further) and further.leaps.size == trip.leaps.size + 1
+  claim every whole: Trip {
+    if trip.leads_to(whole) and whole.leaps.get(trip.leaps.size)?.to == further.word() {
+      further.leads_to(whole)
+    }
+  } by {
+    words_decide_the_trip(further, whole)
+  }
+}
+
 // Each leap of any trip is one that a player would be allowed to make.
 proof fn next_leap_is_allowed(trip: Trip, later: Trip) {
   require trip.leads_to(later) and trip.leaps.size < later.leaps.size
@@ -272,6 +283,21 @@ pub proof fn letters_only_dwindle(trip: Trip, later: Trip, at: Int, letter: u8) 
 
   gains_only_what_it_buys(trip, later, at, letter)
   prove later.leaps == trip.leaps + later.leaps[trip.leaps.size..at + 1] + later.leaps[at + 1..]
+}
+
+// The last leap is paid for from what's now in the bag, and can't use the letters that bought its
+// own word.
+pub proof fn leaves_enough_for_the_last_leap(trip: Trip, whole: Trip, letter: u8) {
+  require trip.could_end_as(whole) and trip.words_to_choose() > 0
+
+  spec final = whole.leaps.size - 1
+  spec due = bill_for(whole.leaps[final].script).count_of(letter)
+  claim due <= trip.bag.count_of(letter)
+  claim due + whole.leaps[final].from.bytes.count_of(letter)
+    <= trip.bag.count_of(letter) + trip.word().bytes.count_of(letter)
+
+  gains_only_what_it_buys(trip, whole, final - 1, letter)
+  prove whole.leaps == trip.leaps + whole.leaps[trip.leaps.size..final] + [whole.leaps[final]]
 }
 
 proof fn gains_only_what_it_buys(trip: Trip, later: Trip, at: Int, letter: u8) {
