@@ -2,7 +2,7 @@
 import ./daily { Daily }
 import ./prospect { prospect, was_found }
 import ./search { patience }
-import ./trip { Trip, same_word_same_leap, ways_home_start_fairly }
+import ./trip { Trip, same_word_same_leap }
 import ./wording { capitals }
 
 pub type Hint = spelling(word: Text, shown: Int) | dead_end | unknown
@@ -50,7 +50,6 @@ pub proof fn hints_keep_par(daily: Daily, trip: Trip) {
   }
 
   if prospect(daily, trip) is :par(whole, _) and not trip.is_complete() {
-    ways_home_start_fairly(trip)
     if trip.after(whole.leaps[trip.leaps.size].to) is some(further) {
       same_word_same_leap(trip, further)
       prove was_found(daily, further, whole, patience)

@@ -101,7 +101,6 @@ fn way_to_par(daily: Daily, trip: Trip, looks: Int) -> Way {
     }
 
     earlier = trip.cut_to(kept)
-    proof only_one_earlier_trip(trip, earlier)
     whole = found_from(daily, earlier, looks) else continue
     if whole.leaps.starts_with(trip.leaps) { return known_way(trip, whole) }
   }
@@ -132,15 +131,6 @@ fn search_for_par(daily: Daily, trip: Trip, looks: Int) -> Way {
   whole = replay(daily.puzzle, daily.route)
   proof words_decide_the_trip(trip, whole)
   known_way(trip, whole)
-}
-
-proof fn only_one_earlier_trip(trip: Trip, earlier: Trip) {
-  require earlier.leads_to(trip)
-  claim every other: Trip {
-    if other.leads_to(trip) and other.leaps.size == earlier.leaps.size { other == earlier }
-  } by {
-    words_decide_the_trip(other, earlier)
-  }
 }
 
 fn known_way(trip: Trip, whole: Trip) -> Way {

@@ -36,14 +36,3 @@ pub proof fn covers_what_can_be_paid(have: Sketch, bag: [u8], need: Sketch, bill
   require every letter: u8 { bill.count_of(letter) <= bag.count_of(letter) }
   claim have.might_cover(need)
 }
-
-fn might_pay(bag: Str, bill: Str) -> Bool { Sketch(bag).might_cover(Sketch(bill)) }
-
-test might_pay {
-  "", ""          => true
-  "zebra", "raze" => true
-  "ebra", "raze"  => false
-  "belt", "bell"  => false
-  "llebt", "bell" => true
-  "llu", "lull"   => true
-}

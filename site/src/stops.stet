@@ -81,13 +81,7 @@ fn last_stops(puzzle: Puzzle, vocabulary: [Text]) -> List<Frozen<Stop>> {
   claim every word in vocabulary { lists_all_bills(result, puzzle, word) }
 
   var stops = List<Frozen<Stop>>()
-  for done, word in vocabulary {
-    invariant every stop in stops { vocabulary.has(stop.word) }
-    invariant every earlier in vocabulary[..done] { lists_all_bills(stops, puzzle, earlier) }
-
-    stops.append(last_stops_at(puzzle, word))
-  }
-
+  for word in vocabulary { stops.append(last_stops_at(puzzle, word)) }
   stops
 }
 

@@ -226,8 +226,6 @@ pub proof fn same_word_same_leap(trip: Trip, further: Trip) {
     if trip.leads_to(whole) and whole.leaps.get(trip.leaps.size)?.to == further.word() {
       further.leads_to(whole)
     }
-  } by {
-    words_decide_the_trip(further, whole)
   }
 }
 

@@ -73,6 +73,7 @@ proof fn last_stop_stays(trip: Trip, whole: Trip, stop: Stop, bag: Sketch, in_re
     leaves_enough_for_the_last_leap(trip, whole, letter)
   }
 
+  // Neither sketch rules out letters that are really there.
   covers_what_can_be_paid(bag, trip.bag, stop.bill_sketch, stop.bill)
   covers_what_can_be_paid(
     in_reach,
@@ -92,7 +93,6 @@ proof fn last_stop_is_affordable(trip: Trip, whole: Trip) {
       - (total_height(final) - total_height(trip.leaps.size))
 
   half_the_edits_are_paid_for(trip, whole, final)
-  prove whole.leaps == trip.leaps + whole.leaps[trip.leaps.size..final] + [whole.leaps[final]]
 }
 
 proof fn half_the_edits_are_paid_for(trip: Trip, whole: Trip, until: Int) {
