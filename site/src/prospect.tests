@@ -1,3 +1,4 @@
+import time { Date }
 import ./daily { Course }
 import ./helpers { daily_on, wandered }
 
@@ -51,6 +52,13 @@ test "the route that set par has par in reach by everyday words, with no search"
     trip = replay(made.puzzle, made.route[..leaps])
     expect summary(prospect(made, trip, looks: 0)) == "par everyday"
   }
+}
+
+test "the hardest first leap of 2027 is settled, so its hint uses everyday words if they'll do" {
+  set_time_limit(2m)
+  made = daily.daily(Date.of(2027, 2, 21) else panic("February has that day"), :moonshot)
+  trip = replay(made.puzzle, ["sweeps"])
+  expect trip.leaps.size == 1 and not prospect(made, trip).gave_up()
 }
 
 test "a search that gives up never contradicts a patient one" {

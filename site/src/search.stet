@@ -44,6 +44,10 @@ pub fn Way.gave_up(self) -> Bool { self is :unknown | :found(_, :unsure) }
 pub const patience = 4_000_000
 const looks_per_leap = 100
 
+// Hints should use everyday words if they can. This is enough to settle that after any first leap
+// of 2027.
+const everyday_patience_factor = 3
+
 type OutOfPatience {}
 
 // Finds a way to finish with no more than `limit` letters spent, with everyday words if they'll do.
@@ -52,7 +56,12 @@ pub fn way_within(trip: Trip, limit: Int, looks: Int) -> Way {
   claim if trip.words_to_choose() <= 1 { not result.gave_up() }
 
   var rarity = Rarity.less_common
-  plain = search(trip, words.everyday, limit, looks) catch OutOfPatience {} {
+  plain = search(
+    trip,
+    words.everyday,
+    limit,
+    everyday_patience_factor * looks,
+  ) catch OutOfPatience {} {
     rarity = :unsure
     none
   }
