@@ -50,11 +50,13 @@ These must always hold:
 3. The rules for saves, below, hold for Back to par and its Undo too.
 
 - **The report.** On an unfinished trip, it says that par is in reach, that home is but par isn't, or that there's no way home. A way home is any that the game would accept. If what's in reach takes more than everyday words from here on, it adds that a less common word is needed. With exactly one word left to choose, it counts the words that get home, and those within par. It's free, names no word, and ignores what's being typed.
-- It's ready within about two seconds of a landing, and until then says that it's looking. Typing, moves and the frog's flight don't wait for it.
-- **If its search gives up,** it says only what it knows, or that it can't tell. That never happens on the route that set par, or with one word or none left to choose. The same position always gets the same report.
+- It's ready within about two seconds of a landing, and until then says that it's looking. Typing, moves and the frog's flight don't wait for it, since it runs in a worker. If the browser can't load that, the page searches by itself, and may pause. So it does for a hint, and for Back to par on a result that the lookout hasn't yet seen.
+- **If its search gives up,** it says only what it knows, or that it can't tell. That never happens on the route that set par, or with one word or none left to choose. The same position always gets the same report, since the search counts its steps and doesn't watch the clock.
+- **It gave up in 4 of 11,680 Moonshot positions, or about 1 in 2,900.** Those were the first four leaps of eight random trips for each day of 2027, half of them on everyday words. On a desktop computer, half of the reports took 10 ms or less, 99 in 100 about 0.15 s or less, and the slowest 1 s.
 - **Back to par** is offered when the lookout says that par is out of reach or that there's no way home, and on a result that's over par. It takes back the fewest leaps that leave the frog where the lookout says that par is in reach. It's free, and saved like any move. Undo then brings all of those leaps back, with any result. That chance ends as it does after Start over, and at any other change to the trip in any tab. A hint isn't such a change.
-- **Hints agree with it.** Where par is in reach, they keep it in reach, with everyday words if those can do that. Elsewhere they lead home, wherever the lookout found a way.
-- **The switch** is at the top of the page. The lookout starts on, and the browser remembers if it's switched off. There's then no report and no Back to par, and hints, stars and the copied result are the same.
+- **Hints agree with it.** Where par is in reach, they keep it in reach, with everyday words if those can do that. Elsewhere they lead home, wherever the lookout found a way. If the search among everyday words gives up, the report says that it may take a less common word, and a hint may use one.
+- **A dead end** has its own words, icon and striped edge. The report is just above the word field, in a region that screen readers announce.
+- **The switch** is the eye at the top of the page. The lookout starts on, and the browser remembers if it's switched off. There's then no report and no Back to par, and hints, stars and the copied result are the same.
 
 ### Saves
 
@@ -81,8 +83,10 @@ These hold for every input, in any call that returns. They're about the rules, a
 - **No fair leap is refused** (bag.stet, trip.stet). A leap to a word that the lookup finds is accepted exactly when it follows the rules and the bag can pay for any one of its shortest edits, which is rule 5. No other shortest edits that the bag could pay for would have cost fewer letters. A refused leap changes nothing, and the reason for it is true.
 - **A saved trip comes back as it was** (trip.stet). Replaying its words on the same puzzle gives the same leaps, edits and bag, and replaying fewer of them, as Undo does, takes back just the later leaps. A replay of any other words stops only at one that the rules refuse.
 - **Saving a trip takes away no stars, and no unseen leaps** (progress.stet). A save is accepted exactly when the route that it finds stored is the one that the player is said to have seen. It keeps that course's best stars and doesn't forget its hint, and it leaves the trip, hint and stars of every other day and course alone. So does taking in what another tab has saved. Adding an earlier build's save to a newer one loses no star or hint, and replaces no trip. These are about one tab's copy of the saves. Reading and writing the disk is only tested.
-- **Undoing Start over takes the place of no leaps** (progress.stet). It's allowed just while the save still bears that fresh start's name, which a save with any leaps can't, and it gives back the words that were set aside, with the hint and stars as they now stand. That the page sets aside the right words, and when it forgets them, is only tested.
-- **Hints are true** (search.stet, hint.stet). A hinted word can be leapt to, and there's a way home after it. "No way home" means that no words at all would finish the trip. A player who has kept to the day's own route always gets a hint. Anywhere else, the proofs allow the search to give up.
+- **Undoing Start over or Back to par takes the place of no leaps** (progress.stet). It's allowed just while the save still bears that move's name, which a save with any other number of leaps can't, and the saved trip is the start of the one that comes back. It gives back the words that were set aside, with the hint and stars as they now stand. That the page sets aside the right words, and when it forgets them, is only tested.
+- **The lookout's findings are true** (search.stet, stops.stet, prospect.stet, report.stet). If it finds par or home in reach, there's such a way by the real rules, and if it finds one out of reach, no words at all would get there. The same goes for whether everyday words are enough. It counts just when one word is left to choose, and both counts are exact. It always finds par on the route that set it, and off that route it settles everything when one word or none is left. Anywhere else, the proofs allow it to give up. Its wording, and that the page shows the report for the right trip, are only tested.
+- **Back to par stops at the right leap** (prospect.stet). The lookout finds par in reach there, and at no later position that it takes back. When the button is offered, and that it saves that trip, are only tested.
+- **Hints are true, and agree with the lookout** (hint.stet). A hinted word can be leapt to, and there's a way home after it. "No way home" means that no words at all would finish the trip, and is said just where the lookout finds that. Wherever it finds a way, the hint is that way's next word. Where it finds par in reach, it does so again after the hinted leap, and on a finished trip that means par or fewer. So following the hints finishes within par.
 - **The preview is true** (forecast.stet). It accepts just the leaps that would be accepted, and has the height, edits and price that the leap then has. It warns only if there would be no way home. It always warns if a letter of home would be lost, or if the leap home would be next and couldn't be made. The letters in a warning are the ones that would be lost, or before the leap home, as few as the bag would need to pay for it.
 
 Rule 6 is **checked on every call**. Each puzzle's route is played by the real rules before the puzzle is offered, and it's proved that no daily puzzle can be made without passing that check. If 200 tries all failed, a three-leap reserve puzzle would stand in. That the reserve isn't needed is only tested, for every day of 2027.
@@ -91,7 +95,8 @@ Rule 6 is **checked on every call**. Each puzzle's route is played by the real r
 
 - That the lookup finds every listed word. The test tries them all.
 - That published puzzles don't change. Every puzzle from December 2026 to the end of 2027 is pinned, with its par and route, and so are a few days in other years and the word list, to which words may only be added. Which of two equally cheap edits is paid for is pinned on a sample of 10,000 pairs of words.
-- That the hint search usually finds an answer. Now and then, early in a six-leap course, it gives up after about a second, and says so.
+- That the search seldom gives up, which the tests check on 100 random Moonshot positions, and that the route that set par has only everyday words. The rate and the times above were measured once, by hand.
+- That the page never shows an earlier position's report, through moves, other tabs, reloads and other puzzles. In a real Chromium, a whole trip is played while the lookout's worker never answers.
 - That par takes some thrift, how stars are awarded, which hints cost one, the copied result, and the wording of every hint, warning and refusal.
 - All that the page does and draws, including that it saves and replays the right trip for the day and course that's open, that it saves only in the proved way, and that it never marks a fair leap as refused. Page tests play whole trips and read back the bag, the log, the arcs and the animated letters. Two tabs are played at random against a plain model of the trips, hints and stars. Tests also try double presses, undoing in midair, reloads, stale tabs, damaged, full or refused storage, earlier builds' saves, midnight, reduced motion, the keyboard's focus and narrow screens.
 - That saves outlast a crash, and that tabs don't undo each other's. The scripts in test/ kill a real Chromium, have its tabs save at the same instant or after being busy, and press things while its disk is held up.
@@ -106,10 +111,10 @@ The page is all in site/src, where a file's tests and styles are beside it. The 
 | Part | Files |
 |-|-|
 | The rules | words, distance, edits, bag, trip |
-| Puzzles, advice and scores | daily, search, hint, forecast, score, progress, wording |
-| The state | game, saves, disk, choice, flight, sound |
+| Puzzles, advice and scores | daily, search, stops, sketch, prospect, report, hint, forecast, score, progress, wording |
+| The state | game, lookout, saves, disk, choice, flight, sound |
 | The picture | layout and motion work out where things are, and pond, scenery, frog and tiles draw them |
-| The rest of the page | app, masthead, controls, keys, logbook, script_view, homecoming, help |
+| The rest of the page | app, masthead, controls, lookout_view, keys, logbook, script_view, homecoming, help |
 
 To add a word, put it in alphabetical order in words/others.txt, and in `added_words` in daily.tests. Changing words/everyday.txt changes every day's puzzles, and a saved trip is kept only as far as it still fits its puzzle, so daily.tests fails if you do.
 
