@@ -49,7 +49,7 @@ These must always hold:
 2. Following the hints from where it says that par is in reach always finishes within par.
 3. The rules for saves, below, hold for Back to par and its Undo too.
 
-- **The report.** On an unfinished trip, it says that par is in reach, that home is but par isn't, or that there's no way home. A way home is any that the game would accept. If what's in reach takes more than everyday words from here on, it adds that a less common word is needed. With exactly one word left to choose, it counts the words that get home, and those within par. It's free, names no word, and ignores what's being typed.
+- **The report.** On an unfinished trip, it says that par is in reach, that home is but par isn't, or that there's no way home. A way home is any that the game would accept. If what's in reach takes more than everyday words from here on, it adds that a less common word is needed. With exactly one word left to choose, it counts the words that get home, and those within par, or says "No word gets home." It's free, names no word, and ignores what's being typed.
 - It's ready within about two seconds of a landing, and until then says that it's looking. Typing, moves and the frog's flight don't wait for it, since it runs in a worker. If the browser can't load that, the page searches by itself, and may pause. So it does for a hint, and for Back to par on a result that the lookout hasn't yet seen.
 - **If its search gives up,** it says only what it knows, or that it can't tell. That never happens on the route that set par, or with one word or none left to choose. The same position always gets the same report, since the search counts its steps and doesn't watch the clock.
 - **It gave up in 4 of 11,680 Moonshot positions, or about 1 in 2,900.** Those were the first four leaps of eight random trips for each day of 2027, half of them on everyday words. On a desktop computer, half of the reports took 10 ms or less, 99 in 100 about 0.15 s or less, and the slowest 1 s.
@@ -57,6 +57,20 @@ These must always hold:
 - **Hints agree with it.** Where par is in reach, they keep it in reach, with everyday words if those can do that. Elsewhere they lead home, wherever the lookout found a way. If the search among everyday words gives up, the report says that it may take a less common word, and a hint may use one.
 - **A dead end** has its own words, icon and striped edge. The report is just above the word field, in a region that screen readers announce.
 - **The switch** is the eye at the top of the page. The lookout starts on, and the browser remembers if it's switched off. There's then no report and no Back to par, and hints, stars and the copied result are the same.
+
+### Links
+
+These must always hold:
+
+1. A copied link always gives the very spot that it was copied from, on whatever day it's opened.
+2. No link, however it's been edited, makes a leap that the game would refuse.
+3. The rules for saves, below, hold for links too.
+
+- **Copy link** is on an unfinished trip that has at least one leap. It copies just the page's address, ending as in `?course=hop&day=2027-03-01&words=rule-able`. The day is always spelled out, and the words are those landed on, in lower case, without what's being typed. The page says that the link gives away those words, or that the browser wouldn't copy it. Copying is free, and changes nothing.
+- **Opening a link** gives the same leaps, bag and letters spent, and the page says that they came from a link, until the frog moves or another puzzle is opened. From there it's a trip like any other: it's saved, Undo takes back a leap at a time, and it earns stars as usual. A link carries no stars and no hint, and isn't a hint. Those that this browser already had for the puzzle stay.
+- **If the link would take away leaps that are saved in this browser, the page asks first.** The ticket didn't cover this, and no tab may save over leaps that it hasn't shown. So the player's own trip opens, finished or not, with "Use the link" and "Keep my trip" above it. Moving the frog or opening another puzzle keeps it too. Once the link is used, Undo doesn't bring that trip back. A link that only adds leaps to the saved trip, or matches it, is used without asking.
+- **Capitals are fine.** If the words break any rule, or would finish the trip, none is used. The puzzle opens as it would without them, and the page says that they couldn't be used. An empty `words=` is the same as none.
+- The words leave the address once they've been used or turned down, so a reload doesn't undo later play. The course and day stay in it.
 
 ### Saves
 
