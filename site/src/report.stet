@@ -102,6 +102,7 @@ pub fn details(seen: Prospect, counts: Counts?) -> Text {
 }
 
 fn Counts.sentence(self) -> Text {
+  if @home == 0 { return "No word gets home." }
   thrifty = match @within_par {
     0 => "none is"
     1 => "1 is"

@@ -27,7 +27,7 @@ test said {
   :hop, "rule bull mud"             => "Dead end! There's no way home."
   :moonshot, "sound son"            => "Par is in reach."
   :moonshot, "sound son mind"       => "Dead end! There's no way home."
-  :moonshot, "sound son mind model" => "Dead end! There's no way home. 0 words get home, and none is within par."
+  :moonshot, "sound son mind model" => "Dead end! There's no way home. No word gets home."
   :moonshot, "sound son mole"       => "Par is in reach. A less common word is needed."
   :moonshot, "sound son mole match" => "Home is in reach, but par isn't. A less common word is needed. 1 word gets home, and none is within par."
 }
