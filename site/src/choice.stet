@@ -1,5 +1,6 @@
 // Which puzzle is open. That's kept in the address, so a reload or a link comes back to it,
 // unless it was today's and midnight has passed.
+import browser
 import locale
 import router
 import time { Date }
@@ -21,6 +22,11 @@ pub fn open(day: Date, chosen: Course) {
   } else {
     router.replace("?course={chosen.name}&day={day}")
   }
+}
+
+// The puzzle's address, for anyone to open on any day.
+pub fn full_address() -> Text {
+  "{window.location.origin}{window.location.pathname}?course={@course.name}&day={@date}"
 }
 
 task watch_for_midnight {

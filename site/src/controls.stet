@@ -4,6 +4,7 @@ import ./flight
 import ./forecast
 import ./game
 import ./keys { Keys }
+import ./link_view { CopyLink }
 import ./lookout
 import ./lookout_view { LookoutReport }
 import ./script_view { ScriptView }
@@ -21,6 +22,7 @@ pub view Controls() {
       if game.can_restore { <p>"Undo will bring your trip back."</p> }
     </div>
     <Actions/>
+    if not game.trip.leaps.is_empty() { <CopyLink/> }
   </section>
 }
 

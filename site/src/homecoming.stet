@@ -1,5 +1,4 @@
 // What takes the controls' place once the trip is complete.
-import browser
 import icons { Icon }
 import widgets/toasts
 import ./choice
@@ -71,8 +70,7 @@ action copy_result() {
   skip if running
 
   summary = share_text(choice.date, choice.course, game.trip, game.current_score)
-  link = "{window.location.origin}{window.location.pathname}?course={choice.course.name}&day={choice.date}"
-  if await Clipboard.write("{summary}\n{link}") {
+  if await Clipboard.write("{summary}\n{choice.full_address()}") {
     toasts.show("Copied. It doesn't give away your words.", kind: :success)
   } else {
     toasts.show("This browser wouldn't copy it.", kind: :error)
