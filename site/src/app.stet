@@ -6,6 +6,7 @@ import ./disk { BrowserDisk, Disk }
 import ./flight
 import ./game
 import ./homecoming { Homecoming }
+import ./link_view { LinkNotice }
 import ./logbook { Logbook }
 import ./masthead { Masthead }
 import ./pond { Pond }
@@ -21,8 +22,9 @@ view Page() {
         "The game can't save in this browser. You can still play, but new leaps will be lost when you leave."
       </p>
     }
+    <LinkNotice/>
     <Panel id="courses" class="board">
-      if saves.has_read_open_day { <Board/> }
+      if saves.has_read_open_day and not game.is_opening_link { <Board/> }
     </Panel>
     <ToastList/>
   </main>

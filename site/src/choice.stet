@@ -14,6 +14,9 @@ var opened_on = local_today()
 pub live date = Date.parse(router.query("day") else "") else @opened_on
 pub live course = Course.from_name(router.query("course") else "") else Course.hop
 
+// The words of a link to a spot, until they've been used or turned down.
+pub live link_words: Text = router.query("words") else ""
+
 pub fn open(day: Date, chosen: Course) {
   // Today isn't spelled out, so that a bookmark always leads to the newest puzzle.
   if day == @today {
@@ -22,6 +25,11 @@ pub fn open(day: Date, chosen: Course) {
   } else {
     router.replace("?course={chosen.name}&day={day}")
   }
+}
+
+// Otherwise a reload would use them again, and undo what had been played since.
+pub fn drop_link_words() {
+  if not @link_words.is_empty() { router.replace("?course={@course.name}&day={@date}") }
 }
 
 // The puzzle's address, for anyone to open on any day.

@@ -7,6 +7,7 @@ import ./daily { Course, daily }
 import ./flight
 import ./forecast { forecast }
 import ./hint { Hint, first_hint }
+import ./link { keeps_own_leaps, spot_for }
 import ./lookout
 import ./progress { Attempt, Discarded, Rewind }
 import ./prospect { leaps_to_keep }
@@ -73,6 +74,19 @@ pub live can_go_back_to_par = if @trip.is_complete() {
 var discarded: Discarded? = none
 pub live can_restore = @discarded is some(discarded) and @attempt.restored(discarded) is not none
 
+// What became of the link that the page was opened by.
+pub type LinkNews = used(Trip) | unusable | held_back
+
+pub var link_news: LinkNews? = none
+live linked_spot = spot_for(@puzzle_of_day.puzzle, choice.link_words)
+pub live is_opening_link = not choice.link_words.is_empty() and @link_news is none
+
+task watch_for_link {
+  run while @is_opening_link and saves.has_read_open_day
+
+  make(:open_link, @scene)
+}
+
 // The most stars that this course has earned on the day that's open.
 pub fn best_stars(course: Course) -> StarCount {
   saves.progress.attempt(choice.date, course).best_stars
@@ -83,6 +97,7 @@ pub fn open(date: Date, course: Course) {
   flight.cut_short()
   set_draft("")
   @discarded = none
+  @link_news = none
   @scene += 1
   choice.open(date, course)
 }
@@ -98,7 +113,7 @@ pub fn type_letter(letter: u8) {
 
 pub fn erase_letter() { set_draft(@draft.first_bytes(max(@draft.size - 1, 0))) }
 
-type Move = leap | hint | undo | start_over | back_to_par
+type Move = leap | hint | undo | start_over | back_to_par | open_link
 
 // This goes up when the player is shown another trip than the one that they were playing.
 var scene = 0
@@ -128,6 +143,7 @@ action make(move: Move, pressed_in: Int) {
     :undo if made > 0 and not @trip.is_complete() => await take_back()
     :start_over if made > 0 => await rewind_to(0)
     :back_to_par if @can_go_back_to_par => await rewind_to_par()
+    :open_link => await open_link()
     else => {}
   }
 }
@@ -177,11 +193,43 @@ fn rewind_to(leaps_kept: Int) {
 
 fn restore(discarded: Discarded) { _ = await save_move(latest => latest.restored(discarded)) }
 
-// Moving the frog empties the word field, except for what was typed while that was being saved.
+fn open_link() {
+  spot = @linked_spot else {
+    choice.drop_link_words()
+    @link_news = :unusable
+    return
+  }
+
+  // The player hasn't been shown their own trip yet, so none of its leaps may be saved over.
+  if keeps_own_leaps(spot, @trip) { await go_to(spot) }
+  if @is_opening_link { @link_news = :held_back }
+}
+
+fn go_to(spot: Trip) {
+  // If the frog is already there, a tab that could undo Back to par still can.
+  route = spot.route()
+  is_shown = await save_move(
+    latest => if latest.route == route { latest } else { Attempt { ..latest, route, rewind: none } }
+  )
+
+  if is_shown { @link_news = :used(spot) }
+}
+
+pub fn dismiss_link() {
+  choice.drop_link_words()
+  @link_news = none
+}
+
+// Moving the frog dismisses any link, and empties the word field, except for what was typed while
+// that was being saved.
 fn save_move(change: fn(Attempt) -> Attempt?) -> Bool {
   typed = copy @draft
   is_shown = await save(change)
-  if is_shown { set_draft(@draft.strip_prefix(typed) else @draft) }
+  if is_shown {
+    dismiss_link()
+    set_draft(@draft.strip_prefix(typed) else @draft)
+  }
+
   is_shown
 }
 

@@ -1,4 +1,4 @@
-// Sends a spot to a friend.
+// Sends a spot to a friend, and says what became of a link that was opened.
 import icons { Icon }
 import widgets/toasts
 import ./choice
@@ -19,4 +19,20 @@ action copy_link() {
   } else {
     toasts.show("This browser wouldn't copy the link.", kind: :error)
   }
+}
+
+pub view LinkNotice() {
+  <div class="link-notice" role="status">
+    match game.link_news {
+      // Another tab may have moved the frog since.
+      some(:used(spot)) if spot == game.trip => {
+        count = spot.leaps.size
+        <p>
+          if count == 1 { "This leap" } else { "These {count} leaps" } " came from a link."
+        </p>
+      }
+      some(:unusable) => <p class="unusable">"The link's words couldn't be used."</p>
+      else => {}
+    }
+  </div>
 }

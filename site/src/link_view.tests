@@ -1,10 +1,15 @@
-import test_tabs { BrowserTab, css, open_tab, wait }
-import ./helpers { leap_home, leap_to, logged, stars }
+import test_tabs { BrowserTab, css, open_blank_tab, open_tab, wait }
+import ./disk { Disk }
+import ./helpers {
+  QuietDisk, leap_home, leap_to, logged, offer_to_restore, prompt, reported, stars,
+}
 
 with test_tabs
 
 const two_leaps: List<Text> = ["RUDE → RULE", "RULE → ABLE"]
 const on_able = "/?course=hop&day=2027-03-01&words=rule-able"
+const from_a_link = "These 2 leaps came from a link."
+const unusable = "The link's words couldn't be used."
 const was_copied = "Link copied. It gives away your words so far."
 
 // What was copied has to be an address and nothing else. This returns it without its site.
@@ -14,6 +19,8 @@ fn copied_address(tab: BrowserTab) -> Text {
   expect site.starts_with("http") and site.ends_with("/") and copied.words().list() == [copied]
   "/?{query else ""}"
 }
+
+fn notice(tab: BrowserTab) -> Text { tab.texts(css(".link-notice p")).join("") }
 
 test "the link has the day and the words landed on, and copying it changes nothing" {
   tab = open_tab("/")
@@ -60,4 +67,135 @@ test "Copy link fits a phone, clear of the other buttons" {
   expect 0.0 <= box.x and box.x + box.width <= F64(width)
   expect not tab.overflows_horizontally(css("html"))
   for other in ["Undo", "Hint", "Start over"] { expect not box.overlaps(tab.bounding_box(other)) }
+}
+
+test "a friend carries on from the same spot, and earns stars as usual" {
+  tab = open_tab(on_able)
+  expect logged(tab) == two_leaps and notice(tab) == from_a_link and stars(tab) == 0
+  expect tab.is_visible("Spent 3 · Par 7")
+  expect tab.texts(css(".bag .key:not(.spent)")).join(" ") == "C D E G I L M O R S U"
+  expect reported(tab) == "Par is in reach. 108 words get home, and 6 of them are within par."
+  leap_to(tab, ["beg"])
+  expect notice(tab) == ""
+  leap_home(tab)
+  expect tab.is_visible("7 letters spent, and par is 7") and stars(tab) == 3
+  expect not tab.is_visible("Copy link")
+  tab.click("Copy result")
+  copied = (tab.copied() else "").lower_ascii()
+  expect copied.ends_with("/?course=hop&day=2027-03-01")
+  for word in ["words", "rule", "able", "beg"] { expect not copied.contains(word) }
+}
+
+test "a link's leaps are saved as it opens" {
+  open_tab(on_able).close()
+  tab = open_tab("/")
+  expect logged(tab) == two_leaps and notice(tab) == ""
+}
+
+test "Undo takes back one of a link's leaps, and neither a reload nor a new tab brings it back" {
+  tab = open_tab(on_able)
+  tab.click("Undo")
+  expect logged(tab) == ["RUDE → RULE"] and tab.is_visible("Spent 1 · Par 7") and notice(tab) == ""
+  tab.reload()
+  expect logged(tab) == ["RUDE → RULE"] and tab.address() == "/?course=hop&day=2027-03-01"
+  tab.close()
+  expect logged(open_tab("/")) == ["RUDE → RULE"]
+}
+
+test "a link to an earlier day doesn't carry the sender's hint" {
+  sender = open_tab("/?day=2027-02-28")
+  leap_to(sender, ["same", "case"])
+  sender.click("Hint")
+  sender.click("Copy link")
+  expect copied_address(sender) == "/?course=hop&day=2027-02-28&words=same-case"
+  friend = open_tab(copied_address(sender), browser: "friend")
+  for (tab, award, count) in [(friend, "Without a hint", 3), (sender, "With a hint", 2)] {
+    leap_to(tab, ["sea"])
+    leap_home(tab)
+    expect tab.is_visible("7 letters spent, and par is 7")
+    expect tab.is_visible(award) and stars(tab) == count
+  }
+}
+
+test "a link gives the same spot on a later day, and where it's still the day before" {
+  (days, zone) = each((3, "Europe/Paris"), (0, "Pacific/Honolulu"))
+  wait(24h * days)
+  tab = open_blank_tab()
+  tab.set_time_zone(zone)
+  tab.visit(on_able)
+  expect logged(tab) == two_leaps and tab.is_visible("Mar 1, 2027")
+  tab.reload()
+  expect logged(tab) == two_leaps
+}
+
+test "a link may have capitals and lead to a dead end, from which Back to par works" {
+  tab = open_tab("/?course=moonshot&day=2027-03-01&words=SOUND-Son-mind-model")
+  expect prompt(tab) == "Find a word 5 edits from MODEL" and tab.is_visible("Spent 7 · Par 14")
+  expect reported(tab) == "Dead end! There's no way home. No word gets home."
+  tab.click("Back to par")
+  expect logged(tab) == ["MOUND → SOUND", "SOUND → SON"]
+}
+
+test "none of a link's words is used if they break a rule or finish the trip" {
+  set_time_limit(2m)
+  words = each("rule-beg", "rule-zzzz", "nude", "rule-able-beg-rude", "rule-%E0%A4%A", "%20", "")
+  tab = open_tab("/?course=hop&day=2027-03-01&words={words}")
+  expect prompt(tab) == "Find a word 1 edit from RUDE" and logged(tab).is_empty()
+  expect stars(tab) == 0 and tab.stored_file("progress/2027-03-01 hop") is none
+  expect notice(tab) == if words.is_empty() { "" } else { unusable }
+}
+
+test "words that can't be used leave the player's own trip as it was" {
+  tab = open_tab("/")
+  leap_to(tab, ["crude"])
+  tab.visit("/?words=rule-beg")
+  expect logged(tab) == ["RUDE → CRUDE"] and notice(tab) == unusable
+}
+
+test "a link's words and its notice don't follow the player to another puzzle" {
+  (address, said) = each((on_able, from_a_link), ("/?words=rust", unusable))
+  tab = open_tab(address)
+  expect notice(tab) == said
+  tab.click(css("[role=tab] b", text: "Vault"))
+  expect prompt(tab) == "Find a word 1 edit from CRUST" and logged(tab).is_empty()
+  expect not tab.screen().contains("link") and tab.address() == "/?course=vault"
+}
+
+test "the notice goes when another tab moves the frog" {
+  tab = open_tab("/?words=rule")
+  expect notice(tab) == "This leap came from a link."
+  leap_to(open_tab("/"), ["able"])
+  expect logged(tab) == two_leaps and notice(tab) == ""
+}
+
+test "a link adds to the player's own leaps, and their hint still counts" {
+  tab = open_tab("/")
+  leap_to(tab, ["rule"])
+  tab.click("Hint")
+  tab.visit("{on_able}-beg")
+  expect notice(tab) == "These 3 leaps came from a link."
+  leap_home(tab)
+  expect tab.is_visible("With a hint") and stars(tab) == 2
+}
+
+test "opening a link doesn't save over the player's own leaps" {
+  tab = open_tab("/")
+  leap_to(tab, ["crude"])
+  tab.visit(on_able)
+  expect logged(tab) == ["RUDE → CRUDE"] and logged(open_tab("/")) == ["RUDE → CRUDE"]
+}
+
+test "a link ends another tab's chance to undo Back to par only if it moves the frog" {
+  tab = open_tab("/")
+  leap_to(tab, ["rule", "bull"])
+  tab.click("Back to par")
+  (words, is_kept) = each(("rule", true), ("rule-able", false))
+  _ = open_tab("/?words={words}")
+  expect tab.is_visible(offer_to_restore) == is_kept
+}
+
+test "a link opens even if nothing can be saved"
+    with Disk = QuietDisk { can_read: false, can_write: false } {
+  tab = open_tab(on_able)
+  expect logged(tab) == two_leaps and notice(tab) == from_a_link
 }
