@@ -74,8 +74,9 @@ pub live can_go_back_to_par = if @trip.is_complete() {
 var discarded: Discarded? = none
 pub live can_restore = @discarded is some(discarded) and @attempt.restored(discarded) is not none
 
-// What became of the link that the page was opened by.
-pub type LinkNews = used(Trip) | unusable | held_back
+// What became of the link that the page was opened by. It's only offered if it would take away
+// some of the player's own leaps.
+pub type LinkNews = used(Trip) | unusable | offered
 
 pub var link_news: LinkNews? = none
 live linked_spot = spot_for(@puzzle_of_day.puzzle, choice.link_words)
@@ -113,7 +114,7 @@ pub fn type_letter(letter: u8) {
 
 pub fn erase_letter() { set_draft(@draft.first_bytes(max(@draft.size - 1, 0))) }
 
-type Move = leap | hint | undo | start_over | back_to_par | open_link
+type Move = leap | hint | undo | start_over | back_to_par | open_link | use_link
 
 // This goes up when the player is shown another trip than the one that they were playing.
 var scene = 0
@@ -127,6 +128,8 @@ pub fn undo() { make(:undo, @scene) }
 pub fn start_over() { make(:start_over, @scene) }
 
 pub fn go_back_to_par() { make(:back_to_par, @scene) }
+
+pub fn use_link() { make(:use_link, @scene) }
 
 // A move shows once it's been saved, which takes a moment. One that's pressed meanwhile waits its
 // turn, and may no longer apply by then.
@@ -144,6 +147,7 @@ action make(move: Move, pressed_in: Int) {
     :start_over if made > 0 => await rewind_to(0)
     :back_to_par if @can_go_back_to_par => await rewind_to_par()
     :open_link => await open_link()
+    :use_link if @linked_spot is some(spot) => await go_to(spot)
     else => {}
   }
 }
@@ -202,7 +206,7 @@ fn open_link() {
 
   // The player hasn't been shown their own trip yet, so none of its leaps may be saved over.
   if keeps_own_leaps(spot, @trip) { await go_to(spot) }
-  if @is_opening_link { @link_news = :held_back }
+  if @is_opening_link { @link_news = :offered }
 }
 
 fn go_to(spot: Trip) {

@@ -22,7 +22,7 @@ action copy_link() {
 }
 
 pub view LinkNotice() {
-  <div class="link-notice" role="status">
+  <div class="link-notice" role="status" tabindex="-1">
     match game.link_news {
       // Another tab may have moved the frog since.
       some(:used(spot)) if spot == game.trip => {
@@ -32,7 +32,16 @@ pub view LinkNotice() {
         </p>
       }
       some(:unusable) => <p class="unusable">"The link's words couldn't be used."</p>
+      some(:offered) => <Offer/>
       else => {}
     }
+  </div>
+}
+
+view Offer() {
+  <div class="offer">
+    <p>"You already have a trip here, shown below. Using the link would replace its leaps."</p>
+    <button on.click={game.use_link()}>"Use the link"</button>
+    <button on.click={game.dismiss_link()}>"Keep my trip"</button>
   </div>
 }

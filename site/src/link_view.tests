@@ -10,6 +10,7 @@ const two_leaps: List<Text> = ["RUDE → RULE", "RULE → ABLE"]
 const on_able = "/?course=hop&day=2027-03-01&words=rule-able"
 const from_a_link = "These 2 leaps came from a link."
 const unusable = "The link's words couldn't be used."
+const offer = "You already have a trip here, shown below. Using the link would replace its leaps."
 const was_copied = "Link copied. It gives away your words so far."
 
 // What was copied has to be an address and nothing else. This returns it without its site.
@@ -178,11 +179,78 @@ test "a link adds to the player's own leaps, and their hint still counts" {
   expect tab.is_visible("With a hint") and stars(tab) == 2
 }
 
-test "opening a link doesn't save over the player's own leaps" {
+fn opened_over(route: [Str]) -> BrowserTab {
   tab = open_tab("/")
-  leap_to(tab, ["crude"])
+  leap_to(tab, route)
   tab.visit(on_able)
-  expect logged(tab) == ["RUDE → CRUDE"] and logged(open_tab("/")) == ["RUDE → CRUDE"]
+  tab
+}
+
+test "opening a link doesn't save over the player's own leaps, and asks first" {
+  (route, log) = each(
+    ("crude", "RUDE → CRUDE"),
+    ("rule bull", "RUDE → RULE, RULE → BULL"),
+    ("rule able beg", "RUDE → RULE, RULE → ABLE, ABLE → BEG"),
+  )
+  tab = opened_over(route.words().list())
+  tab.reload()
+  expect logged(tab).join(", ") == log and notice(tab) == offer
+  expect logged(open_tab("/")).join(", ") == log
+  tab.press_in("Use the link", "enter")
+  expect logged(tab) == two_leaps and notice(tab) == from_a_link
+  expect logged(open_tab("/")) == two_leaps
+  tab.click("Undo")
+  expect logged(tab) == ["RUDE → RULE"]
+}
+
+test "a friend who has already finished can use a link, and keeps their stars" {
+  tab = open_tab("/")
+  leap_to(tab, ["rule", "bull", "soil"])
+  leap_home(tab)
+  tab.visit(on_able)
+  expect tab.is_visible("Home again!") and notice(tab) == offer
+  tab.click("Use the link")
+  tab.reload()
+  expect logged(tab) == two_leaps and stars(tab) == 2
+}
+
+test "Keep my trip turns a link down for good, and so does moving the frog" {
+  tab = opened_over(["crude"])
+  tab.type("Your word", "ride")
+  (button, log) =
+    each(("Keep my trip", "RUDE → CRUDE"), ("Leap", "RUDE → CRUDE, CRUDE → RIDE"), ("Undo", ""))
+  tab.click(button)
+  expect logged(tab).join(", ") == log and notice(tab) == ""
+  tab.reload()
+  expect logged(tab).join(", ") == log and notice(tab) == ""
+}
+
+test "Use the link in a tab that's behind shows the leaps that it missed, and asks again"
+    with Disk = QuietDisk {} {
+  tab = opened_over(["crude"])
+  leap_to(open_tab("/"), ["ride"])
+  tab.click("Use the link")
+  expect logged(tab) == ["RUDE → CRUDE", "CRUDE → RIDE"] and notice(tab) == offer
+  tab.click("Use the link")
+  expect logged(tab) == two_leaps
+}
+
+test "a link doesn't save over a trip from an earlier build" {
+  tab = open_blank_tab()
+  tab.store(:local, "progress", `{"attempts":{"2027-03-01 hop":{"route":["crude"]}}}`)
+  tab.visit(on_able)
+  expect logged(tab) == ["RUDE → CRUDE"] and notice(tab) == offer
+}
+
+test "the question fits a phone, and is in view as the page opens" {
+  set_time_limit(2m)
+  tab = opened_over(["crude"])
+  tab.resize(320, 640)
+  expect not tab.overflows_horizontally(css("html"))
+  for label in ["Use the link", "Keep my trip"] {
+    box = tab.bounding_box(label)
+    expect 0.0 <= box.y and box.y + box.height <= 640.0
+  }
 }
 
 test "a link ends another tab's chance to undo Back to par only if it moves the frog" {
