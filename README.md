@@ -5,7 +5,7 @@ A daily word game for people who find word ladders too tame. A frog leaps from w
     CAT → COT → COWS → CAT
         1     2      3
 
-Type a word, or tap it out on the tiles, and the page shows how high that leap would go and what it would cost. Press Enter to leap, and the letters act out which were kept, swapped, added and dropped. Undo is free, even of Start over, and Hint spells out a good word a letter at a time. A lookout says whether par and home are still in reach, and Back to par takes back the leaps that lost them.
+Type a word, or tap it out on the tiles, and the page shows how high that leap would go and what it would cost. Press Enter to leap, and the letters act out which were kept, swapped, added and dropped. Undo is free, even of Start over, and Hint spells out a good word a letter at a time. A lookout says whether par and home are still in reach, and Back to par takes back the leaps that lost them. If you're stuck, Copy link lets a friend carry on from your spot, or you on another device.
 
 Each day has three courses, of four, five and six leaps, and you can go back to any earlier day. A trip earns a star for getting home, one for spending no more letters than par, and one for needing no hint. Trips and stars are kept in the browser, and nothing is sent anywhere.
 

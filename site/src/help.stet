@@ -66,5 +66,10 @@ view Rules() {
       <b>"Hints"</b>
       " keep you within par wherever the lookout would say that it's in reach. One that says there's no way home is free."
     </li>
+    <li>
+      <b>"Copy link"</b>
+      " lets a friend, or you on another device, carry on from your spot. It's free, and isn't a hint."
+      " It gives away your words so far, and carries no stars. If opening a link would replace leaps of your own, you're asked first."
+    </li>
   </ul>
 }
