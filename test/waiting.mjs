@@ -76,6 +76,19 @@ await test("a move that's being saved stays with its puzzle when another is open
   await tab.expect_trip(["rude", "rule"])
 })
 
+await test("a link that's waiting for the disk stays with its puzzle when another is opened", async browser => {
+  const [first, tab] = [await browser.open("2027-03-01", "hop"), await browser.open("2027-03-01", "hop")]
+  await first.leap_to("crude")
+  await tab.open_link("rule-able")
+  await tab.expect(".offer button", ["Use the link", "Keep my trip"])
+  const release = await hold_disk(first)
+  await tab.press(["Use the link", "Use the link", "Vault"])
+  await release()
+  await first.expect_trip(["rude", "rule", "able"])
+  await tab.expect_trip(["crust"])
+  await tab.expect(".link-notice p", [])
+})
+
 await test("presses that pile up in a tab that's behind take back none of the leaps it missed", async browser => {
   const [busy, other] = [await browser.open("2027-03-01", "hop"), await browser.open("2027-03-01", "hop")]
   await other.leap_to("rule")

@@ -108,6 +108,12 @@ class Tab {
     await this.expect("[role=tab] b", ["Hop", "Vault", "Moonshot"])
   }
 
+  // Opens a link to this tab's puzzle. `load` then opens the puzzle without it.
+  async open_link(words) {
+    await this.send("Page.navigate", { url: `${this.address}&words=${words}` })
+    await this.expect("[role=tab] b", ["Hop", "Vault", "Moonshot"])
+  }
+
   // Waits until these are the texts of the elements that match.
   async expect(selector, texts) {
     const read = selector => [...document.querySelectorAll(selector)].map(it => it.textContent)
