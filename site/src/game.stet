@@ -212,9 +212,11 @@ fn open_link() {
 fn go_to(spot: Trip) {
   // If the frog is already there, a tab that could undo Back to par still can.
   route = spot.route()
-  is_shown = await save_move(
-    latest => if latest.route == route { latest } else { Attempt { ..latest, route, rewind: none } }
-  )
+  is_shown = await save_move(latest => if latest.route == route {
+    latest
+  } else {
+    Attempt { ..latest, route, rewind: none }
+  })
 
   if is_shown { @link_news = :used(spot) }
 }
