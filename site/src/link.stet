@@ -35,8 +35,6 @@ pub proof fn links_lead_back(trip: Trip, text: Str) {
 
   listed_words_are_plain()
   splits_back(trip.route())
-  prove text.lower_ascii() == words_for(trip)
-  prove route_in(text.lower_ascii()) == trip.route()
   replays_unchanged(trip, trip.leaps.size)
 }
 

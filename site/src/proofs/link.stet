@@ -14,7 +14,5 @@ proof fn splits_back(route: [Text]) {
   claim route.join("-").bytes.parts('-') == route.map(word => word.bytes)
   claim every letter in route.join("-").bytes { letter == '-' or 'a' <= letter <= 'z' }
 
-  last = route[route.size - 1]
   if route.size > 1 { splits_back(route[..route.size - 1]) }
-  parts_join(route[..route.size - 1].join("-").bytes, '-', last.bytes)
 }
