@@ -7,7 +7,7 @@ A daily word game for people who find word ladders too tame. A frog leaps from w
 
 Type a word, or tap it out on the tiles, and the page shows how high that leap would go and what it would cost. Press Enter to leap, and the letters act out which were kept, swapped, added and dropped. Undo is free, even of Start over, and Hint spells out a good word a letter at a time. A lookout says whether par and home are still in reach, and Back to par takes back the leaps that lost them. If you're stuck, Copy link lets a friend carry on from your spot, or you on another device.
 
-Each day has three courses, of four, five and six leaps, and you can go back to any earlier day. A trip earns a star for getting home, one for spending no more letters than par, and one for needing no hint. Trips and stars are kept in the browser, and nothing is sent anywhere.
+Each day has three courses, of four, five and six leaps, and you can go back to any earlier day. A trip earns a star for getting home, one for spending no more letters than par, and one for needing no hint. Trips and stars are kept in the browser, and the page sends nothing anywhere. A link's words are in its address, so the site's host sees those when it's opened.
 
 It's written in Stet, whose web pages are experimental. It has only been tried in Chromium. These need Node 22.15 or later:
 
@@ -62,13 +62,13 @@ These must always hold:
 
 These must always hold:
 
-1. A copied link always gives the very spot that it was copied from, on whatever day it's opened.
+1. A copied link always gives the very spot that it was copied from, on whatever day it's opened. Where that would take away the player's own leaps, it takes one press, as below.
 2. No link, however it's been edited, makes a leap that the game would refuse.
 3. The rules for saves, below, hold for links too.
 
 - **Copy link** is on an unfinished trip that has at least one leap. It copies just the page's address, ending as in `?course=hop&day=2027-03-01&words=rule-able`. The day is always spelled out, and the words are those landed on, in lower case, without what's being typed. The page says that the link gives away those words, or that the browser wouldn't copy it. Copying is free, and changes nothing.
 - **Opening a link** gives the same leaps, bag and letters spent, and the page says that they came from a link, until the frog moves or another puzzle is opened. From there it's a trip like any other: it's saved, Undo takes back a leap at a time, and it earns stars as usual. A link carries no stars and no hint, and isn't a hint. Those that this browser already had for the puzzle stay.
-- **If the link would take away leaps that are saved in this browser, the page asks first.** The ticket didn't cover this, and no tab may save over leaps that it hasn't shown. So the player's own trip opens, finished or not, with "Use the link" and "Keep my trip" above it. Moving the frog or opening another puzzle keeps it too. Once the link is used, Undo doesn't bring that trip back. A link that only adds leaps to the saved trip, or matches it, is used without asking.
+- **If the link would take away leaps that are saved in this browser, the page asks first.** No tab may save over leaps that it hasn't shown, so the player's own trip opens, finished or not, with "Use the link" and "Keep my trip" above it. Moving the frog or opening another puzzle turns the link down too. Once the link is used, Undo doesn't bring that trip back. A link that only adds leaps to the saved trip, or matches it, is used without asking.
 - **Capitals are fine.** If the words break any rule, or would finish the trip, none is used. The puzzle opens as it would without them, and the page says that they couldn't be used. An empty `words=` is the same as none.
 - The words leave the address once they've been used or turned down, so a reload doesn't undo later play. The course and day stay in it.
 
@@ -98,6 +98,7 @@ These hold for every input, in any call that returns. They're about the rules, a
 - **A saved trip comes back as it was** (trip.stet). Replaying its words on the same puzzle gives the same leaps, edits and bag, and replaying fewer of them, as Undo does, takes back just the later leaps. A replay of any other words stops only at one that the rules refuse.
 - **Saving a trip takes away no stars, and no unseen leaps** (progress.stet). A save is accepted exactly when the route that it finds stored is the one that the player is said to have seen. It keeps that course's best stars and doesn't forget its hint, and it leaves the trip, hint and stars of every other day and course alone. So does taking in what another tab has saved. Adding an earlier build's save to a newer one loses no star or hint, and replaces no trip. These are about one tab's copy of the saves. Reading and writing the disk is only tested.
 - **Undoing Start over or Back to par takes the place of no leaps** (progress.stet). It's allowed just while the save still bears that move's name, which a save with any other number of leaps can't, and the saved trip is the start of the one that comes back. It gives back the words that were set aside, with the hint and stars as they now stand. That the page sets aside the right words, and when it forgets them, is only tested.
+- **A link's words lead back to their spot** (link.stet). On the same puzzle, the words that are written for an unfinished trip with any leaps give the same leaps, edits and bag, in capitals or not. Whatever a link's words are, they give either no trip, or an unfinished one that lands on just those words and breaks none of rules 1 to 4. The check of whether a link keeps all of the player's own leaps is exact. That the address names the right day and course, and that the page asks when that check fails, are only tested.
 - **The lookout's findings are true** (search.stet, stops.stet, prospect.stet, report.stet). If it finds par or home in reach, there's such a way by the real rules, and if it finds one out of reach, no words at all would get there. The same goes for whether everyday words are enough. It counts just when one word is left to choose, and both counts are exact. It always finds par on the route that set it, and off that route it settles everything when one word or none is left. Anywhere else, the proofs allow it to give up. Its wording, and that the page shows the report for the right trip, are only tested.
 - **Back to par stops at the right leap** (prospect.stet). The lookout finds par in reach there, and at no later position that it takes back. When the button is offered, and that it saves that trip, are only tested.
 - **Hints are true, and agree with the lookout** (hint.stet). A hinted word can be leapt to, and there's a way home after it. "No way home" means that no words at all would finish the trip, and is said just where the lookout finds that. Wherever it finds a way, the hint is that way's next word. Where it finds par in reach, it does so again after the hinted leap, and on a finished trip that means par or fewer. So following the hints finishes within par.
@@ -113,6 +114,7 @@ Rule 6 is **checked on every call**. Each puzzle's route is played by the real r
 - That the page never shows an earlier position's report, through moves, other tabs, reloads and other puzzles. In a real Chromium, a whole trip is played while the lookout's worker never answers.
 - That par takes some thrift, how stars are awarded, which hints cost one, the copied result, and the wording of every hint, warning and refusal.
 - All that the page does and draws, including that it saves and replays the right trip for the day and course that's open, that it saves only in the proved way, and that it never marks a fair leap as refused. Page tests play whole trips and read back the bag, the log, the arcs and the animated letters. Two tabs are played at random against a plain model of the trips, hints and stars. Tests also try double presses, undoing in midair, reloads, stale tabs, damaged, full or refused storage, earlier builds' saves, midnight, reduced motion, the keyboard's focus and narrow screens.
+- That links are copied, opened and saved as described above, on other days and over a player's own trip. The scripts in test/ also try a refused clipboard, a crash, a slow disk, a stale tab and addresses of 2 MB.
 - That saves outlast a crash, and that tabs don't undo each other's. The scripts in test/ kill a real Chromium, have its tabs save at the same instant or after being busy, and press things while its disk is held up.
 - That damage to one entry of an earlier build's save hides no other. The test replaces every span of each entry with 13 kinds of junk, and cuts the save off at every length.
 
@@ -120,16 +122,16 @@ Nothing tests how the sound sounds, and the page hasn't been tried with a screen
 
 ## The code
 
-The page is all in site/src, where a file's tests and styles are beside it. The search's lemmas are in site/src/proofs.
+The page is all in site/src, where a file's tests and styles are beside it. The lemmas for the search and for links are in site/src/proofs.
 
 | Part | Files |
 |-|-|
 | The rules | words, distance, edits, bag, trip |
-| Puzzles, advice and scores | daily, search, stops, sketch, prospect, report, hint, forecast, score, progress, wording |
+| Puzzles, advice and scores | daily, search, stops, sketch, prospect, report, hint, forecast, score, progress, link, wording |
 | The state | game, lookout, saves, disk, choice, flight, sound |
 | The picture | layout and motion work out where things are, and pond, scenery, frog and tiles draw them |
-| The rest of the page | app, masthead, controls, lookout_view, keys, logbook, script_view, homecoming, help |
+| The rest of the page | app, masthead, controls, lookout_view, link_view, keys, logbook, script_view, homecoming, help |
 
 To add a word, put it in alphabetical order in words/others.txt, and in `added_words` in daily.tests. Changing words/everyday.txt changes every day's puzzles, and a saved trip is kept only as far as it still fits its puzzle, so daily.tests fails if you do.
 
-The page uses Stet's look, icons, tabs, dialog and toasts. It leaves out the shortcuts widget, because every letter key types into the word and there are no commands to list. It leaves out tooltips too, since the browser's own `title` does for its few buttons.
+The page uses Stet's look, icons, tabs, dialog and toasts. It leaves out the shortcuts widget, because every letter key types into the word and there are no commands to list. It leaves out tooltips too, since the browser's own `title` does for its few buttons. What it says about an opened link is neither a toast nor a dialog, since that has to go when the puzzle does, and leave the player's own trip in view.
