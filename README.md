@@ -89,26 +89,33 @@ These must always hold:
 
 ## What's proved
 
-These hold for every input, in any call that returns. They're about the rules, and stop where a value is put into words or drawn.
+These rules are proved for every input. The proofs all stop at the same places:
 
-- **Heights are right** (distance.stet, edits.stet). The height that the game works out is the textbook edit distance. No ladder of single edits is shorter, and there's always a way to do it in that many.
-- **No trip breaks rules 1 to 4** (trip.stet, words.stet). Each leap starts where the last one landed, lands on a listed word, and is exactly as high as its number. A complete trip ends at home. Each letter that the bag began with is either still in it, or has paid for one new letter. The page's only trips are of this type, including those read back from the browser's storage.
-- **A leap pays for just its new letters** (bag.stet, trip.stet, daily.stet). Each letter of the new word is either kept from the old word or paid for, and nothing else is paid for. The letters spent are the sum of the leaps' bills, and par is that sum for a complete trip, so it can be matched.
-- **No fair leap is refused** (bag.stet, trip.stet). A leap to a word that the lookup finds is accepted exactly when it follows the rules and the bag can pay for any one of its shortest edits, which is rule 5. No other shortest edits that the bag could pay for would have cost fewer letters. A refused leap changes nothing, and the reason for it is true.
-- **A saved trip comes back as it was** (trip.stet). Replaying its words on the same puzzle gives the same leaps, edits and bag, and replaying fewer of them, as Undo does, takes back just the later leaps. A replay of any other words stops only at one that the rules refuse.
-- **Saving a trip takes away no stars, and no unseen leaps** (progress.stet). A save is accepted exactly when the route that it finds stored is the one that the player is said to have seen. It keeps that course's best stars and doesn't forget its hint, and it leaves the trip, hint and stars of every other day and course alone. So does taking in what another tab has saved. Adding an earlier build's save to a newer one loses no star or hint, and replaces no trip. These are about one tab's copy of the saves. Reading and writing the disk is only tested.
-- **Undoing Start over or Back to par takes the place of no leaps** (progress.stet). It's allowed just while the save still bears that move's name, which a save with any other number of leaps can't, and the saved trip is the start of the one that comes back. It gives back the words that were set aside, with the hint and stars as they now stand. That the page sets aside the right words, and when it forgets them, is only tested.
-- **A link's words lead back to their spot** (link.stet). On the same puzzle, the words that are written for an unfinished trip with any leaps give the same leaps, edits and bag, in capitals or not. Whatever a link's words are, they give either no trip, or an unfinished one that lands on just those words and breaks none of rules 1 to 4. The check of whether a link keeps all of the player's own leaps is exact. That the address names the right day and course, and that the page asks when that check fails, are only tested.
-- **The lookout's findings are true** (search.stet, stops.stet, prospect.stet, report.stet). If it finds par or home in reach, there's such a way by the real rules, and if it finds one out of reach, no words at all would get there. The same goes for whether everyday words are enough. It counts just when one word is left to choose, and both counts are exact. It always finds par on the route that set it, and off that route it settles everything when one word or none is left. Anywhere else, the proofs allow it to give up. Its wording, and that the page shows the report for the right trip, are only tested.
-- **Back to par stops at the right leap** (prospect.stet). The lookout finds par in reach there, and at no later position that it takes back. When the button is offered, and that it saves that trip, are only tested.
-- **Hints are true, and agree with the lookout** (hint.stet). A hinted word can be leapt to, and there's a way home after it. "No way home" means that no words at all would finish the trip, and is said just where the lookout finds that. Wherever it finds a way, the hint is that way's next word. Where it finds par in reach, it does so again after the hinted leap, and on a finished trip that means par or fewer. So following the hints finishes within par.
-- **The preview is true** (forecast.stet). It accepts just the leaps that would be accepted, and has the height, edits and price that the leap then has. It warns only if there would be no way home. It always warns if a letter of home would be lost, or if the leap home would be next and couldn't be made. The letters in a warning are the ones that would be lost, or before the leap home, as few as the bag would need to pay for it.
+- They cover the answers that the game works out. That the page asks about the right trip, and then shows, words and saves the answer correctly, is only tested.
+- They don't show that an answer always comes, or how soon.
+- "A word" is one that the game finds in its list. That it finds every listed word is only tested.
+- "A way home" is one that the game would accept, paid for as the game pays. Another choice between equally cheap edits might have left a way where there's now none, as with CLAY above.
 
-Rule 6 is **checked on every call**. Each puzzle's route is played by the real rules before the puzzle is offered, and it's proved that no daily puzzle can be made without passing that check. If 200 tries all failed, a three-leap reserve puzzle would stand in. That the reserve isn't needed is only tested, for every day of 2027.
+The rules:
+
+- **Heights are right** (distance.stet, edits.stet). A leap's height is the fewest single-letter edits that turn one word into the other.
+- **No trip breaks rules 1 to 4** (trip.stet, words.stet), even one from a save or a link. Each leap starts where the last one landed, lands on a listed word, and is one higher than the last. A finished trip ends at home. Each of the bag's letters is still in it, or has paid for one new letter.
+- **A leap pays for just its new letters** (bag.stet, trip.stet, daily.stet). The letters spent are the total of what the leaps paid. Par is that total for a real finished trip, so it can be matched.
+- **No fair leap is refused** (bag.stet, trip.stet). A leap is accepted exactly when it follows the rules and the bag can pay for one of its shortest sets of edits, which is rule 5. Of those sets, it pays for one with the fewest letters. A refused leap changes nothing, and the reason for it is true.
+- **A trip's words bring it back as it was** (trip.stet). On the same puzzle, they give the same leaps, edits and bag. Leaving off the last words, as Undo does, takes back just those leaps. If a saved word breaks a rule, the leaps before it are kept.
+- **A move takes away no stars, no hint and no unseen leaps** (progress.stet). It's recorded exactly when the saved trip is the one that the player was looking at. Neither a move nor catching up with another tab lowers the best stars, forgets a hint or changes another puzzle. This is proved only of the copy of the saves that a tab holds in memory. That saves reach the disk, outlast a crash, are safe from other tabs and carry over from earlier builds is only tested.
+- **Undoing Start over or Back to par loses no leaps** (progress.stet). It only adds leaps to the saved trip, and leaves the hint and stars as they are. That it brings back the right trip, and when that chance ends, are only tested.
+- **A link's words lead back to their spot** (link.stet). On the same puzzle, they give the same leaps, edits and bag, in capitals or not. However they've been edited, they're all used or none is, and they never finish a trip. The game can tell exactly whether they'd take away any of the player's own leaps. That the page then asks first, and that the link names the right day and course, are only tested.
+- **The lookout's findings are true** (search.stet, stops.stet, prospect.stet, report.stet). If it finds par or home in reach, there's such a way, and if it finds one out of reach, there's none. It's also right about needing a less common word, and both of its counts are exact. It always finds par on the route that set par, and never gives up when one word or none is left to choose. Anywhere else, it may give up.
+- **Back to par stops at the latest spot where the lookout finds par in reach** (prospect.stet). It may pass a spot where the lookout gave up. When the button is offered is only tested.
+- **Hints are true, and agree with the lookout** (hint.stet). A hinted word can be leapt to, and there's a way home after it. A hint has a word wherever the lookout finds a way, and says that there's no way home just where the lookout does. From where the lookout finds par in reach, following the hints finishes within par.
+- **The preview is true** (forecast.stet). It accepts just the leaps that the game would, and has their real height, edits and price. It warns only if there would be no way home. It always warns if a letter of home would be lost, or if the leap home would be next and couldn't be made. It may not warn of other dead ends.
+
+Rule 6, that every daily bag has a way home, is **checked on every call**: each puzzle is played through by the real rules before it's offered, and it's proved that none can skip that check. If 200 tries at a puzzle all failed, a three-leap reserve would stand in. That the reserve isn't needed is only tested, for every day of 2027.
 
 ## What's only tested
 
-- That the lookup finds every listed word. The test tries them all.
+- That the game finds every listed word, and that none is listed twice, which would throw off the lookout's counts. The tests try them all.
 - That published puzzles don't change. Every puzzle from December 2026 to the end of 2027 is pinned, with its par and route, and so are a few days in other years and the word list, to which words may only be added. Which of two equally cheap edits is paid for is pinned on a sample of 10,000 pairs of words.
 - That the search seldom gives up, which the tests check on 100 random Moonshot positions, and that the route that set par has only everyday words. The rate and the times above were measured once, by hand.
 - That the page never shows an earlier position's report, through moves, other tabs, reloads and other puzzles. In a real Chromium, a whole trip is played while the lookout's worker never answers.
