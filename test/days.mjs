@@ -1,7 +1,7 @@
 #!/usr/bin/env node
 // Presses that land on a point of the screen, whatever has moved there.
 import assert from "node:assert/strict"
-import { test } from "./support/chromium.mjs"
+import { sleep, test } from "./support/chromium.mjs"
 
 function set_clock_to_9_january() {
   const [now, shift] = [Date.now, Date.parse("2027-01-09T12:00") - Date.now()]
@@ -40,3 +40,30 @@ for (const width of [320, 360, 390, 412, 768, 800, 1280]) {
     }
   })
 }
+
+// A day changes the date's text, the courses' stars, and whether the page needs a scroll bar.
+await test("in a window of any width, the arrows are where they are today, whichever day is shown", async browser => {
+  const tab = await browser.open("2027-03-01", "hop", () => {
+    const [now, shift] = [Date.now, Date.parse("2027-03-02T12:00") - Date.now()]
+    Date.now = () => now() + shift
+    const finished = { route: ["rule", "able", "beg", "rude"], best_stars: 3 }
+    const starred = { best_stars: 2 }
+    const attempts = { "2027-03-01 hop": finished, "2027-03-01 vault": starred, "2027-03-01 moonshot": starred }
+    localStorage.progress = JSON.stringify({ attempts })
+  })
+
+  const today = new Map()
+  for (const day of ["2027-03-02", "2027-03-01", "2026-07-01", "2026-05-28", "2000-11-30"]) {
+    tab.address = tab.address.replace(/day=[^&]*/, `day=${day}`)
+    await tab.load()
+    while (!(await tab.run(() => document.querySelector(".logbook") !== null))) await sleep(25)
+    for (const width of [320, 340, 360, 375, 390, 412, 600, 768, 864, 865, 900, 960, 1024, 1280]) {
+      await tab.send("Emulation.setDeviceMetricsOverride", { width, height: 700, deviceScaleFactor: 1, mobile: false })
+      const arrows = [await middle_of(tab, "The day before"), await middle_of(tab, "The day after")]
+      if (!today.has(width)) today.set(width, arrows)
+      assert.deepEqual({ day, width, arrows }, { day, width, arrows: today.get(width) })
+      const overflows = () => [...document.querySelectorAll("html, .day")].some(it => it.scrollWidth > it.clientWidth)
+      assert.ok(!(await tab.run(overflows)), `something doesn't fit on ${day} at ${width}`)
+    }
+  }
+})
