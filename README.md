@@ -38,6 +38,7 @@ Where the brief is silent, this is what was decided:
 - Nobody competes here. So a future day opens by its address, and the route that set par can be read after finishing, and replayed for three stars.
 - Start over and Play again don't ask first. Instead, Undo then brings back the whole trip, with its result if it was finished. That chance belongs to the tab where the button was pressed. It ends when a leap is made on that puzzle in any tab, when that tab opens another day or course, or at a reload. A hint taken in between still counts, so the result says "With a hint", but stars already earned stay.
 - The day is the player's own. A puzzle that's open at midnight stays open. A reload then opens the new day's, and the trip is under the day before.
+- The two arrows stay where they are, whichever day is shown.
 - No leap can be made until the frog has landed, which takes as long with reduced motion.
 - There are about 15,500 words, of three to six letters. The list was written for this game and not checked against a dictionary, so it will lack some good words and have a few doubtful ones.
 
@@ -123,6 +124,7 @@ Rule 6, that every daily bag has a way home, is **checked on every call**: each 
 - All that the page does and draws, including that it saves and replays the right trip for the day and course that's open, that it saves only in the proved way, and that it never marks a fair leap as refused. Page tests play whole trips and read back the bag, the log, the arcs and the animated letters. Two tabs are played at random against a plain model of the trips, hints and stars. Tests also try double presses, undoing in midair, reloads, stale tabs, damaged, full or refused storage, earlier builds' saves, midnight, reduced motion, the keyboard's focus and narrow screens.
 - That links are copied, opened and saved as described above, on other days and over a player's own trip. The scripts in test/ also try a refused clipboard, a crash, a slow disk, a stale tab and addresses of 2 MB.
 - That saves outlast a crash, and that tabs don't undo each other's. The scripts in test/ kill a real Chromium, have its tabs save at the same instant or after being busy, and press things while its disk is held up.
+- That the arrows stay put. A script taps one point of the screen, and compares their places on five days in 28 sizes of window.
 - That damage to one entry of an earlier build's save hides no other. The test replaces every span of each entry with 13 kinds of junk, and cuts the save off at every length.
 
 Nothing tests how the sound sounds, and the page hasn't been tried with a screen reader.

@@ -27,6 +27,10 @@
 .refused { --tone: #e0443e; }
 
 html, body { background: var(--paper); }
+
+/* Only some days need a scroll bar, and the arrows must not move when it comes and goes. */
+html { overflow-y: scroll; }
+
 main { max-width: 72rem; margin: 0 auto; padding: 0.75rem 1.25rem 1.5rem; }
 .eyebrow { font-size: 0.78rem; font-weight: 700; letter-spacing: 0.1em; text-transform: uppercase; color: var(--muted-foreground); }
 

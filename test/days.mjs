@@ -41,6 +41,11 @@ for (const width of [320, 360, 390, 412, 768, 800, 1280]) {
   })
 }
 
+const widths = [320, 340, 360, 375, 390, 412, 600, 768, 864, 865, 900, 960, 1024, 1280]
+
+// At these heights, some days need a scroll bar and others do not.
+const windows = widths.flatMap(width => [800, 1200].map(height => [width, height]))
+
 // A day changes the date's text, the courses' stars, and whether the page needs a scroll bar.
 await test("in a window of any width, the arrows are where they are today, whichever day is shown", async browser => {
   const tab = await browser.open("2027-03-01", "hop", () => {
@@ -57,13 +62,14 @@ await test("in a window of any width, the arrows are where they are today, which
     tab.address = tab.address.replace(/day=[^&]*/, `day=${day}`)
     await tab.load()
     while (!(await tab.run(() => document.querySelector(".logbook") !== null))) await sleep(25)
-    for (const width of [320, 340, 360, 375, 390, 412, 600, 768, 864, 865, 900, 960, 1024, 1280]) {
-      await tab.send("Emulation.setDeviceMetricsOverride", { width, height: 700, deviceScaleFactor: 1, mobile: false })
+    for (const [width, height] of windows) {
+      await tab.send("Emulation.setDeviceMetricsOverride", { width, height, deviceScaleFactor: 1, mobile: false })
+      const size = `${width} by ${height}`
       const arrows = [await middle_of(tab, "The day before"), await middle_of(tab, "The day after")]
-      if (!today.has(width)) today.set(width, arrows)
-      assert.deepEqual({ day, width, arrows }, { day, width, arrows: today.get(width) })
+      if (!today.has(size)) today.set(size, arrows)
+      assert.deepEqual({ day, size, arrows }, { day, size, arrows: today.get(size) })
       const overflows = () => [...document.querySelectorAll("html, .day")].some(it => it.scrollWidth > it.clientWidth)
-      assert.ok(!(await tab.run(overflows)), `something doesn't fit on ${day} at ${width}`)
+      assert.ok(!(await tab.run(overflows)), `something doesn't fit on ${day} at ${size}`)
     }
   }
 })

@@ -39,6 +39,7 @@ input::placeholder { font-size: 1.05rem; font-weight: 400; letter-spacing: 0; te
   input, form button { height: 2.75rem; }
   .verdict { gap: 0.5rem; min-height: 4.6rem; padding: 0.2rem 0.6rem; font-size: 0.8rem; }
   .advice { margin-bottom: -0.3rem; }
+  .actions button { padding-inline: 0.5rem; }
 }
 
 @media (prefers-reduced-motion: no-preference) {

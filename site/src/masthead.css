@@ -12,7 +12,9 @@ h1 span + span { top: -0.32em; color: var(--primary-text); }
 .courses .stars { color: light-dark(#b57d00, #ffcf33); }
 
 .days, .tools { display: flex; align-items: center; }
-.day { min-width: 7.5rem; padding-inline: 0.25rem; }
+
+/* It's as wide for "Today" as for any date, so that the arrows stay put while they're tapped. */
+.day { width: 7.5rem; padding-inline: 0; }
 
 @media (max-width: 54rem) {
   header { gap: 0.25rem 0; margin-bottom: 0.6rem; }
@@ -20,5 +22,5 @@ h1 span + span { top: -0.32em; color: var(--primary-text); }
   .courses { flex: 1 1 60%; order: 1; }
   .tools { order: 2; margin-left: 0.25rem; }
   .courses :global([role="tab"]) { flex: auto; min-width: 0; padding-inline: 0.2rem; font-size: 0.85rem; }
-  .day { min-width: 0; font-size: 0.85rem; }
+  .day { width: 6.5rem; font-size: 0.85rem; }
 }
