@@ -214,6 +214,50 @@ test "a friend who has already finished can use a link, and keeps their stars" {
   expect logged(tab) == two_leaps and stars(tab) == 2
 }
 
+const on_dime = "/?course=hop&day=2027-03-01&words=ride-dime"
+
+test "Undo brings back the finished trip that a link replaced, and a hint in between counts" {
+  tab = open_tab("/")
+  leap_to(tab, ["rule", "bull", "soil"])
+  leap_home(tab)
+  tab.visit(on_dime)
+  tab.click("Use the link")
+  expect prompt(tab) == "Find a word 3 edits from DIME" and tab.is_visible("Spent 3 · Par 7")
+  expect tab.is_visible(offer_to_restore)
+  had_hint = each(false, true)
+  if had_hint { tab.click("Hint") }
+  tab.click("Undo")
+  for _ in 0..2 {
+    expect logged(tab) == ["RUDE → RULE", "RULE → BULL", "BULL → SOIL", "SOIL → RUDE"]
+    expect tab.is_visible("10 letters spent, and par is 7") and stars(tab) == 2
+    expect tab.is_visible(if had_hint { "With a hint" } else { "Without a hint" })
+    tab.reload()
+  }
+}
+
+test "after a leap from a link's spot, Undo takes back a leap at a time" {
+  tab = open_tab("/")
+  leap_to(tab, ["rule", "able"])
+  tab.visit(on_dime)
+  tab.click("Use the link")
+  leap_to(tab, ["does"])
+  for log in ["RUDE → RIDE, RIDE → DIME", "RUDE → RIDE"] {
+    expect not tab.is_visible(offer_to_restore)
+    tab.click("Undo")
+    expect logged(tab).join(", ") == log
+  }
+}
+
+test "after a link that was used without asking, Undo takes back a leap at a time" {
+  tab = opened_over(["rule"])
+  expect notice(tab) == from_a_link
+  for log in ["RUDE → RULE", ""] {
+    expect not tab.is_visible(offer_to_restore)
+    tab.click("Undo")
+    expect logged(tab).join(", ") == log
+  }
+}
+
 test "Keep my trip turns a link down for good, and so does moving the frog" {
   tab = opened_over(["crude"])
   tab.type("Your word", "ride")
