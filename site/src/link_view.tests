@@ -1,3 +1,4 @@
+import random
 import test_tabs { BrowserTab, css, open_blank_tab, open_tab, wait }
 import ./disk { Disk }
 import ./helpers {
@@ -310,4 +311,103 @@ test "a link opens even if nothing can be saved"
     with Disk = QuietDisk { can_read: false, can_write: false } {
   tab = open_tab(on_able)
   expect logged(tab) == two_leaps and notice(tab) == from_a_link
+}
+
+// Three ways round the Hop. Two of them begin alike.
+const ways: List<List<Text>> = [
+  ["rule", "able", "beg", "rude"],
+  ["rule", "bull", "soil", "rude"],
+  ["ride", "dime", "does", "rude"],
+]
+
+type Step = leap | undo | start_over | open_link | use_link | keep_trip | change_tabs
+
+const steps: List<Step> = [
+  :leap, :leap, :leap, :undo, :undo, :undo, :start_over, :open_link, :open_link, :open_link,
+  :use_link, :use_link, :use_link, :keep_trip, :change_tabs, :change_tabs,
+]
+
+// `chance` is the tab whose Undo brings a trip back, and that trip. `asked` has the link that each
+// tab is asking about.
+data Model {
+  route: List<Text> = [],
+  chance: (Int, List<Text>)? = none,
+  asked: List<List<Text>?> = [none, none],
+}
+
+// Opening a tab is slow, so this plays a few long sessions and not many short ones.
+test "two tabs agree with a plain model of links, and of what Undo brings back" {
+  set_time_limit(2m)
+  var rng = random.new(each(0..4)), model = Model {}, active = 0
+  tabs = [open_tab("/"), open_tab("/")]
+  for tab in tabs { tab.set_frame_rate(2) }
+  for _ in 0..60 {
+    step = steps[rng.below(steps.size)]
+    if step is :change_tabs { active = 1 - active }
+    open_ways = ways.filter(way => step is :open_link or way.starts_with(model.route))
+    way = open_ways[rng.below(open_ways.size)]
+    take_step(tabs[active], active, step, way, 1 + rng.below(3), edit model)
+    for i, tab in tabs { expect_to_show(tab, i, model) }
+  }
+}
+
+// Takes the step on the page and in the model, unless the page has no button for it now. A leap
+// follows `way`, and a link has its first `link_size` words.
+fn take_step(
+  tab: BrowserTab,
+  number: Int,
+  step: Step,
+  way: [Text],
+  link_size: Int,
+  edit model: Model,
+) {
+  before = copy model.route
+  match step {
+    :leap if before.size < 4 => {
+      if before.size == 3 { leap_home(tab) } else { leap_to(tab, [way[before.size]]) }
+      model.move(number, way[..before.size + 1])
+    }
+    :undo if copy model.chance is some((by, route)) and by == number => {
+      tab.click("Undo")
+      model.move(number, route)
+    }
+    :undo if 0 < before.size < 4 => {
+      tab.click("Undo")
+      model.move(number, before[..before.size - 1])
+    }
+    :start_over if before.size > 0 => {
+      tab.click(if before.size == 4 { "Play again" } else { "Start over" })
+      model.move(number, [])
+      model.chance = (number, before)
+    }
+    :open_link => {
+      link: List<Text> = way[..link_size]
+      tab.visit("/?words={link.join("-")}")
+      if model.chance?.0 == number { model.chance = none }
+      if link.starts_with(before) { model.move(number, link) } else { model.asked[number] = link }
+    }
+    :use_link if copy model.asked[number] is some(link) => {
+      tab.click("Use the link")
+      model.move(number, link)
+      if link != before { model.chance = (number, before) }
+    }
+    :keep_trip if model.asked[number] is not none => {
+      tab.click("Keep my trip")
+      model.asked[number] = none
+    }
+    else => {}
+  }
+}
+
+fn Model.move(edit self, by: Int, route: [Text]) {
+  if route != @route { @chance = none }
+  @route = route
+  @asked[by] = none
+}
+
+fn expect_to_show(tab: BrowserTab, number: Int, model: Model) {
+  expect logged(tab).map(leap => leap.words().list()[2].lower_ascii()) == model.route
+  expect tab.is_visible("Home again!") == (model.route.size == 4)
+  expect tab.is_visible(offer_to_restore) == (model.chance?.0 == number)
+  expect tab.is_visible("Use the link") == (model.asked[number] is not none)
 }
