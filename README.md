@@ -5,7 +5,7 @@ A daily word game for people who find word ladders too tame. A frog leaps from w
     CAT → COT → COWS → CAT
         1     2      3
 
-Type a word, or tap it out on the tiles, and the page shows how high that leap would go and what it would cost. Press Enter to leap, and the letters act out which were kept, swapped, added and dropped. Undo is free, even of Start over, and Hint spells out a good word a letter at a time. A lookout says whether par and home are still in reach, and Back to par takes back the leaps that lost them. If you're stuck, Copy link lets a friend carry on from your spot, or you on another device.
+Type a word, or tap it out on the tiles, and the page shows how high that leap would go and what it would cost. Press Enter to leap, and the letters act out which were kept, swapped, added and dropped. Undo is free, even of Start over or of a link that replaced your trip, and Hint spells out a good word a letter at a time. A lookout says whether par and home are still in reach, and Back to par takes back the leaps that lost them. If you're stuck, Copy link lets a friend carry on from your spot, or you on another device.
 
 Each day has three courses, of four, five and six leaps, and you can go back to any earlier day. A trip earns a star for getting home, one for spending no more letters than par, and one for needing no hint. Trips and stars are kept in the browser, and the page sends nothing anywhere. A link's words are in its address, so the site's host sees those when it's opened.
 
@@ -36,7 +36,7 @@ Where the brief is silent, this is what was decided:
 - Par is the cost of a thrifty route of everyday words. It can always be matched, and may be beaten.
 - A hint costs its star for that day's course, even after starting over. The best stars are kept. A hint that says there's no way home is free, and so is one whose search gave up. Hints that were counted before there was a lookout stay counted.
 - Nobody competes here. So a future day opens by its address, and the route that set par can be read after finishing, and replayed for three stars.
-- Start over and Play again don't ask first. Instead, Undo then brings back the whole trip, with its result if it was finished. That chance belongs to the tab where the button was pressed. It ends when a leap is made on that puzzle in any tab, when that tab opens another day or course, or at a reload. A hint taken in between still counts, so the result says "With a hint", but stars already earned stay.
+- Start over and Play again don't ask first. Instead, Undo then brings back the whole trip, with its result if it was finished. That chance belongs to the tab where the button was pressed. It ends when a leap is made or a link is used on that puzzle in any tab, when that tab opens another day or course, or at a reload. A hint taken in between still counts, so the result says "With a hint", but stars already earned stay.
 - The day is the player's own. A puzzle that's open at midnight stays open. A reload then opens the new day's, and the trip is under the day before.
 - The two arrows stay where they are, whichever day is shown.
 - No leap can be made until the frog has landed, which takes as long with reduced motion.
@@ -65,11 +65,13 @@ These must always hold:
 
 1. A copied link always gives the very spot that it was copied from, on whatever day it's opened. Where that would take away the player's own leaps, it takes one press, as below.
 2. No link, however it's been edited, makes a leap that the game would refuse.
-3. The rules for saves, below, hold for links too.
+3. Undo straight after "Use the link" gives back exactly the trip that the player had.
+4. The rules for saves, below, hold for links and for that Undo too.
 
 - **Copy link** is on an unfinished trip that has at least one leap. It copies just the page's address, ending as in `?course=hop&day=2027-03-01&words=rule-able`. The day is always spelled out, and the words are those landed on, in lower case, without what's being typed. The page says that the link gives away those words, or that the browser wouldn't copy it. Copying is free, and changes nothing.
-- **Opening a link** gives the same leaps, bag and letters spent, and the page says that they came from a link, until the frog moves or another puzzle is opened. From there it's a trip like any other: it's saved, Undo takes back a leap at a time, and it earns stars as usual. A link carries no stars and no hint, and isn't a hint. Those that this browser already had for the puzzle stay.
-- **If the link would take away leaps that are saved in this browser, the page asks first.** No tab may save over leaps that it hasn't shown, so the player's own trip opens, finished or not, with "Use the link" and "Keep my trip" above it. Moving the frog or opening another puzzle turns the link down too. Once the link is used, Undo doesn't bring that trip back. A link that only adds leaps to the saved trip, or matches it, is used without asking.
+- **Opening a link** gives the same leaps, bag and letters spent, and the page says that they came from a link, until the frog moves or another puzzle is opened. From there it's a trip like any other: it's saved, and earns stars as usual. A link carries no stars and no hint, and isn't a hint. Those that this browser already had for the puzzle stay.
+- **If the link would take away leaps that are saved in this browser, the page asks first.** No tab may save over leaps that it hasn't shown, so the player's own trip opens, finished or not, with "Use the link" and "Keep my trip" above it. Moving the frog or opening another puzzle turns the link down too. A link that only adds leaps to the saved trip, or matches it, is used without asking, and Undo then takes back one leap.
+- **After "Use the link", Undo brings back the whole trip that it replaced,** with any result. The question says so beforehand, and the page afterwards. That chance ends as it does after Back to par, and a hint taken in between still counts.
 - **Capitals are fine.** If the words break any rule, or would finish the trip, none is used. The puzzle opens as it would without them, and the page says that they couldn't be used. An empty `words=` is the same as none.
 - The words leave the address once they've been used or turned down, so a reload doesn't undo later play. The course and day stay in it.
 
@@ -105,7 +107,7 @@ The rules:
 - **No fair leap is refused** (bag.stet, trip.stet). A leap is accepted exactly when it follows the rules and the bag can pay for one of its shortest sets of edits, which is rule 5. Of those sets, it pays for one with the fewest letters. A refused leap changes nothing, and the reason for it is true.
 - **A trip's words bring it back as it was** (trip.stet). On the same puzzle, they give the same leaps, edits and bag. Leaving off the last words, as Undo does, takes back just those leaps. If a saved word breaks a rule, the leaps before it are kept.
 - **A move takes away no stars, no hint and no unseen leaps** (progress.stet). It's recorded exactly when the saved trip is the one that the player was looking at. Neither a move nor catching up with another tab lowers the best stars, forgets a hint or changes another puzzle. This is proved only of the copy of the saves that a tab holds in memory. That saves reach the disk, outlast a crash, are safe from other tabs and carry over from earlier builds is only tested.
-- **Undoing Start over or Back to par loses no leaps** (progress.stet). It only adds leaps to the saved trip, and leaves the hint and stars as they are. That it brings back the right trip, and when that chance ends, are only tested.
+- **Undoing Start over, Back to par or "Use the link" gives back the words that it took away** (progress.stet). That works straight after the move, and never unless the saved trip is still the one that the move left. So it replaces no leaps but a link's, and it leaves the hint and stars as they are. That the page keeps the right trip to bring back, and when else that chance ends, are only tested.
 - **A link's words lead back to their spot** (link.stet). On the same puzzle, they give the same leaps, edits and bag, in capitals or not. However they've been edited, they're all used or none is, and they never finish a trip. The game can tell exactly whether they'd take away any of the player's own leaps. That the page then asks first, and that the link names the right day and course, are only tested.
 - **The lookout's findings are true** (search.stet, stops.stet, prospect.stet, report.stet). If it finds par or home in reach, there's such a way, and if it finds one out of reach, there's none. It's also right about needing a less common word, and both of its counts are exact. It always finds par on the route that set par, and never gives up when one word or none is left to choose. Anywhere else, it may give up.
 - **Back to par stops at the latest spot where the lookout finds par in reach** (prospect.stet). It may pass a spot where the lookout gave up. When the button is offered is only tested.

@@ -9,7 +9,7 @@ import ./forecast { forecast }
 import ./hint { Hint, first_hint }
 import ./link { keeps_own_leaps, spot_for }
 import ./lookout
-import ./progress { Attempt, Discarded, Rewind }
+import ./progress { Attempt, Discarded }
 import ./prospect { leaps_to_keep }
 import ./saves
 import ./score { Score, StarCount }
@@ -70,7 +70,7 @@ pub live can_go_back_to_par = if @trip.is_complete() {
   lookout.current?.leaps_kept is not none
 }
 
-// What this tab's latest Start over, Play again or Back to par took away.
+// What this tab's latest Start over, Play again, Back to par or Use the link took away.
 var discarded: Discarded? = none
 pub live can_restore = @discarded is some(discarded) and @attempt.restored(discarded) is not none
 
@@ -147,7 +147,8 @@ action make(move: Move, pressed_in: Int) {
     :start_over if made > 0 => await rewind_to(0)
     :back_to_par if @can_go_back_to_par => await rewind_to_par()
     :open_link => await open_link()
-    :use_link if @linked_spot is some(spot) => await go_to(spot)
+    :use_link if @linked_spot == @trip => await go_to(@trip)
+    :use_link if @linked_spot is some(spot) => await use_link_to(spot)
     else => {}
   }
 }
@@ -187,12 +188,18 @@ fn rewind_to_par() {
   await rewind_to(lookout.current?.leaps_kept else leaps_to_keep(@puzzle_of_day, @trip))
 }
 
-fn rewind_to(leaps_kept: Int) {
+fn rewind_to(leaps_kept: Int) { _ = await replace_trip(copy @trip.route()[..leaps_kept]) }
+
+fn use_link_to(spot: Trip) {
+  if await replace_trip(spot.route()) { @link_news = :used(spot) }
+}
+
+// Undo can then bring back the whole trip. Returns whether the replacement is now on show.
+fn replace_trip(replacement: List<Text>) -> Bool {
   flight.cut_short()
-  rewind = Rewind { name: page.uuid(), leaps_kept }
-  route: List<Text> = @trip.route()[..leaps_kept]
-  @discarded = Discarded { rewind, route: @trip.route() }
-  _ = await save_move(latest => Attempt { ..latest, route, rewind })
+  taken = Discarded { name: page.uuid(), route: @trip.route(), replacement }
+  @discarded = taken
+  await save_move(latest => latest.replaced(taken))
 }
 
 fn restore(discarded: Discarded) { _ = await save_move(latest => latest.restored(discarded)) }
@@ -210,7 +217,7 @@ fn open_link() {
 }
 
 fn go_to(spot: Trip) {
-  // If the frog is already there, a tab that could undo Back to par still can.
+  // If the frog is already there, a tab whose Undo could bring a trip back still can.
   route = spot.route()
   is_shown = await save_move(latest => if latest.route == route {
     latest

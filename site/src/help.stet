@@ -69,7 +69,7 @@ view Rules() {
     <li>
       <b>"Copy link"</b>
       " lets a friend, or you on another device, carry on from your spot. It's free, and isn't a hint."
-      " It gives away your words so far, and carries no stars. If opening a link would replace leaps of your own, you're asked first."
+      " It gives away your words so far, and carries no stars. If opening a link would replace leaps of your own, you're asked first, and Undo can bring your trip back until you leap."
     </li>
   </ul>
 }

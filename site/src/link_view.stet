@@ -40,7 +40,10 @@ pub view LinkNotice() {
 
 view Offer() {
   <div class="offer">
-    <p>"You already have a trip here, shown below. Using the link would replace its leaps."</p>
+    <p>
+      "You already have a trip here, shown below. Using the link would replace its leaps."
+      " Undo can bring your trip back until you leap."
+    </p>
     <button on.click={game.use_link()}>"Use the link"</button>
     <button on.click={game.dismiss_link()}>"Keep my trip"</button>
   </div>

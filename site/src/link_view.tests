@@ -11,7 +11,7 @@ const two_leaps: List<Text> = ["RUDE → RULE", "RULE → ABLE"]
 const on_able = "/?course=hop&day=2027-03-01&words=rule-able"
 const from_a_link = "These 2 leaps came from a link."
 const unusable = "The link's words couldn't be used."
-const offer = "You already have a trip here, shown below. Using the link would replace its leaps."
+const offer = "You already have a trip here, shown below. Using the link would replace its leaps. Undo can bring your trip back until you leap."
 const was_copied = "Link copied. It gives away your words so far."
 
 // What was copied has to be an address and nothing else. This returns it without its site.
@@ -201,7 +201,7 @@ test "opening a link doesn't save over the player's own leaps, and asks first" {
   expect logged(tab) == two_leaps and notice(tab) == from_a_link
   expect logged(open_tab("/")) == two_leaps
   tab.click("Undo")
-  expect logged(tab) == ["RUDE → RULE"]
+  expect logged(tab).join(", ") == log and notice(tab) == ""
 }
 
 test "a friend who has already finished can use a link, and keeps their stars" {
@@ -257,6 +257,44 @@ test "after a link that was used without asking, Undo takes back a leap at a tim
     tab.click("Undo")
     expect logged(tab).join(", ") == log
   }
+}
+
+test "the chance to undo a link ends at a reload, on opening another puzzle, or at any tab's move" {
+  set_time_limit(2m)
+  tab = opened_over(["crude"])
+  tab.click("Use the link")
+  match each("reload", "day", "tab") {
+    "reload" => tab.reload()
+    "day" => for label in ["The day before", "The day after"] { tab.click(label) }
+    else => {
+      other = open_tab("/")
+      other.click("Undo")
+      leap_to(other, ["able"])
+    }
+  }
+
+  expect logged(tab) == two_leaps and not tab.is_visible(offer_to_restore)
+  tab.click("Undo")
+  expect logged(tab) == ["RUDE → RULE"]
+}
+
+test "Undo of a link in a tab that missed a leap catches up, and saves nothing"
+    with Disk = QuietDisk {} {
+  tab = opened_over(["crude"])
+  tab.click("Use the link")
+  leap_to(open_tab("/"), ["beg"])
+  saved = copy Disk.files
+  tab.click("Undo")
+  expect logged(tab) == two_leaps + ["ABLE → BEG"] and Disk.files == saved
+}
+
+test "Undo of a link works even if nothing can be saved" with Disk = QuietDisk {} {
+  tab = opened_over(["crude"])
+  Disk.can_write = false
+  tab.click("Use the link")
+  expect logged(tab) == two_leaps
+  tab.click("Undo")
+  expect logged(tab) == ["RUDE → CRUDE"]
 }
 
 test "Keep my trip turns a link down for good, and so does moving the frog" {

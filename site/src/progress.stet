@@ -5,7 +5,7 @@ import time { Date }
 import ./daily { Course }
 import ./score { StarCount }
 
-// Names a Start over or a Back to par, and says how many leaps it left.
+// Names a Start over, a Back to par or a Use the link, and says how many leaps it left.
 pub data Rewind { name: Text, leaps_kept: Int }
 
 pub Rewind is Json
@@ -35,21 +35,34 @@ pub fn Attempt.with_earnings_of(self, other: Attempt) -> Attempt {
   }
 }
 
-// The trip that a rewind took leaps from.
-pub data Discarded { rewind: Rewind, route: List<Text> }
+// The route that a rewind took away, and the one that it left in its place.
+pub data Discarded { name: Text, route: List<Text>, replacement: List<Text> }
+
+fn Discarded.rewind(self) -> Rewind { Rewind { name: @name, leaps_kept: @replacement.size } }
+
+// Puts the replacement in the discarded trip's place.
+pub fn Attempt.replaced(self, discarded: Discarded) -> Attempt {
+  claim result.route == discarded.replacement
+
+  // Undo can then bring back exactly what was taken away.
+  claim result.restored(discarded) == Attempt { ..self, route: discarded.route, rewind: none }
+
+  Attempt { ..self, route: discarded.replacement, rewind: discarded.rewind() }
+}
 
 // Brings back a discarded trip, or returns none if the frog has moved since.
 pub fn Attempt.restored(self, discarded: Discarded) -> Attempt? {
-  claim (result is not none)
-    == (@rewind == discarded.rewind and @route.is_prefix_of(discarded.route))
+  claim (result is not none) == (@rewind?.name == discarded.name and @route == discarded.replacement)
   claim if result is some(back) {
     back.route == discarded.route and back.had_hint == @had_hint and back.best_stars == @best_stars
   }
 
-  // It never takes the place of any leaps.
-  claim if result is some(back) { @route.is_prefix_of(back.route) }
+  // It never takes the place of any leaps, unless the rewind brought them, as a link does.
+  claim if result is some(back) and discarded.replacement.is_prefix_of(discarded.route) {
+    @route.is_prefix_of(back.route)
+  }
 
-  if @rewind != discarded.rewind or not discarded.route.starts_with(@route) { return none }
+  if @rewind != discarded.rewind() or @route != discarded.replacement { return none }
   Attempt { ..self, route: discarded.route, rewind: none }
 }
 
