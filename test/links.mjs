@@ -38,6 +38,22 @@ await test("presses of Use the link that pile up in a tab that's behind replace 
   await busy.expect_trip(["rude", "crude", "ride"])
 })
 
+await test("a link that's opened in two tabs at the same moment is used in both, without asking", async browser => {
+  const tabs = [await browser.open("2027-03-01", "hop"), await browser.open("2027-03-01", "hop")]
+  for (const gap of [0, 0, 0, 2, 5, 10, 15, 25]) {
+    await Promise.all(tabs.map((tab, i) => sleep(i * gap).then(() => tab.open_link("rule-able"))))
+    for (const tab of tabs) {
+      await tab.expect(notice, ["These 2 leaps came from a link."])
+      await tab.expect_trip(["rude", "rule", "able"])
+      await tab.expect("[data-kind=info]", [])
+      assert.equal(await tab.run(() => location.search), "?course=hop&day=2027-03-01")
+    }
+
+    await tabs[0].press("Start over")
+    for (const tab of tabs) await tab.expect_trip(["rude"])
+  }
+})
+
 await test("a link as long as Chromium allows is turned down", async browser => {
   const tab = await browser.open("2027-03-01", "hop")
   for (const words of ["-".repeat(2_000_000), "rule-".repeat(400_000), "A".repeat(2_000_000)]) {

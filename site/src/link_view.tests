@@ -318,6 +318,15 @@ test "Use the link in a tab that's behind shows the leaps that it missed, and as
   expect logged(tab) == two_leaps
 }
 
+test "the warning goes when another tab undoes the only leap that it was about" {
+  first = open_tab("/")
+  leap_to(first, ["crude"])
+  second = open_tab(on_able)
+  expect notice(second) == offer
+  first.click("Undo")
+  expect logged(second).is_empty() and not second.screen().contains("replace")
+}
+
 test "a link doesn't save over a trip from an earlier build" {
   tab = open_blank_tab()
   tab.store(:local, "progress", `{"attempts":{"2027-03-01 hop":{"route":["crude"]}}}`)
