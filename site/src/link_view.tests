@@ -327,6 +327,40 @@ test "the warning goes when another tab undoes the only leap that it was about" 
   expect logged(second).is_empty() and not second.screen().contains("replace")
 }
 
+// Another tab saves the Hop just after it's been read this many times, and no tab hears of that.
+data RacedDisk { reads_left: Int = 0, rival: Text = "", hop: Text? = none }
+
+RacedDisk is Disk {
+  fn read(edit self, name: Str) -> Disk.read {
+    if name != "2027-03-01 hop" { return :missing }
+    if @reads_left == 0 { @hop = copy @rival }
+    @reads_left -= 1
+    :found(@hop else return :missing)
+  }
+
+  fn write(edit self, _name: Str, text: Str) -> Disk.write {
+    @hop = text
+    :on_disk
+  }
+}
+
+test "whenever another tab saves while a link opens, it asks only about leaps that it would replace"
+    with Disk = RacedDisk {} {
+  set_time_limit(2m)
+  (route, log, said) = each(
+    (`"rule"`, "RUDE → RULE, RULE → ABLE", from_a_link),
+    (`"rule","able"`, "RUDE → RULE, RULE → ABLE", from_a_link),
+    (`"crude"`, "RUDE → CRUDE", offer),
+    (`"rule","able","beg"`, "RUDE → RULE, RULE → ABLE, ABLE → BEG", offer),
+  )
+  Disk.rival = `{"route":[ROUTE]}`.replace("ROUTE", route)
+  Disk.reads_left = each(0, 1)
+  tab = open_tab(on_able)
+  expect logged(tab).join(", ") == log and notice(tab) == said
+  expect tab.address().contains("words") == (said == offer)
+  expect not tab.screen().contains("another tab")
+}
+
 test "a link doesn't save over a trip from an earlier build" {
   tab = open_blank_tab()
   tab.store(:local, "progress", `{"attempts":{"2027-03-01 hop":{"route":["crude"]}}}`)
@@ -436,7 +470,7 @@ fn take_step(
     :use_link if copy model.asked[number] is some(link) => {
       tab.click("Use the link")
       model.move(number, link)
-      if link != before { model.chance = (number, before) }
+      model.chance = (number, before)
     }
     :keep_trip if model.asked[number] is not none => {
       tab.click("Keep my trip")
@@ -450,6 +484,9 @@ fn Model.move(edit self, by: Int, route: [Text]) {
   if route != @route { @chance = none }
   @route = route
   @asked[by] = none
+  for edit link in @asked {
+    if link == @route { link = none }
+  }
 }
 
 fn expect_to_show(tab: BrowserTab, number: Int, model: Model) {
@@ -457,4 +494,6 @@ fn expect_to_show(tab: BrowserTab, number: Int, model: Model) {
   expect tab.is_visible("Home again!") == (model.route.size == 4)
   expect tab.is_visible(offer_to_restore) == (model.chance?.0 == number)
   expect tab.is_visible("Use the link") == (model.asked[number] is not none)
+  would_replace = model.asked[number] is some(link) and not link.starts_with(model.route)
+  expect tab.screen().contains("replace") == would_replace
 }
