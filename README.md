@@ -66,12 +66,14 @@ These must always hold:
 1. A copied link always gives the very spot that it was copied from, on whatever day it's opened. Where that would take away the player's own leaps, it takes one press, as below.
 2. No link, however it's been edited, makes a leap that the game would refuse.
 3. Undo straight after "Use the link" gives back exactly the trip that the player had.
-4. The rules for saves, below, hold for links and for that Undo too.
+4. The page never says that a link would replace leaps unless it would.
+5. The rules for saves, below, hold for links and for that Undo too.
 
 - **Copy link** is on an unfinished trip that has at least one leap. It copies just the page's address, ending as in `?course=hop&day=2027-03-01&words=rule-able`. The day is always spelled out, and the words are those landed on, in lower case, without what's being typed. The page says that the link gives away those words, or that the browser wouldn't copy it. Copying is free, and changes nothing.
 - **Opening a link** gives the same leaps, bag and letters spent, and the page says that they came from a link, until the frog moves or another puzzle is opened. From there it's a trip like any other: it's saved, and earns stars as usual. A link carries no stars and no hint, and isn't a hint. Those that this browser already had for the puzzle stay.
 - **If the link would take away leaps that are saved in this browser, the page asks first.** No tab may save over leaps that it hasn't shown, so the player's own trip opens, finished or not, with "Use the link" and "Keep my trip" above it. Moving the frog or opening another puzzle turns the link down too. A link that only adds leaps to the saved trip, or matches it, is used without asking, and Undo then takes back one leap.
 - **After "Use the link", Undo brings back the whole trip that it replaced,** with any result. The question says so beforehand, and the page afterwards. That chance ends as it does after Back to par, and a hint taken in between still counts.
+- **The question follows the trip.** If another tab takes away the leaps that it was about, it says that the link would only add leaps, and still waits for a press, so that the other tab's move stands. If another tab puts the frog on the link's spot, the link counts as used.
 - **Capitals are fine.** If the words break any rule, or would finish the trip, none is used. The puzzle opens as it would without them, and the page says that they couldn't be used. An empty `words=` is the same as none.
 - The words leave the address once they've been used or turned down, so a reload doesn't undo later play. The course and day stay in it.
 
@@ -108,7 +110,7 @@ The rules:
 - **A trip's words bring it back as it was** (trip.stet). On the same puzzle, they give the same leaps, edits and bag. Leaving off the last words, as Undo does, takes back just those leaps. If a saved word breaks a rule, the leaps before it are kept.
 - **A move takes away no stars, no hint and no unseen leaps** (progress.stet). It's recorded exactly when the saved trip is the one that the player was looking at. Neither a move nor catching up with another tab lowers the best stars, forgets a hint or changes another puzzle. This is proved only of the copy of the saves that a tab holds in memory. That saves reach the disk, outlast a crash, are safe from other tabs and carry over from earlier builds is only tested.
 - **Undoing Start over, Back to par or "Use the link" gives back the words that it took away** (progress.stet). That works straight after the move, and never unless the saved trip is still the one that the move left. So it replaces no leaps but a link's, and it leaves the hint and stars as they are. That the page keeps the right trip to bring back, and when else that chance ends, are only tested.
-- **A link's words lead back to their spot** (link.stet). On the same puzzle, they give the same leaps, edits and bag, in capitals or not. However they've been edited, they're all used or none is, and they never finish a trip. The game can tell exactly whether they'd take away any of the player's own leaps. That the page then asks first, and that the link names the right day and course, are only tested.
+- **A link's words lead back to their spot** (link.stet). On the same puzzle, they give the same leaps, edits and bag, in capitals or not. However they've been edited, they're all used or none is, and they never finish a trip. The game can tell exactly whether they'd take away any of the player's own leaps. That the page then asks first, that it warns only then, and that the link names the right day and course, are only tested.
 - **The lookout's findings are true** (search.stet, stops.stet, prospect.stet, report.stet). If it finds par or home in reach, there's such a way, and if it finds one out of reach, there's none. It's also right about needing a less common word, and both of its counts are exact. It always finds par on the route that set par, and never gives up when one word or none is left to choose. Anywhere else, it may give up.
 - **Back to par stops at the latest spot where the lookout finds par in reach** (prospect.stet). It may pass a spot where the lookout gave up. When the button is offered is only tested.
 - **Hints are true, and agree with the lookout** (hint.stet). A hinted word can be leapt to, and there's a way home after it. A hint has a word wherever the lookout finds a way, and says that there's no way home just where the lookout does. From where the lookout finds par in reach, following the hints finishes within par.
@@ -124,7 +126,7 @@ Rule 6, that every daily bag has a way home, is **checked on every call**: each 
 - That the page never shows an earlier position's report, through moves, other tabs, reloads and other puzzles. In a real Chromium, a whole trip is played while the lookout's worker never answers.
 - That par takes some thrift, how stars are awarded, which hints cost one, the copied result, and the wording of every hint, warning and refusal.
 - All that the page does and draws, including that it saves and replays the right trip for the day and course that's open, that it saves only in the proved way, and that it never marks a fair leap as refused. Page tests play whole trips and read back the bag, the log, the arcs and the animated letters. Two tabs are played at random against a plain model of the trips, hints and stars. Tests also try double presses, undoing in midair, reloads, stale tabs, damaged, full or refused storage, earlier builds' saves, midnight, reduced motion, the keyboard's focus and narrow screens.
-- That links are copied, opened and saved as described above, on other days and over a player's own trip. The scripts in test/ also try a refused clipboard, a crash, a slow disk, a stale tab and addresses of 2 MB.
+- That links are copied, opened and saved as described above, on other days and over a player's own trip. Two tabs open links and undo them at random, against a plain model. The scripts in test/ also try one link in two tabs at once, a refused clipboard, a crash, a slow disk, a stale tab and addresses of 2 MB.
 - That saves outlast a crash, and that tabs don't undo each other's. The scripts in test/ kill a real Chromium, have its tabs save at the same instant or after being busy, and press things while its disk is held up.
 - That the arrows stay put. A script taps one point of the screen, and compares their places on five days in 28 sizes of window.
 - That damage to one entry of an earlier build's save hides no other. The test replaces every span of each entry with 13 kinds of junk, and cuts the save off at every length.

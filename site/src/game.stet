@@ -74,8 +74,8 @@ pub live can_go_back_to_par = if @trip.is_complete() {
 var discarded: Discarded? = none
 pub live can_restore = @discarded is some(discarded) and @attempt.restored(discarded) is not none
 
-// What became of the link that the page was opened by. It's only offered if it would take away
-// some of the player's own leaps.
+// What became of the link that the page was opened by. It's only offered if it would have taken
+// away some of the player's own leaps as it opened.
 pub type LinkNews = used(Trip) | unusable | offered
 
 pub var link_news: LinkNews? = none
@@ -86,6 +86,18 @@ task watch_for_link {
   run while @is_opening_link and saves.has_read_open_day
 
   make(:open_link, @scene)
+}
+
+// Another tab may change the trip while a link is on offer. The link isn't then used unasked, since
+// that would move the other tab's frog, and end its chance to undo Start over.
+pub live link_replaces_leaps = @linked_spot is some(spot) and not keeps_own_leaps(spot, @trip)
+
+// There's nothing left to ask once another tab has put the frog on the link's spot.
+task settle_link {
+  run while @link_news is :offered and @linked_spot == @trip
+
+  choice.drop_link_words()
+  @link_news = :used(@trip)
 }
 
 // The most stars that this course has earned on the day that's open.
@@ -147,7 +159,6 @@ action make(move: Move, pressed_in: Int) {
     :start_over if made > 0 => await rewind_to(0)
     :back_to_par if @can_go_back_to_par => await rewind_to_par()
     :open_link => await open_link()
-    :use_link if @linked_spot == @trip => await go_to(@trip)
     :use_link if @linked_spot is some(spot) => await use_link_to(spot)
     else => {}
   }
@@ -211,8 +222,9 @@ fn open_link() {
     return
   }
 
-  // The player hasn't been shown their own trip yet, so none of its leaps may be saved over.
-  if keeps_own_leaps(spot, @trip) { await go_to(spot) }
+  // The player hasn't been shown their own trip yet, so none of its leaps may be saved over. If
+  // another tab saves first, this one catches up, and looks again.
+  while @is_opening_link and not @link_replaces_leaps { await go_to(spot) }
   if @is_opening_link { @link_news = :offered }
 }
 
@@ -252,7 +264,11 @@ fn save(change: fn(Attempt) -> Attempt?) -> Bool {
   (begun_in, seen) = (@scene, copy @attempt.route)
   if not await saves.save(choice.date, choice.course, seen, change) {
     @scene += 1
-    toasts.show("This trip had changed in another tab. Here's how it stands now.")
+
+    // While a link opens, no trip has been shown yet.
+    if not @is_opening_link {
+      toasts.show("This trip had changed in another tab. Here's how it stands now.")
+    }
   }
 
   @scene == begun_in

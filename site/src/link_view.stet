@@ -41,8 +41,12 @@ pub view LinkNotice() {
 view Offer() {
   <div class="offer">
     <p>
-      "You already have a trip here, shown below. Using the link would replace its leaps."
-      " Undo can bring your trip back until you leap."
+      if game.link_replaces_leaps {
+        "You already have a trip here, shown below. Using the link would replace its leaps."
+        " Undo can bring your trip back until you leap."
+      } else {
+        "Your trip has changed in another tab, so the link would now only add leaps."
+      }
     </p>
     <button on.click={game.use_link()}>"Use the link"</button>
     <button on.click={game.dismiss_link()}>"Keep my trip"</button>

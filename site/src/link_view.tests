@@ -325,6 +325,19 @@ test "the warning goes when another tab undoes the only leap that it was about" 
   expect notice(second) == offer
   first.click("Undo")
   expect logged(second).is_empty() and not second.screen().contains("replace")
+  expect notice(second)
+    == "Your trip has changed in another tab, so the link would now only add leaps."
+  expect logged(first).is_empty()
+  second.click("Use the link")
+  expect logged(first) == two_leaps and notice(second) == from_a_link
+}
+
+test "the question goes when another tab uses the same link, which that tab can still undo" {
+  (first, second) = (opened_over(["crude"]), open_tab(on_able))
+  first.click("Use the link")
+  expect notice(second) == from_a_link and second.address() == "/?course=hop&day=2027-03-01"
+  first.click("Undo")
+  expect logged(second) == ["RUDE → CRUDE"] and notice(second) == ""
 }
 
 // Another tab saves the Hop just after it's been read this many times, and no tab hears of that.
