@@ -1,6 +1,7 @@
 #!/usr/bin/env node
 // The lookout's search runs in a worker, which a page test doesn't have.
-import { sleep, test } from "./support/chromium.mjs"
+import assert from "node:assert/strict"
+import { hold_worker, sleep, test } from "./support/chromium.mjs"
 
 const report = ".lookout [role=status] p"
 const on_bull = ["Home is in reach, but par isn't.", "76 words get home, and none is within par."]
@@ -41,6 +42,22 @@ await test("it reports even if its worker can't be loaded", async browser => {
   })
   await tab.leap_to("rule", "bull")
   await tab.expect(report, on_bull)
+})
+
+await test("it reports within five seconds of a landing while its worker's download is stalled", async browser => {
+  const release = hold_worker()
+  const tab = await browser.open("2027-03-01", "moonshot")
+  await tab.leap_to("sound", "son", "mind", "model")
+  await tab.expect("form button:not([aria-disabled=true])", ["Leap"])
+  const landed = Date.now()
+  await tab.expect(report, ["Dead end! There's no way home.", "No word gets home."])
+  assert.ok(Date.now() - landed < 5000)
+  await tab.press("Back to par")
+  await tab.expect_trip(["mound", "sound", "son"])
+  release()
+  await tab.expect(".headline", ["Par is in reach."])
+  await sleep(4000)
+  await tab.expect(".headline", ["Par is in reach."])
 })
 
 await test("a double press of Back to par can be undone, and both outlast a crash", async browser => {

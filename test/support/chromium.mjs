@@ -14,8 +14,18 @@ export { sleep }
 
 const types = { ".html": "text/html", ".js": "text/javascript", ".svg": "image/svg+xml" }
 
+let worker_released
+
+// Stalls each download of the worker's script, until the function that it returns is called.
+export function hold_worker() {
+  let release
+  worker_released = new Promise(resolve => (release = resolve))
+  return release
+}
+
 const server = createServer(async (request, response) => {
   const path = new URL(request.url, "http://site").pathname.replace(/\/$/, "/index.html")
+  if (path.includes("worker")) await worker_released
   const body = await readFile(join(process.env.SITE, path)).catch(() => null)
   response.writeHead(body ? 200 : 404, { "content-type": types[extname(path)] ?? "text/plain" })
   response.end(body)
@@ -34,6 +44,7 @@ export async function test(title, steps) {
     process.exitCode = 1
   } finally {
     await browser.kill()
+    worker_released = null
     rmSync(browser.profile, { recursive: true, force: true, maxRetries: 10 })
     server.unref()
   }
