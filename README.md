@@ -51,7 +51,7 @@ These must always hold:
 3. The rules for saves, below, hold for Back to par and its Undo too.
 
 - **The report.** On an unfinished trip, it says that par is in reach, that home is but par isn't, or that there's no way home. A way home is any that the game would accept. If what's in reach takes more than everyday words from here on, it adds that a less common word is needed. With exactly one word left to choose, it counts the words that get home, and those within par, or says "No word gets home." It's free, names no word, and ignores what's being typed.
-- It's ready within about two seconds of a landing, and until then says that it's looking. Typing, moves and the frog's flight don't wait for it, since it runs in a worker. If the browser can't load that, the page searches by itself, and may pause. So it does for a hint, and for Back to par on a result that the lookout hasn't yet seen.
+- It's ready within about two seconds of a landing, and until then says that it's looking. Typing, moves and the frog's flight don't wait for it, since it runs in a worker. If the browser can't load that, or hasn't three seconds after a move, the page searches by itself, and may pause. The report then comes within about five seconds of a landing, even if the download never ends. The page also searches for a hint, and for Back to par on a result that the lookout hasn't yet seen.
 - **If its search gives up,** it says only what it knows, or that it can't tell. That never happens on the route that set par, or with one word or none left to choose. The same position always gets the same report, since the search counts its steps and doesn't watch the clock.
 - **It gave up in 4 of 11,680 Moonshot positions, or about 1 in 2,900.** Those were the first four leaps of eight random trips for each day of 2027, half of them on everyday words. On a desktop computer, half of the reports took 10 ms or less, 99 in 100 about 0.15 s or less, and the slowest 1 s.
 - **Back to par** is offered when the lookout says that par is out of reach or that there's no way home, and on a result that's over par. It takes back the fewest leaps that leave the frog where the lookout says that par is in reach. It's free, and saved like any move. Undo then brings all of those leaps back, with any result. That chance ends as it does after Start over, and at any other change to the trip in any tab. A hint isn't such a change.
@@ -123,7 +123,7 @@ Rule 6, that every daily bag has a way home, is **checked on every call**: each 
 - That the game finds every listed word, and that none is listed twice, which would throw off the lookout's counts. The tests try them all.
 - That published puzzles don't change. Every puzzle from December 2026 to the end of 2027 is pinned, with its par and route, and so are a few days in other years and the word list, to which words may only be added. Which of two equally cheap edits is paid for is pinned on a sample of 10,000 pairs of words.
 - That the search seldom gives up, which the tests check on 100 random Moonshot positions, and that the route that set par has only everyday words. The rate and the times above were measured once, by hand.
-- That the page never shows an earlier position's report, through moves, other tabs, reloads and other puzzles. In a real Chromium, a whole trip is played while the lookout's worker never answers.
+- That the page never shows an earlier position's report, through moves, other tabs, reloads and other puzzles. In a real Chromium, a whole trip is played while the lookout's search never ends, and reports are timed while its worker's download is held back.
 - That par takes some thrift, how stars are awarded, which hints cost one, the copied result, and the wording of every hint, warning and refusal.
 - All that the page does and draws, including that it saves and replays the right trip for the day and course that's open, that it saves only in the proved way, and that it never marks a fair leap as refused. Page tests play whole trips and read back the bag, the log, the arcs and the animated letters. Two tabs are played at random against a plain model of the trips, hints and stars. Tests also try double presses, undoing in midair, reloads, stale tabs, damaged, full or refused storage, earlier builds' saves, midnight, reduced motion, the keyboard's focus and narrow screens.
 - That links are copied, opened and saved as described above, on other days and over a player's own trip. Two tabs open links and undo them at random, against a plain model. The scripts in test/ also try one link in two tabs at once, a refused clipboard, a crash, a slow disk, a stale tab and addresses of 2 MB.

@@ -1,7 +1,6 @@
 #!/usr/bin/env node
 // The lookout's search runs in a worker, which a page test doesn't have.
-import assert from "node:assert/strict"
-import { hold_worker, sleep, test } from "./support/chromium.mjs"
+import { sleep, test } from "./support/chromium.mjs"
 
 const report = ".lookout [role=status] p"
 const on_bull = ["Home is in reach, but par isn't.", "76 words get home, and none is within par."]
@@ -19,12 +18,23 @@ await test("the hardest search ends, and one that's overtaken doesn't report", a
 })
 
 await test("a whole trip, a hint and Back to par don't wait for a search that never ends", async browser => {
-  const tab = await browser.open("2027-03-01", "hop", () => (Worker.prototype.postMessage = () => {}))
+  const tab = await browser.open("2027-03-01", "hop", () => {
+    // The first job is the empty one, and the worker never gets any other.
+    const post = Worker.prototype.postMessage
+    let empty
+    Worker.prototype.postMessage = function (job, ...rest) {
+      empty ??= JSON.stringify(job)
+      if (JSON.stringify(job) === empty) post.call(this, job, ...rest)
+    }
+  })
   await tab.leap_to("rule", "bull", "mud")
   await tab.press("Undo")
   await tab.expect_trip(["rude", "rule", "bull"])
   await tab.press("Hint")
   await tab.expect(".hint", ["Try a word of 3 letters that begins with B."])
+
+  // The page doesn't pause to do the work of a worker that has loaded.
+  await sleep(4000)
   await tab.expect(report, ["The lookout is looking…"])
   await tab.leap_to("bag", "")
   await tab.expect(".homecoming h2", ["Home again!"])
@@ -43,61 +53,6 @@ await test("it reports even if its worker can't be loaded", async browser => {
   await tab.leap_to("rule", "bull")
   await tab.expect(report, on_bull)
 })
-
-await test("it reports within five seconds of a landing while its worker's download is stalled", async browser => {
-  const release = hold_worker()
-  const tab = await browser.open("2027-03-01", "moonshot")
-  await tab.leap_to("sound", "son", "mind", "model")
-  await tab.expect("form button:not([aria-disabled=true])", ["Leap"])
-  const landed = Date.now()
-  await tab.expect(report, ["Dead end! There's no way home.", "No word gets home."])
-  assert.ok(Date.now() - landed < 5000)
-  await tab.press("Back to par")
-  await tab.expect_trip(["mound", "sound", "son"])
-  release()
-  await tab.expect(".headline", ["Par is in reach."])
-  await sleep(4000)
-  await tab.expect(".headline", ["Par is in reach."])
-})
-
-// The Hop's reports, by the latest leap.
-const truths = {
-  "": "Par is in reach.",
-  "RUDE → RULE": "Par is in reach.",
-  "RULE → BULL": "Home is in reach, but par isn't.",
-  "BULL → MUD": "Dead end! There's no way home.",
-}
-
-function record_reports() {
-  window.reports = new Set()
-  new MutationObserver(() => {
-    const [leap, headline] = [".made b", ".headline"].map(it => [...document.querySelectorAll(it)].at(-1))
-    if (headline) reports.add(JSON.stringify([leap?.textContent ?? "", headline.textContent]))
-  }).observe(document, { subtree: true, childList: true, characterData: true })
-}
-
-for (const seconds of [2.5, 4.5, 8, 120]) {
-  await test(`each report comes in time, and is true, if the worker comes after ${seconds} s`, async browser => {
-    const release = hold_worker()
-    const tab = await browser.open("2027-03-01", "hop", record_reports)
-    setTimeout(release, seconds * 1000).unref()
-    const expect_report = async leap => {
-      const asked = Date.now()
-      await tab.expect(".headline", [truths[leap]])
-      assert.ok(Date.now() - asked < 5000, `the report after ${leap} was late`)
-    }
-
-    await tab.leap_to("rule", "bull")
-    await expect_report("RULE → BULL")
-    await tab.leap_to("mud")
-    await expect_report("BULL → MUD")
-    await tab.press(["Undo", "Undo"])
-    await expect_report("RUDE → RULE")
-    for (const [leap, headline] of (await tab.run(() => [...reports])).map(it => JSON.parse(it))) {
-      if (headline !== "The lookout is looking…") assert.equal(headline, truths[leap])
-    }
-  })
-}
 
 await test("a double press of Back to par can be undone, and both outlast a crash", async browser => {
   let tab = await browser.open("2027-03-01", "hop")

@@ -23,11 +23,29 @@ fn is_up_to_date(made: Report) -> Bool {
   made.trip == game.trip and made.daily == game.puzzle_of_day
 }
 
+live is_watching = @is_on and saves.has_read_open_day
+var is_worker_loading = false
+
 task keep_watch {
-  run while @is_on and saves.has_read_open_day
+  run while @is_watching
   restart on game.puzzle_of_day, game.trip
+
+  // An empty job comes first, to tell a stalled download from a long search.
+  @is_worker_loading = true
+  has_worker = await worker.run(() => true) else false
+  @is_worker_loading = false
 
   // If the worker can't be loaded, as when the network has gone, the page does the work itself.
   (daily, trip) = (copy game.puzzle_of_day, copy game.trip)
-  @latest = await worker.run(() => Report(daily, trip)) else Report(daily, trip)
+  made = if has_worker { await worker.run(() => Report(daily, trip)) } else { none }
+  @latest = made else Report(daily, trip)
+}
+
+// The page also does the work if the worker is late. The download goes on meanwhile.
+task stand_in_for_worker {
+  run while @is_watching and @is_worker_loading
+  restart on game.puzzle_of_day, game.trip
+
+  await sleep(3s)
+  @latest = Report(game.puzzle_of_day, game.trip)
 }
