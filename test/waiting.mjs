@@ -32,6 +32,20 @@ await test("nothing that's pressed while the page opens erases a trip", async br
   await tab.expect_trip(["rude", "rule", "able"])
 })
 
+await test("the page says that it's waiting for storage, and carries on once that answers", async browser => {
+  const [first, tab] = [await browser.open("2027-03-01", "vault"), await browser.open("2027-03-01", "hop")]
+  await tab.leap_to("rule", "able")
+  const release = await hold_disk(first)
+  await tab.load()
+  const loaded = Date.now()
+  await tab.expect(".stalled", [])
+  await tab.expect(".stalled[role=alert]", ["The game is waiting for the browser's storage. A reload may help."])
+  await sleep(loaded + 10_000 - Date.now())
+  await release()
+  await tab.expect_trip(["rude", "rule", "able"])
+  await tab.expect(".stalled", [])
+})
+
 await test("moves that are pressed during a save are made in order, and typing is kept", async browser => {
   const tab = await browser.open("2027-03-01", "hop")
   await tab.leap_to("rule", "able")
