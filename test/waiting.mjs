@@ -1,22 +1,7 @@
 #!/usr/bin/env node
 // What's pressed while the disk is slow, which a page test's never is.
 import assert from "node:assert/strict"
-import { sleep, test } from "./support/chromium.mjs"
-
-// Keeps all of the site's files locked, in every tab, until the function that it returns is called.
-async function hold_disk(tab) {
-  await tab.run(async () => {
-    window.is_held = true
-    for (const { name } of await indexedDB.databases()) {
-      const opened = await new Promise(resolve => (indexedDB.open(name).onsuccess = resolve))
-      const stores = [...opened.target.result.objectStoreNames]
-      const store = opened.target.result.transaction(stores, "readwrite").objectStore(stores[0])
-      const keep_busy = () => window.is_held && (store.count().onsuccess = keep_busy)
-      keep_busy()
-    }
-  })
-  return () => tab.run(() => (window.is_held = false))
-}
+import { hold_disk, sleep, test } from "./support/chromium.mjs"
 
 await test("nothing that's pressed while the page opens erases a trip", async browser => {
   const first = await browser.open("2027-03-01", "hop")

@@ -1,4 +1,4 @@
-import test_tabs { BrowserTab, open_blank_tab, open_tab, role }
+import test_tabs { BrowserTab, open_blank_tab, open_tab, role, wait }
 import ./disk { Disk }
 import ./helpers { QuietDisk, leap_home, leap_to, logged, prompt, stars }
 
@@ -50,6 +50,21 @@ test "a browser that refuses everything says so at once, and a whole trip can be
   tab.click("The day before")
   tab.click("The day after")
   expect tab.is_visible("Home again!") and stars(tab) == 3 and tab.is_visible(cannot_save)
+}
+
+test "storage that answers at once is never said to be waited for, even if it refuses"
+    with Disk = QuietDisk {} {
+  Disk.can_read = each(true, false)
+  tab = open_tab("/?words=rule")
+  tab.set_frame_rate(4)
+  always(
+    () => not tab.screen().contains("waiting"),
+    () => {
+      leap_to(tab, ["able"])
+      for label in ["Hint", "Undo", "The day before"] { tab.click(label) }
+      wait(10s)
+    },
+  )
 }
 
 test "a file that couldn't be read isn't saved over" with Disk = QuietDisk { can_read: false } {

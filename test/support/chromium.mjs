@@ -32,6 +32,21 @@ const server = createServer(async (request, response) => {
 })
 await once(server.listen(0, "127.0.0.1"), "listening")
 
+// Keeps all of the site's files locked, in every tab, until the function that it returns is called.
+export async function hold_disk(tab) {
+  await tab.run(async () => {
+    window.is_held = true
+    for (const { name } of await indexedDB.databases()) {
+      const opened = await new Promise(resolve => (indexedDB.open(name).onsuccess = resolve))
+      const stores = [...opened.target.result.objectStoreNames]
+      const store = opened.target.result.transaction(stores, "readwrite").objectStore(stores[0])
+      const keep_busy = () => window.is_held && (store.count().onsuccess = keep_busy)
+      keep_busy()
+    }
+  })
+  return () => tab.run(() => (window.is_held = false))
+}
+
 // Runs a test in a browser that has never seen the site.
 export async function test(title, steps) {
   const browser = new Browser()
