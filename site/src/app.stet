@@ -22,9 +22,14 @@ view Page() {
         "The game can't save in this browser. You can still play, but new leaps will be lost when you leave."
       </p>
     }
+    if game.is_stalled {
+      <p class="stalled" role="alert">
+        "The game is waiting for the browser's storage. A reload may help."
+      </p>
+    }
     <LinkNotice/>
     <Panel id="courses" class="board">
-      if saves.has_read_open_day and not game.is_opening_link { <Board/> }
+      if game.is_board_ready { <Board/> }
     </Panel>
     <ToastList/>
   </main>

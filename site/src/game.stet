@@ -80,7 +80,7 @@ pub type LinkNews = used(Trip) | unusable | offered
 
 pub var link_news: LinkNews? = none
 live linked_spot = spot_for(@puzzle_of_day.puzzle, choice.link_words)
-pub live is_opening_link = not choice.link_words.is_empty() and @link_news is none
+live is_opening_link = not choice.link_words.is_empty() and @link_news is none
 
 task watch_for_link {
   run while @is_opening_link and saves.has_read_open_day
@@ -98,6 +98,21 @@ task settle_link {
 
   choice.drop_link_words()
   @link_news = :used(@trip)
+}
+
+pub live is_board_ready = saves.has_read_open_day and not @is_opening_link
+
+// Storage is all that the board or a move ever waits for.
+live is_waiting = not @is_board_ready or make.running
+pub var is_stalled = false
+
+task watch_for_stall {
+  restart on @is_waiting
+
+  @is_stalled = false
+  if not @is_waiting { return }
+  await sleep(3s)
+  @is_stalled = true
 }
 
 // The most stars that this course has earned on the day that's open.

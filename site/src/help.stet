@@ -72,4 +72,7 @@ view Rules() {
       " It gives away your words so far, and carries no stars. If opening a link would replace leaps of your own, you're asked first, and Undo can bring your trip back until you leap."
     </li>
   </ul>
+  <p>
+    "Trips and stars are kept in this browser. If its storage is slow, the game says so, and carries on once it answers."
+  </p>
 }
