@@ -66,3 +66,35 @@ await test("whatever waits three seconds for storage says so, in view, and is th
   await tabs[3].expect(".awards li:not(.earned)", ["With a hint"])
   assert.equal(await idle.run(() => window.notice_after), undefined)
 })
+
+// While `window.answer` is pending, a file is read at once, but its text only comes after that.
+function delay_answers() {
+  for (const name of ["text", "arrayBuffer"]) {
+    const read = Blob.prototype[name]
+    Blob.prototype[name] = async function () {
+      const contents = await read.call(this)
+      await window.answer
+      return contents
+    }
+  }
+}
+
+async function hold_answers(tab) {
+  await tab.run(() => void (window.answer = new Promise(resolve => (window.release = resolve))))
+  return () => tab.run(() => release())
+}
+
+await test("a move whose read is answered late doesn't save over a leap that was made meanwhile", async browser => {
+  const [late, other] = [await browser.open("2027-03-01", "hop", delay_answers), await browser.open("2027-03-01", "hop")]
+  await other.leap_to("rule")
+  await late.expect_trip(["rude", "rule"])
+  const release = await hold_answers(late)
+  await late.press("Undo")
+  await late.expect(".stalled", [waiting])
+  await other.leap_to("able")
+  await sleep(500)
+  await release()
+  await late.expect(".stalled", [])
+  await other.load()
+  for (const tab of [late, other]) await tab.expect_trip(["rude", "rule", "able"])
+})
