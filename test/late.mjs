@@ -79,22 +79,39 @@ function delay_answers() {
   }
 }
 
-async function hold_answers(tab) {
+async function while_answer_is_late(tab, button, meanwhile) {
   await tab.run(() => void (window.answer = new Promise(resolve => (window.release = resolve))))
-  return () => tab.run(() => release())
+  await tab.press(button)
+  await sleep(300)
+  await meanwhile()
+  await sleep(700)
+  await tab.run(() => release())
+  await sleep(500)
 }
 
-await test("a move whose read is answered late doesn't save over a leap that was made meanwhile", async browser => {
+await test("no move whose read is answered late saves over a leap that was made meanwhile", async browser => {
   const [late, other] = [await browser.open("2027-03-01", "hop", delay_answers), await browser.open("2027-03-01", "hop")]
   await other.leap_to("rule")
-  await late.expect_trip(["rude", "rule"])
-  const release = await hold_answers(late)
-  await late.press("Undo")
-  await late.expect(".stalled", [waiting])
-  await other.leap_to("able")
-  await sleep(500)
-  await release()
-  await late.expect(".stalled", [])
+  for (const button of ["Undo", "Leap", "Hint", "Start over", "Use the link"]) {
+    if (button === "Use the link") await late.open_link("ride")
+    await late.expect_trip(["rude", "rule"])
+    await late.type("bull")
+    await other.type("able")
+    await while_answer_is_late(late, button, () => other.leap_to("able"))
+    await other.load()
+    for (const tab of [late, other]) await tab.expect_trip(["rude", "rule", "able"])
+    await other.press("Undo")
+  }
+})
+
+await test("nor does it save over a hint that was taken meanwhile", async browser => {
+  const [late, other] = [await browser.open("2027-03-01", "hop", delay_answers), await browser.open("2027-03-01", "hop")]
+  await other.leap_to("rule", "able")
+  await late.expect_trip(["rude", "rule", "able"])
+  await late.type("beg")
+  await while_answer_is_late(late, "Leap", () => other.press("Hint"))
   await other.load()
-  for (const tab of [late, other]) await tab.expect_trip(["rude", "rule", "able"])
+  await other.expect_trip(["rude", "rule", "able", "beg"])
+  await other.leap_to("")
+  await other.expect(".awards li:not(.earned)", ["With a hint"])
 })
