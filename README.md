@@ -84,7 +84,7 @@ These must always hold:
 1. Nothing that a player does, and no damage to one puzzle's save, takes away the trip, hint or stars of another puzzle.
 2. Best stars never go down, a hint is never forgotten, and a tab that's behind never saves over leaps that it hasn't shown. The only exceptions are damage to that puzzle's own save, the last two seconds before a crash, and the limit below.
 
-**If two tabs save the very same puzzle at the same instant, either save may stand.** An instant is the time from reading a save to writing it, usually a few hundredths of a second.
+**If two tabs save the very same puzzle at the same instant, either save may stand.** An instant is the time from reading a save to writing it, usually a few hundredths of a second. If a tab hears of another's save while it waits to read, it reads again. But two tabs whose moves on one puzzle both wait for storage may save at the same instant when it answers.
 
 - Each puzzle has a save of its own, in IndexedDB. A move shows once it's on disk, and anything that's pressed meanwhile waits its turn. The board isn't drawn until the day's saves have been read.
 - When the board or a move has waited three seconds for storage, the page says so, to screen readers too, and that a reload may help. It keeps waiting. Once the answer comes, it carries on, and the notice goes.
@@ -128,7 +128,7 @@ Rule 6, that every daily bag has a way home, is **checked on every call**: each 
 - That par takes some thrift, how stars are awarded, which hints cost one, the copied result, and the wording of every hint, warning and refusal.
 - All that the page does and draws, including that it saves and replays the right trip for the day and course that's open, that it saves only in the proved way, and that it never marks a fair leap as refused. Page tests play whole trips and read back the bag, the log, the arcs and the animated letters. Two tabs are played at random against a plain model of the trips, hints and stars. Tests also try double presses, undoing in midair, reloads, stale tabs, damaged, full or refused storage, earlier builds' saves, midnight, reduced motion, the keyboard's focus and narrow screens.
 - That links are copied, opened and saved as described above, on other days and over a player's own trip. Two tabs open links and undo them at random, against a plain model. The scripts in test/ also try one link in two tabs at once, a refused clipboard, a crash, a slow disk, a stale tab and addresses of 2 MB.
-- That saves outlast a crash, and that tabs don't undo each other's. The scripts in test/ kill a real Chromium, have its tabs save at the same instant or after being busy, and press things while its disk is held up. They also time the notice that the game is waiting.
+- That saves outlast a crash, and that tabs don't undo each other's. The scripts in test/ kill a real Chromium, have its tabs save at the same instant or after being busy, and press things while its disk is held up. They also time the notice that the game is waiting, and answer one tab's read late while another plays.
 - That the arrows stay put. A script taps one point of the screen, and compares their places on five days in 28 sizes of window.
 - That damage to one entry of an earlier build's save hides no other. The test replaces every span of each entry with 13 kinds of junk, and cuts the save off at every length.
 

@@ -52,7 +52,8 @@ pub fn Attempt.replaced(self, discarded: Discarded) -> Attempt {
 
 // Brings back a discarded trip, or returns none if the frog has moved since.
 pub fn Attempt.restored(self, discarded: Discarded) -> Attempt? {
-  claim (result is not none) == (@rewind?.name == discarded.name and @route == discarded.replacement)
+  claim (result is not none)
+    == (@rewind?.name == discarded.name and @route == discarded.replacement)
   claim if result is some(back) {
     back.route == discarded.route and back.had_hint == @had_hint and back.best_stars == @best_stars
   }

@@ -86,7 +86,7 @@ pub fn save(date: Date, course: Course, seen: [Text], change: fn(Attempt) -> Att
 // Returns false if the browser refused.
 fn read(date: Date, course: Course) -> Bool {
   name = label(date, course)
-  answer = await Disk.read(name)
+  answer = await read_newest(name)
   known = copy @stored.get(name)
   @old_save.read_again()
   carried = @carried_over.attempt(date, course)
@@ -107,6 +107,15 @@ fn read(date: Date, course: Course) -> Bool {
 
   @can_read = answer is :found(_) | :missing
   @can_read
+}
+
+// An answer may come late, so it's asked for again if another tab has saved meanwhile.
+fn read_newest(name: Str) -> Disk.read {
+  loop {
+    changes_before = @outside_changes
+    answer = await Disk.read(name)
+    if @outside_changes == changes_before { return answer }
+  }
 }
 
 // A crash or a tab on an earlier build can still take entries out of the old saves, so they're
