@@ -38,7 +38,7 @@ Where the brief is silent, this is what was decided:
 - Nobody competes here. So a future day opens by its address, and the route that set par can be read after finishing, and replayed for three stars.
 - Start over and Play again don't ask first. Instead, Undo then brings back the whole trip, with its result if it was finished. That chance belongs to the tab where the button was pressed. It ends when a leap is made or a link is used on that puzzle in any tab, when that tab opens another day or course, or at a reload. A hint taken in between still counts, so the result says "With a hint", but stars already earned stay.
 - The day is the player's own. A puzzle that's open at midnight stays open. A reload then opens the new day's, and the trip is under the day before.
-- The two arrows stay where they are, whichever day is shown.
+- The arrows beside the date stay where they are, whichever day is shown.
 - No leap can be made until the frog has landed, which takes as long with reduced motion.
 - There are about 15,500 words, of three to six letters. The list was written for this game and not checked against a dictionary, so it will lack some good words and have a few doubtful ones.
 
@@ -46,12 +46,12 @@ Where the brief is silent, this is what was decided:
 
 These must always hold:
 
-1. The lookout never says anything false, counts included, about the trip that's on the screen. It never shows an earlier position's report.
+1. The lookout never says anything false, counts included, about the trip that's on the screen. It never shows an earlier position's report, however late a download or the storage answers.
 2. Following the hints from where it says that par is in reach always finishes within par.
 3. The rules for saves, below, hold for Back to par and its Undo too.
 
 - **The report.** On an unfinished trip, it says that par is in reach, that home is but par isn't, or that there's no way home. A way home is any that the game would accept. If what's in reach takes more than everyday words from here on, it adds that a less common word is needed. With exactly one word left to choose, it counts the words that get home, and those within par, or says "No word gets home." It's free, names no word, and ignores what's being typed.
-- It's ready within about two seconds of a landing, and until then says that it's looking. Typing, moves and the frog's flight don't wait for it, since it runs in a worker. If the browser can't load that, or hasn't three seconds after a move, the page searches by itself, and may pause. The report then comes within about five seconds of a landing, even if the download never ends. The page also searches for a hint, and for Back to par on a result that the lookout hasn't yet seen.
+- It's ready within about two seconds of a landing, and until then says that it's looking. Typing, moves and the frog's flight don't wait for it, since it runs in a worker. If the browser can't load that, or is still loading it three seconds after a move, the page searches by itself, and may pause. The report then comes within about five seconds of a landing, even if the download never ends. The page also searches for a hint, and for Back to par on a result that the lookout hasn't yet seen.
 - **If its search gives up,** it says only what it knows, or that it can't tell. That never happens on the route that set par, or with one word or none left to choose. The same position always gets the same report, since the search counts its steps and doesn't watch the clock.
 - **It gave up in 4 of 11,680 Moonshot positions, or about 1 in 2,900.** Those were the first four leaps of eight random trips for each day of 2027, half of them on everyday words. On a desktop computer, half of the reports took 10 ms or less, 99 in 100 about 0.15 s or less, and the slowest 1 s.
 - **Back to par** is offered when the lookout says that par is out of reach or that there's no way home, and on a result that's over par. It takes back the fewest leaps that leave the frog where the lookout says that par is in reach. It's free, and saved like any move. Undo then brings all of those leaps back, with any result. That chance ends as it does after Start over, and at any other change to the trip in any tab. A hint isn't such a change.
@@ -82,7 +82,7 @@ These must always hold:
 These must always hold:
 
 1. Nothing that a player does, and no damage to one puzzle's save, takes away the trip, hint or stars of another puzzle.
-2. Best stars never go down, a hint is never forgotten, and a tab that's behind never saves over leaps that it hasn't shown. The only exceptions are damage to that puzzle's own save, the last two seconds before a crash, and the limit below.
+2. Best stars never go down, a hint is never forgotten, and a tab that's behind never saves over leaps that it hasn't shown, however late the storage answers. The only exceptions are damage to that puzzle's own save, the last two seconds before a crash, and the limit below.
 
 **If two tabs save the very same puzzle at the same instant, either save may stand.** An instant is the time from reading a save to writing it, usually a few hundredths of a second. If a tab hears of another's save while it waits to read, it reads again. But two tabs whose moves on one puzzle both wait for storage may save at the same instant when it answers.
 
@@ -110,7 +110,7 @@ The rules:
 - **No fair leap is refused** (bag.stet, trip.stet). A leap is accepted exactly when it follows the rules and the bag can pay for one of its shortest sets of edits, which is rule 5. Of those sets, it pays for one with the fewest letters. A refused leap changes nothing, and the reason for it is true.
 - **A trip's words bring it back as it was** (trip.stet). On the same puzzle, they give the same leaps, edits and bag. Leaving off the last words, as Undo does, takes back just those leaps. If a saved word breaks a rule, the leaps before it are kept.
 - **A move takes away no stars, no hint and no unseen leaps** (progress.stet). It's recorded exactly when the saved trip is the one that the player was looking at. Neither a move nor catching up with another tab lowers the best stars, forgets a hint or changes another puzzle. This is proved only of the copy of the saves that a tab holds in memory. That saves reach the disk, outlast a crash, are safe from other tabs and carry over from earlier builds is only tested.
-- **Undoing Start over, Back to par or "Use the link" gives back the words that it took away** (progress.stet). That works straight after the move, and never unless the saved trip is still the one that the move left. So it replaces no leaps but a link's, and it leaves the hint and stars as they are. That the page keeps the right trip to bring back, and when else that chance ends, are only tested.
+- **Undoing Start over, Back to par or "Use the link" gives back the words that it took away** (progress.stet). That works straight after the move, and never unless the saved trip is still the one that the move left. If the move only took leaps back, Undo only adds leaps. It leaves the hint and stars as they are. That the page keeps the right trip to bring back, and when else that chance ends, are only tested.
 - **A link's words lead back to their spot** (link.stet). On the same puzzle, they give the same leaps, edits and bag, in capitals or not. However they've been edited, they're all used or none is, and they never finish a trip. The game can tell exactly whether they'd take away any of the player's own leaps. That the page then asks first, that it warns only then, and that the link names the right day and course, are only tested.
 - **The lookout's findings are true** (search.stet, stops.stet, prospect.stet, report.stet). If it finds par or home in reach, there's such a way, and if it finds one out of reach, there's none. It's also right about needing a less common word, and both of its counts are exact. It always finds par on the route that set par, and never gives up when one word or none is left to choose. Anywhere else, it may give up.
 - **Back to par stops at the latest spot where the lookout finds par in reach** (prospect.stet). It may pass a spot where the lookout gave up. When the button is offered is only tested.
