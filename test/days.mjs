@@ -1,12 +1,7 @@
 #!/usr/bin/env node
 // Presses that land on a point of the screen, whatever has moved there.
 import assert from "node:assert/strict"
-import { sleep, test } from "./support/chromium.mjs"
-
-function set_clock_to_9_january() {
-  const [now, shift] = [Date.now, Date.parse("2027-01-09T12:00") - Date.now()]
-  Date.now = () => now() + shift
-}
+import { clock_at, sleep, test } from "./support/chromium.mjs"
 
 const middle_of = (tab, label) =>
   tab.run(label => {
@@ -27,8 +22,8 @@ const days = [
 
 for (const width of [320, 360, 390, 412, 768, 800, 1280]) {
   await test(`twelve taps in one place go back twelve days, and forward again, at ${width}`, async browser => {
-    const tab = await browser.open("2027-01-09", "hop", set_clock_to_9_january)
-    await tab.send("Emulation.setDeviceMetricsOverride", { width, height: 844, deviceScaleFactor: 1, mobile: true })
+    const tab = await browser.open("2027-01-09", "hop", clock_at("2027-01-09T12:00"))
+    await tab.resize(width, 844, { mobile: true })
     await tab.expect(".day", ["Today"])
     for (const [arrow, shown] of [["The day before", days], ["The day after", days.toReversed()]]) {
       const point = await middle_of(tab, arrow)
@@ -48,9 +43,7 @@ const windows = widths.flatMap(width => [800, 1200].map(height => [width, height
 
 // A day changes the date's text, the courses' stars, and whether the page needs a scroll bar.
 await test("in a window of any width, the arrows are where they are today, whichever day is shown", async browser => {
-  const tab = await browser.open("2027-03-01", "hop", () => {
-    const [now, shift] = [Date.now, Date.parse("2027-03-02T12:00") - Date.now()]
-    Date.now = () => now() + shift
+  const tab = await browser.open("2027-03-01", "hop", clock_at("2027-03-02T12:00"), () => {
     const finished = { route: ["rule", "able", "beg", "rude"], best_stars: 3 }
     const starred = { best_stars: 2 }
     const attempts = { "2027-03-01 hop": finished, "2027-03-01 vault": starred, "2027-03-01 moonshot": starred }
@@ -63,7 +56,7 @@ await test("in a window of any width, the arrows are where they are today, which
     await tab.load()
     while (!(await tab.run(() => document.querySelector(".logbook") !== null))) await sleep(25)
     for (const [width, height] of windows) {
-      await tab.send("Emulation.setDeviceMetricsOverride", { width, height, deviceScaleFactor: 1, mobile: false })
+      await tab.resize(width, height)
       const size = `${width} by ${height}`
       const arrows = [await middle_of(tab, "The day before"), await middle_of(tab, "The day after")]
       if (!today.has(size)) today.set(size, arrows)

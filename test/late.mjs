@@ -34,7 +34,7 @@ await test("whatever waits three seconds for storage says so, in view, and is th
   const tabs = []
   for (const { puzzle, links } of waits) {
     const tab = await browser.open(...puzzle.split(" "), time_the_notice)
-    await tab.send("Emulation.setDeviceMetricsOverride", { width: 360, height: 640, deviceScaleFactor: 1, mobile: true })
+    await tab.resize(360, 640, { mobile: true })
     for (const words of links) {
       await tab.open_link(words)
       await tab.expect(".actions button:first-child:enabled", ["Undo"])

@@ -47,6 +47,12 @@ export async function hold_disk(tab) {
   return () => tab.run(() => (window.is_held = false))
 }
 
+// A setup for `open`, which has the page's clock start at this local time.
+export const clock_at = time => `() => {
+  const [now, shift] = [Date.now, Date.parse("${time}") - Date.now()]
+  Date.now = () => now() + shift
+}`
+
 // Runs a test in a browser that has never seen the site.
 export async function test(title, steps) {
   const browser = new Browser()
@@ -104,13 +110,13 @@ class Browser {
     return reply.result
   }
 
-  // Each tab has a window of its own, so that they all draw. `setup` runs before the page does.
-  async open(day, course, setup = () => {}) {
+  // Each tab has a window of its own, so that they all draw. `setups` run before the page does.
+  async open(day, course, ...setups) {
     const { targetId } = await this.send("Target.createTarget", { url: "about:blank", newWindow: true })
     const { sessionId } = await this.send("Target.attachToTarget", { targetId, flatten: true })
     const tab = new Tab((method, params) => this.send(method, params, sessionId))
     await tab.send("Page.enable")
-    await tab.send("Page.addScriptToEvaluateOnNewDocument", { source: `(${setup})()` })
+    for (const setup of setups) await tab.send("Page.addScriptToEvaluateOnNewDocument", { source: `(${setup})()` })
     tab.address = `http://127.0.0.1:${server.address().port}/?day=${day}&course=${course}`
     await tab.load()
     return tab
@@ -132,6 +138,10 @@ class Tab {
   async load() {
     await this.send("Page.navigate", { url: this.address })
     await this.expect("[role=tab] b", ["Hop", "Vault", "Moonshot"])
+  }
+
+  async resize(width, height, { mobile = false } = {}) {
+    await this.send("Emulation.setDeviceMetricsOverride", { width, height, deviceScaleFactor: 1, mobile })
   }
 
   // Opens a link to this tab's puzzle. `load` then opens the puzzle without it.
