@@ -54,6 +54,35 @@ await test("every kind of move outlasts a crash", async browser => {
   await tabs[3].expect(".awards li:not(.earned)", ["With a hint"])
 })
 
+await test("a double press of Back to par can be undone, and both outlast a crash", async browser => {
+  const over_par = ["Home is in reach, but par isn't.", "76 words get home, and none is within par."]
+  let tab = await browser.open("2027-03-01", "hop")
+  await tab.leap_to("rule", "bull")
+  for (const [buttons, trip] of [
+    [["Undo"], ["rude", "rule", "bull"]],
+    [[], ["rude", "rule"]],
+  ]) {
+    await tab.expect(".lookout [role=status] p", over_par)
+    await tab.press(["Back to par", "Back to par"])
+    await tab.expect_trip(["rude", "rule"])
+    await tab.press(buttons)
+    await sleep(2000)
+    await browser.kill()
+    tab = await browser.open("2027-03-01", "hop")
+    await tab.expect_trip(trip)
+  }
+})
+
+await test("a link's leaps outlast a crash", async browser => {
+  let tab = await browser.open("2027-03-01", "hop")
+  await tab.open_link("rule-able")
+  await tab.expect(".link-notice p", ["These 2 leaps came from a link."])
+  await sleep(2000)
+  await browser.kill()
+  tab = await browser.open("2027-03-01", "hop")
+  await tab.expect_trip(["rude", "rule", "able"])
+})
+
 await test("what an earlier build saved just before the page was opened outlasts a crash", async browser => {
   let tab = await browser.open("2027-03-01", "hop", () => {
     localStorage.progress = `{"attempts":{"2027-02-01 hop":{"best_stars":2},"2027-03-01 hop":{"route":["rule"]}}}`

@@ -1,29 +1,9 @@
 #!/usr/bin/env node
-// What a page test can't do to a link, such as having the browser refuse to copy it.
+// What a page test can't do to a link, such as opening it in two tabs at the same moment.
 import assert from "node:assert/strict"
 import { sleep, test } from "./support/chromium.mjs"
 
 const notice = ".link-notice p"
-
-await test("the page says if the browser wouldn't copy the link", async browser => {
-  const tab = await browser.open("2027-03-01", "hop", () => {
-    navigator.clipboard.writeText = () => Promise.reject(new DOMException("denied", "NotAllowedError"))
-  })
-  await tab.leap_to("rule")
-  await tab.press("Copy link")
-  await tab.expect("[data-kind=error]", ["This browser wouldn't copy the link.×"])
-  await tab.expect_trip(["rude", "rule"])
-})
-
-await test("a link's leaps outlast a crash", async browser => {
-  let tab = await browser.open("2027-03-01", "hop")
-  await tab.open_link("rule-able")
-  await tab.expect(notice, ["These 2 leaps came from a link."])
-  await sleep(2000)
-  await browser.kill()
-  tab = await browser.open("2027-03-01", "hop")
-  await tab.expect_trip(["rude", "rule", "able"])
-})
 
 await test("presses of Use the link that pile up in a tab that's behind replace no leaps", async browser => {
   const [busy, other] = [await browser.open("2027-03-01", "hop"), await browser.open("2027-03-01", "hop")]

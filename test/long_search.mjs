@@ -1,9 +1,6 @@
 #!/usr/bin/env node
-// The lookout's search runs in a worker, which a page test doesn't have.
+// A long search in the lookout's worker, which a page test doesn't have, holds nothing up.
 import { sleep, test } from "./support/chromium.mjs"
-
-const report = ".lookout [role=status] p"
-const on_bull = ["Home is in reach, but par isn't.", "76 words get home, and none is within par."]
 
 await test("the hardest search ends, and one that's overtaken doesn't report", async browser => {
   const tab = await browser.open("2027-01-06", "moonshot")
@@ -35,39 +32,9 @@ await test("a whole trip, a hint and Back to par don't wait for a search that ne
 
   // The page doesn't pause to do the work of a worker that has loaded.
   await sleep(4000)
-  await tab.expect(report, ["The lookout is looking…"])
+  await tab.expect(".lookout [role=status] p", ["The lookout is looking…"])
   await tab.leap_to("bag", "")
   await tab.expect(".homecoming h2", ["Home again!"])
   await tab.press("Back to par")
   await tab.expect_trip(["rude", "rule"])
-})
-
-await test("it reports even if its worker can't be loaded", async browser => {
-  const tab = await browser.open("2027-03-01", "hop", () => {
-    window.Worker = class extends Worker {
-      constructor(_, options) {
-        super("/missing.js", options)
-      }
-    }
-  })
-  await tab.leap_to("rule", "bull")
-  await tab.expect(report, on_bull)
-})
-
-await test("a double press of Back to par can be undone, and both outlast a crash", async browser => {
-  let tab = await browser.open("2027-03-01", "hop")
-  await tab.leap_to("rule", "bull")
-  for (const [buttons, trip] of [
-    [["Undo"], ["rude", "rule", "bull"]],
-    [[], ["rude", "rule"]],
-  ]) {
-    await tab.expect(report, on_bull)
-    await tab.press(["Back to par", "Back to par"])
-    await tab.expect_trip(["rude", "rule"])
-    await tab.press(buttons)
-    await sleep(2000)
-    await browser.kill()
-    tab = await browser.open("2027-03-01", "hop")
-    await tab.expect_trip(trip)
-  }
 })

@@ -1,5 +1,5 @@
 #!/usr/bin/env node
-// What's pressed while the disk is slow, which a page test's never is.
+// What becomes of presses that have to wait their turn, which a page test's never do.
 import assert from "node:assert/strict"
 import { hold_disk, sleep, test } from "./support/chromium.mjs"
 
@@ -15,20 +15,6 @@ await test("nothing that's pressed while the page opens erases a trip", async br
   await tab.expect_trip(["rude", "rule", "able"])
   await tab.load()
   await tab.expect_trip(["rude", "rule", "able"])
-})
-
-await test("the page says that it's waiting for storage, and carries on once that answers", async browser => {
-  const [first, tab] = [await browser.open("2027-03-01", "vault"), await browser.open("2027-03-01", "hop")]
-  await tab.leap_to("rule", "able")
-  const release = await hold_disk(first)
-  await tab.load()
-  const loaded = Date.now()
-  await tab.expect(".stalled", [])
-  await tab.expect(".stalled[role=alert]", ["The game is waiting for the browser's storage. A reload may help."])
-  await sleep(loaded + 10_000 - Date.now())
-  await release()
-  await tab.expect_trip(["rude", "rule", "able"])
-  await tab.expect(".stalled", [])
 })
 
 await test("moves that are pressed during a save are made in order, and typing is kept", async browser => {
@@ -97,16 +83,4 @@ await test("presses that pile up in a tab that's behind take back none of the le
   await sleep(500)
   await busy.load()
   await busy.expect_trip(["rude", "rule", "able"])
-})
-
-await test("a browser that blocks all storage still plays, and says that it can't save", async browser => {
-  const tab = await browser.open("2027-03-01", "hop", () => {
-    const refuse = () => { throw new DOMException("blocked", "SecurityError") }
-    for (const name of ["localStorage", "sessionStorage", "indexedDB"]) Object.defineProperty(window, name, { get: refuse })
-  })
-  await tab.leap_to("rule", "able")
-  await tab.expect_trip(["rude", "rule", "able"])
-  await tab.expect(".unsaved", [
-    "The game can't save in this browser. You can still play, but new leaps will be lost when you leave.",
-  ])
 })

@@ -1,5 +1,5 @@
 #!/usr/bin/env node
-// Presses that land on a point of the screen, whatever has moved there.
+// The arrows beside the date stay put. These taps land on a point, whatever has moved there.
 import assert from "node:assert/strict"
 import { clock_at, sleep, test } from "./support/chromium.mjs"
 

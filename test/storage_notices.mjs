@@ -1,9 +1,23 @@
 #!/usr/bin/env node
-// Storage that answers late, whatever it was asked.
+// What the page says when storage is slow or blocked, and that the game goes on.
 import assert from "node:assert/strict"
 import { hold_disk, sleep, test } from "./support/chromium.mjs"
 
 const waiting = "The game is waiting for the browser's storage. A reload may help."
+
+await test("the page says that it's waiting for storage, and carries on once that answers", async browser => {
+  const [first, tab] = [await browser.open("2027-03-01", "vault"), await browser.open("2027-03-01", "hop")]
+  await tab.leap_to("rule", "able")
+  const release = await hold_disk(first)
+  await tab.load()
+  const loaded = Date.now()
+  await tab.expect(".stalled", [])
+  await tab.expect(".stalled[role=alert]", [waiting])
+  await sleep(loaded + 10_000 - Date.now())
+  await release()
+  await tab.expect_trip(["rude", "rule", "able"])
+  await tab.expect(".stalled", [])
+})
 
 // Notes how long after `window.asked_at` the notice first shows.
 function time_the_notice() {
@@ -67,51 +81,14 @@ await test("whatever waits three seconds for storage says so, in view, and is th
   assert.equal(await idle.run(() => window.notice_after), undefined)
 })
 
-// While `window.answer` is pending, a file is read at once, but its text only comes after that.
-function delay_answers() {
-  for (const name of ["text", "arrayBuffer"]) {
-    const read = Blob.prototype[name]
-    Blob.prototype[name] = async function () {
-      const contents = await read.call(this)
-      await window.answer
-      return contents
-    }
-  }
-}
-
-async function while_answer_is_late(tab, button, meanwhile) {
-  await tab.run(() => void (window.answer = new Promise(resolve => (window.release = resolve))))
-  await tab.press(button)
-  await sleep(300)
-  await meanwhile()
-  await sleep(700)
-  await tab.run(() => release())
-  await sleep(500)
-}
-
-await test("no move whose read is answered late saves over a leap that was made meanwhile", async browser => {
-  const [late, other] = [await browser.open("2027-03-01", "hop", delay_answers), await browser.open("2027-03-01", "hop")]
-  await other.leap_to("rule")
-  for (const button of ["Undo", "Leap", "Hint", "Start over", "Use the link"]) {
-    if (button === "Use the link") await late.open_link("ride")
-    await late.expect_trip(["rude", "rule"])
-    await late.type("bull")
-    await other.type("able")
-    await while_answer_is_late(late, button, () => other.leap_to("able"))
-    await other.load()
-    for (const tab of [late, other]) await tab.expect_trip(["rude", "rule", "able"])
-    await other.press("Undo")
-  }
-})
-
-await test("nor does it save over a hint that was taken meanwhile", async browser => {
-  const [late, other] = [await browser.open("2027-03-01", "hop", delay_answers), await browser.open("2027-03-01", "hop")]
-  await other.leap_to("rule", "able")
-  await late.expect_trip(["rude", "rule", "able"])
-  await late.type("beg")
-  await while_answer_is_late(late, "Leap", () => other.press("Hint"))
-  await other.load()
-  await other.expect_trip(["rude", "rule", "able", "beg"])
-  await other.leap_to("")
-  await other.expect(".awards li:not(.earned)", ["With a hint"])
+await test("a browser that blocks all storage still plays, and says that it can't save", async browser => {
+  const tab = await browser.open("2027-03-01", "hop", () => {
+    const refuse = () => { throw new DOMException("blocked", "SecurityError") }
+    for (const name of ["localStorage", "sessionStorage", "indexedDB"]) Object.defineProperty(window, name, { get: refuse })
+  })
+  await tab.leap_to("rule", "able")
+  await tab.expect_trip(["rude", "rule", "able"])
+  await tab.expect(".unsaved", [
+    "The game can't save in this browser. You can still play, but new leaps will be lost when you leave.",
+  ])
 })

@@ -1,9 +1,21 @@
 #!/usr/bin/env node
-// The lookout on a poor connection, where its worker's script comes late or never.
+// The lookout on a poor connection, where its worker's script fails, comes late or never comes.
 import assert from "node:assert/strict"
 import { hold_worker, sleep, test } from "./support/chromium.mjs"
 
 const report = ".lookout [role=status] p"
+
+await test("it reports even if its worker can't be loaded", async browser => {
+  const tab = await browser.open("2027-03-01", "hop", () => {
+    window.Worker = class extends Worker {
+      constructor(_, options) {
+        super("/missing.js", options)
+      }
+    }
+  })
+  await tab.leap_to("rule", "bull")
+  await tab.expect(report, ["Home is in reach, but par isn't.", "76 words get home, and none is within par."])
+})
 
 await test("it reports within five seconds of a landing while its worker's download is stalled", async browser => {
   const release = hold_worker()
