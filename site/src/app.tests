@@ -1,5 +1,5 @@
 import test_tabs { css, open_tab }
-import ./helpers { leap_home, leap_to, logged, prompt, verdict }
+import ./helpers { finish, leap_home, leap_to, logged, prompt, skip_frames, verdict }
 
 with test_tabs
 
@@ -65,13 +65,11 @@ test "a jumper that's too near home is warned, then stuck, and Undo frees it" {
   tab.type("Your word", "mud")
   expect verdict(tab)
     == "It costs M and D, but home is then 2 edits away, and the last leap has to be 4."
-  leap_to(tab, ["mud"])
-  leap_home(tab)
+  finish(tab, ["mud"])
   expect verdict(tab)
     == "Too low. RUDE is 2 edits from MUD, and this leap has to be 4. Undo a leap, and try another word."
   tab.click("Undo")
-  leap_to(tab, ["soil"])
-  leap_home(tab)
+  finish(tab, ["soil"])
   expect tab.is_visible("Home again!")
 }
 
@@ -87,7 +85,7 @@ test "the longest course fits a phone, and the keys stay put whatever the verdic
   set_time_limit(2m)
   tab = open_tab("/?course=moonshot&day=2027-02-28")
   tab.resize(each(360, 390, 1280), 700)
-  tab.set_frame_rate(4)
+  skip_frames(tab)
   leap_to(tab, ["couch", "mouth", "moon"])
   top_of_keys = tab.bounding_box(css(".bag")).y - tab.bounding_box(css(".pond")).y
   for word in ["noodle", "strand", "moo", "hounds"] {

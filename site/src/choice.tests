@@ -1,9 +1,7 @@
-import test_tabs { BrowserTab, css, open_blank_tab, open_tab, wait }
-import ./helpers { leap_home, leap_to, logged, prompt }
+import test_tabs { css, open_blank_tab, open_tab, wait }
+import ./helpers { finish, leap_home, leap_to, logged, pick, prompt }
 
 with test_tabs
-
-fn pick(tab: BrowserTab, course: Str) { tab.click(css("[role=tab] b", text: course)) }
 
 test "each course has its own trip, and the one that's open survives a reload" {
   tab = open_tab("/")
@@ -70,8 +68,7 @@ test "an address that makes no sense opens today's first course" {
 
 test "the keyboard can page back through a day that's finished" {
   tab = open_tab("/?day=2027-02-28")
-  leap_to(tab, ["same", "case", "sea"])
-  leap_home(tab)
+  finish(tab, ["same", "case", "sea"])
   tab.visit("/")
   tab.press_in("The day before", "enter")
   tab.press("enter")

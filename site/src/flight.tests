@@ -1,5 +1,5 @@
 import test_tabs { BrowserTab, css, open_tab, wait }
-import ./helpers { leap_to, logged }
+import ./helpers { leap_to, logged, skip_frames }
 
 with test_tabs
 
@@ -84,7 +84,7 @@ test "every leap is on show for over a second before another can be made, whatev
   set_time_limit(2m)
   tab = open_tab("/")
   tab.set_reduced_motion(each(false, true))
-  tab.set_frame_rate(10)
+  skip_frames(tab, keeping_per_second: 10)
   for made, word in ["rule", "bull", "soil"] {
     take_off(tab, word)
     if ["bull", "soil"].get(made) is some(next) { tab.type("Your word", next) }

@@ -1,7 +1,9 @@
 import random
 import test_tabs { BrowserTab, css, open_blank_tab, open_tab, wait }
 import ./disk { Disk }
-import ./helpers { QuietDisk, leap_home, leap_to, logged, offer_to_restore, verdict }
+import ./helpers {
+  QuietDisk, finish, leap_home, leap_to, logged, skip_frames, undo_notice, verdict,
+}
 
 with test_tabs
 
@@ -176,7 +178,7 @@ test "two tabs agree with a plain model of each puzzle's trip, hint and stars" {
   set_time_limit(2m)
   var rng = random.new(each(0..8))
   tabs = [open_tab("/"), open_tab("/")]
-  for tab in tabs { tab.set_frame_rate(2) }
+  for tab in tabs { skip_frames(tab, keeping_per_second: 2) }
   var places = [Place.hop, Place.hop], active = 0
   var model = List.filled(Place.all.size, ModelAttempt {})
   for _ in 0..40 {
@@ -238,7 +240,7 @@ fn expect_to_show(tab: BrowserTab, place: Place, model: ModelAttempt) {
   if model.leaps < bills.size {
     expect tab.is_visible("Spent {spent} · Par {par}")
     has_chance = model.discarded?.0 == tab
-    expect tab.is_visible(offer_to_restore) == has_chance
+    expect tab.is_visible(undo_notice) == has_chance
     expect tab.is_enabled("Undo") == (has_chance or model.leaps > 0)
   } else {
     expect tab.is_visible("{spent} letters spent, and par is {par}")

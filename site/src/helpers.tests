@@ -26,7 +26,22 @@ pub QuietDisk is Disk {
   }
 }
 
-pub const offer_to_restore = "Undo will bring your trip back."
+// This costs L, then A and B, then G, and then R, U and D.
+pub const par_route = ["rule", "able", "beg"]
+
+// This pays for all ten of its edits.
+pub const over_par_route = ["rule", "bull", "soil"]
+
+pub const two_leaps: List<Text> = ["RUDE → RULE", "RULE → ABLE"]
+pub const undo_notice = "Undo will bring your trip back."
+
+// A wait costs no time, but each frame of a leap still has to be drawn, at 60 a second. So a test
+// that makes many leaps, or that runs in Chromium, is much quicker with only a few of them.
+pub fn skip_frames(tab: BrowserTab, keeping_per_second: Int = 4) {
+  tab.set_frame_rate(keeping_per_second)
+}
+
+pub fn pick(tab: BrowserTab, course: Str) { tab.click(css("[role=tab] b", text: course)) }
 
 // Leaps to each word, and waits for the jumper to land.
 pub fn leap_to(tab: BrowserTab, route: [Str]) {
@@ -42,14 +57,23 @@ pub fn leap_home(tab: BrowserTab) {
   wait(3s)
 }
 
+pub fn finish(tab: BrowserTab, route: [Str]) {
+  leap_to(tab, route)
+  leap_home(tab)
+}
+
 pub fn verdict(tab: BrowserTab) -> Text { tab.texts(css("#verdict")).join("") }
 
 pub fn prompt(tab: BrowserTab) -> Text { tab.texts(css(".controls h2")).join("") }
 
+pub fn report_now(tab: BrowserTab) -> Text {
+  tab.texts(css(".lookout [role=status] p")).join(" ").trim()
+}
+
 // What the lookout says, once it has had a moment to look.
 pub fn reported(tab: BrowserTab) -> Text {
   wait(100ms)
-  tab.texts(css(".lookout [role=status] p")).join(" ").trim()
+  report_now(tab)
 }
 
 pub fn logged(tab: BrowserTab) -> List<Text> { tab.texts(css(".made b")) }

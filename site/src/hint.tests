@@ -1,6 +1,6 @@
 import test_tabs { BrowserTab, css, open_tab }
 import ./disk { Disk }
-import ./helpers { QuietDisk, leap_home, leap_to, logged, stars }
+import ./helpers { QuietDisk, finish, leap_home, leap_to, logged, par_route, skip_frames, stars }
 
 with test_tabs
 
@@ -28,7 +28,7 @@ test "hints lead home from a route of the player's own" {
   (course, first_word, leaps_between) =
     each(("hop", "crude", 2), ("vault", "crusty", 3), ("moonshot", "hound", 4))
   tab = open_tab("/?course={course}")
-  tab.set_frame_rate(4)
+  skip_frames(tab)
   leap_to(tab, [first_word])
   for _ in 0..leaps_between { leap_to(tab, [hinted_word(tab)]) }
   expect tab.is_disabled("Hint")
@@ -56,13 +56,12 @@ test "a search that's too long gives up, and doesn't say that there's no way hom
 test "a search that gives up costs no star" {
   set_time_limit(2m)
   tab = open_tab("/?course=moonshot&day=2027-01-06")
-  tab.set_frame_rate(4)
+  skip_frames(tab)
   leap_to(tab, ["sore", "rose"])
   tab.click("Hint")
   expect hint_shown(tab).starts_with("No way home has turned up")
   tab.click("Start over")
-  leap_to(tab, ["share", "sure", "clue", "bed", "pretty"])
-  leap_home(tab)
+  finish(tab, ["share", "sure", "clue", "bed", "pretty"])
   expect tab.texts(css(".stars")) == ["★★★"]
 }
 
@@ -78,7 +77,7 @@ test "a hint is held against the player exactly when it helps with a word" {
     ("2027-01-06 moonshot", "sore rose", "No way home has turned up", false),
   )
   tab = open_tab("/?day={puzzle.replace(" ", "&course=")}")
-  tab.set_frame_rate(4)
+  skip_frames(tab)
   leap_to(tab, route.words().list())
   tab.click("Hint")
   expect hint_shown(tab).starts_with(answer)
@@ -91,8 +90,7 @@ test "a free hint doesn't clear one that has been counted" {
   leap_to(tab, ["dude", "dare"])
   tab.click("Hint")
   tab.click("Start over")
-  leap_to(tab, ["rule", "able", "beg"])
-  leap_home(tab)
+  finish(tab, par_route)
   expect tab.is_visible("With a hint") and stars(tab) == 2
 }
 
@@ -110,7 +108,6 @@ test "a hint keeps par in reach, with a less common word if it takes one" {
   tab = open_tab("/")
   leap_to(tab, route.words().list())
   expect hinted_word(tab) == word
-  leap_to(tab, [word])
-  leap_home(tab)
+  finish(tab, [word])
   expect tab.is_visible("7 letters spent, and par is 7") and stars(tab) == 2
 }

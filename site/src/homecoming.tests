@@ -1,18 +1,7 @@
 import test_tabs { BrowserTab, css, open_tab, role, wait }
-import ./helpers { leap_home, leap_to, logged, prompt }
+import ./helpers { finish, leap_to, logged, over_par_route, par_route, prompt }
 
 with test_tabs
-
-// This costs L, then A and B, then G, and then R, U and D.
-const at_par = ["rule", "able", "beg"]
-
-// This pays for all ten of its edits.
-const over_par = ["rule", "bull", "soil"]
-
-fn finish(tab: BrowserTab, route: [Str]) {
-  leap_to(tab, route)
-  leap_home(tab)
-}
 
 fn earned(tab: BrowserTab) -> List<Text> { tab.texts(css(".awards .earned")) }
 
@@ -20,7 +9,7 @@ fn course_labels(tab: BrowserTab) -> List<Text> { tab.texts(css("[role=tab] smal
 
 test "a trip at par with no hint earns three stars, once the frog has landed" {
   tab = open_tab("/")
-  leap_to(tab, at_par)
+  leap_to(tab, par_route)
   expect tab.is_visible("Spent 4 · Par 7")
   tab.click("Leap home")
   expect tab.is_visible("Heading home…") and not tab.is_visible("Home again!")
@@ -38,29 +27,29 @@ test "a hint costs its star, even after a reload and a fresh start" {
   tab.click("Hint")
   tab.reload()
   tab.click("Start over")
-  finish(tab, at_par)
+  finish(tab, par_route)
   expect earned(tab).size == 2 and tab.is_visible("With a hint")
   expect course_labels(tab)[0] == "★★☆"
 }
 
 test "going over par costs a star, and the best trip's stars are the ones kept" {
   tab = open_tab("/")
-  finish(tab, over_par)
+  finish(tab, over_par_route)
   expect tab.texts(css(".awards li:not(.earned)")) == ["10 letters spent, and par is 7"]
   expect course_labels(tab)[0] == "★★☆"
   tab.click("See the route that set par")
   expect tab.texts(css(".par-route")) == ["RUDE → RULE → ABLE → BEG → RUDE"]
   tab.click("Play again")
   expect logged(tab).is_empty()
-  finish(tab, at_par)
+  finish(tab, par_route)
   tab.click("Play again")
-  finish(tab, over_par)
+  finish(tab, over_par_route)
   expect course_labels(tab)[0] == "★★★"
 }
 
 test "the copied result has the trip's shape and a link, but not its words" {
   tab = open_tab("/")
-  finish(tab, over_par)
+  finish(tab, over_par_route)
   tab.click("Copy result")
   lines = (tab.copied() else "").lines()
   expect lines[..6] == [
@@ -77,7 +66,7 @@ test "the copied result has the trip's shape and a link, but not its words" {
 test "each finished course leads on to the next, and the last to the day before" {
   set_time_limit(2m)
   tab = open_tab("/")
-  finish(tab, at_par)
+  finish(tab, par_route)
   tab.click("Try the Vault")
   finish(tab, ["rust", "busy", "nut", "sand"])
   tab.click("Try the Moonshot")
@@ -89,7 +78,7 @@ test "each finished course leads on to the next, and the last to the day before"
 
 test "the result takes the focus when the frog lands, and not when it's only come back to" {
   tab = open_tab("/")
-  finish(tab, at_par)
+  finish(tab, par_route)
   expect tab.is_focused(css(".homecoming h2"))
 
   // "The day after" is disabled on reaching today, so it needs an earlier day to lead to.

@@ -2,13 +2,13 @@ import random
 import test_tabs { BrowserTab, css, open_blank_tab, open_tab, wait }
 import ./disk { Disk }
 import ./helpers {
-  QuietDisk, leap_home, leap_to, logged, offer_to_restore, prompt, reported, stars,
+  QuietDisk, finish, leap_home, leap_to, logged, over_par_route, pick, prompt, reported,
+  skip_frames, stars, two_leaps, undo_notice,
 }
 
 with test_tabs
 
-const two_leaps: List<Text> = ["RUDE → RULE", "RULE → ABLE"]
-const on_able = "/?course=hop&day=2027-03-01&words=rule-able"
+const link_to_able = "/?course=hop&day=2027-03-01&words=rule-able"
 const from_a_link = "These 2 leaps came from a link."
 const unusable = "The link's words couldn't be used."
 const offer = "You already have a trip here, shown below. Using the link would replace its leaps. Undo can bring your trip back until you leap."
@@ -30,11 +30,11 @@ test "the link has the day and the words landed on, and copying it changes nothi
   leap_to(tab, ["RULE", "able"])
   tab.type("Your word", "be")
   tab.click("Copy link")
-  expect copied_address(tab) == on_able and tab.is_visible(was_copied)
+  expect copied_address(tab) == link_to_able and tab.is_visible(was_copied)
   expect logged(tab) == two_leaps and tab.value("Your word") == "be" and tab.address() == "/"
   leap_to(tab, ["beg"])
   tab.click("Copy link")
-  expect copied_address(tab) == "{on_able}-beg"
+  expect copied_address(tab) == "{link_to_able}-beg"
   leap_home(tab)
   expect stars(tab) == 3 and not tab.is_visible("Copy link")
 }
@@ -54,7 +54,7 @@ test "the keyboard reaches Copy link, and presses it without leaping" {
   tab.press_in("Start over", "tab")
   expect tab.is_focused("Copy link")
   tab.press(each("enter", "space"))
-  expect copied_address(tab) == on_able and logged(tab) == two_leaps
+  expect copied_address(tab) == link_to_able and logged(tab) == two_leaps
   expect tab.value("Your word") == "beg"
 }
 
@@ -63,7 +63,7 @@ test "Copy link fits a phone, clear of the other buttons" {
   tab = open_tab("/")
   width = each(320, 360, 390, 900)
   tab.resize(width, 640)
-  tab.set_frame_rate(4)
+  skip_frames(tab)
   leap_to(tab, ["rule"])
   box = tab.bounding_box("Copy link")
   expect 0.0 <= box.x and box.x + box.width <= F64(width)
@@ -72,7 +72,7 @@ test "Copy link fits a phone, clear of the other buttons" {
 }
 
 test "a friend carries on from the same spot, and earns stars as usual" {
-  tab = open_tab(on_able)
+  tab = open_tab(link_to_able)
   expect logged(tab) == two_leaps and notice(tab) == from_a_link and stars(tab) == 0
   expect tab.is_visible("Spent 3 · Par 7")
   expect tab.texts(css(".bag .key:not(.spent)")).join(" ") == "C D E G I L M O R S U"
@@ -89,13 +89,13 @@ test "a friend carries on from the same spot, and earns stars as usual" {
 }
 
 test "a link's leaps are saved as it opens" {
-  open_tab(on_able).close()
+  open_tab(link_to_able).close()
   tab = open_tab("/")
   expect logged(tab) == two_leaps and notice(tab) == ""
 }
 
 test "Undo takes back one of a link's leaps, and neither a reload nor a new tab brings it back" {
-  tab = open_tab(on_able)
+  tab = open_tab(link_to_able)
   tab.click("Undo")
   expect logged(tab) == ["RUDE → RULE"] and tab.is_visible("Spent 1 · Par 7") and notice(tab) == ""
   tab.reload()
@@ -112,8 +112,7 @@ test "a link to an earlier day doesn't carry the sender's hint" {
   expect copied_address(sender) == "/?course=hop&day=2027-02-28&words=same-case"
   friend = open_tab(copied_address(sender), browser: "friend")
   for (tab, award, count) in [(friend, "Without a hint", 3), (sender, "With a hint", 2)] {
-    leap_to(tab, ["sea"])
-    leap_home(tab)
+    finish(tab, ["sea"])
     expect tab.is_visible("7 letters spent, and par is 7")
     expect tab.is_visible(award) and stars(tab) == count
   }
@@ -124,7 +123,7 @@ test "a link gives the same spot on a later day, and where it's still the day be
   wait(24h * days)
   tab = open_blank_tab()
   tab.set_time_zone(zone)
-  tab.visit(on_able)
+  tab.visit(link_to_able)
   expect logged(tab) == two_leaps and tab.is_visible("Mar 1, 2027")
   tab.reload()
   expect logged(tab) == two_leaps
@@ -155,10 +154,10 @@ test "words that can't be used leave the player's own trip as it was" {
 }
 
 test "a link's words and its notice don't follow the player to another puzzle" {
-  (address, said) = each((on_able, from_a_link), ("/?words=rust", unusable))
+  (address, said) = each((link_to_able, from_a_link), ("/?words=rust", unusable))
   tab = open_tab(address)
   expect notice(tab) == said
-  tab.click(css("[role=tab] b", text: "Vault"))
+  pick(tab, "Vault")
   expect prompt(tab) == "Find a word 1 edit from CRUST" and logged(tab).is_empty()
   expect not tab.screen().contains("link") and tab.address() == "/?course=vault"
 }
@@ -174,7 +173,7 @@ test "a link adds to the player's own leaps, and their hint still counts" {
   tab = open_tab("/")
   leap_to(tab, ["rule"])
   tab.click("Hint")
-  tab.visit("{on_able}-beg")
+  tab.visit("{link_to_able}-beg")
   expect notice(tab) == "These 3 leaps came from a link."
   leap_home(tab)
   expect tab.is_visible("With a hint") and stars(tab) == 2
@@ -183,7 +182,7 @@ test "a link adds to the player's own leaps, and their hint still counts" {
 fn opened_over(route: [Str]) -> BrowserTab {
   tab = open_tab("/")
   leap_to(tab, route)
-  tab.visit(on_able)
+  tab.visit(link_to_able)
   tab
 }
 
@@ -206,25 +205,23 @@ test "opening a link doesn't save over the player's own leaps, and asks first" {
 
 test "a friend who has already finished can use a link, and keeps their stars" {
   tab = open_tab("/")
-  leap_to(tab, ["rule", "bull", "soil"])
-  leap_home(tab)
-  tab.visit(on_able)
+  finish(tab, over_par_route)
+  tab.visit(link_to_able)
   expect tab.is_visible("Home again!") and notice(tab) == offer
   tab.click("Use the link")
   tab.reload()
   expect logged(tab) == two_leaps and stars(tab) == 2
 }
 
-const on_dime = "/?course=hop&day=2027-03-01&words=ride-dime"
+const link_to_dime = "/?course=hop&day=2027-03-01&words=ride-dime"
 
 test "Undo brings back the finished trip that a link replaced, and a hint in between counts" {
   tab = open_tab("/")
-  leap_to(tab, ["rule", "bull", "soil"])
-  leap_home(tab)
-  tab.visit(on_dime)
+  finish(tab, over_par_route)
+  tab.visit(link_to_dime)
   tab.click("Use the link")
   expect prompt(tab) == "Find a word 3 edits from DIME" and tab.is_visible("Spent 3 · Par 7")
-  expect tab.is_visible(offer_to_restore)
+  expect tab.is_visible(undo_notice)
   had_hint = each(false, true)
   if had_hint { tab.click("Hint") }
   tab.click("Undo")
@@ -239,11 +236,11 @@ test "Undo brings back the finished trip that a link replaced, and a hint in bet
 test "after a leap from a link's spot, Undo takes back a leap at a time" {
   tab = open_tab("/")
   leap_to(tab, ["rule", "able"])
-  tab.visit(on_dime)
+  tab.visit(link_to_dime)
   tab.click("Use the link")
   leap_to(tab, ["does"])
   for log in ["RUDE → RIDE, RIDE → DIME", "RUDE → RIDE"] {
-    expect not tab.is_visible(offer_to_restore)
+    expect not tab.is_visible(undo_notice)
     tab.click("Undo")
     expect logged(tab).join(", ") == log
   }
@@ -253,7 +250,7 @@ test "after a link that was used without asking, Undo takes back a leap at a tim
   tab = opened_over(["rule"])
   expect notice(tab) == from_a_link
   for log in ["RUDE → RULE", ""] {
-    expect not tab.is_visible(offer_to_restore)
+    expect not tab.is_visible(undo_notice)
     tab.click("Undo")
     expect logged(tab).join(", ") == log
   }
@@ -273,7 +270,7 @@ test "the chance to undo a link ends at a reload, on opening another puzzle, or 
     }
   }
 
-  expect logged(tab) == two_leaps and not tab.is_visible(offer_to_restore)
+  expect logged(tab) == two_leaps and not tab.is_visible(undo_notice)
   tab.click("Undo")
   expect logged(tab) == ["RUDE → RULE"]
 }
@@ -321,7 +318,7 @@ test "Use the link in a tab that's behind shows the leaps that it missed, and as
 test "the warning goes when another tab undoes the only leap that it was about" {
   first = open_tab("/")
   leap_to(first, ["crude"])
-  second = open_tab(on_able)
+  second = open_tab(link_to_able)
   expect notice(second) == offer
   first.click("Undo")
   expect logged(second).is_empty() and not second.screen().contains("replace")
@@ -333,7 +330,7 @@ test "the warning goes when another tab undoes the only leap that it was about" 
 }
 
 test "the question goes when another tab uses the same link, which that tab can still undo" {
-  (first, second) = (opened_over(["crude"]), open_tab(on_able))
+  (first, second) = (opened_over(["crude"]), open_tab(link_to_able))
   first.click("Use the link")
   expect notice(second) == from_a_link and second.address() == "/?course=hop&day=2027-03-01"
   first.click("Undo")
@@ -368,7 +365,7 @@ test "whenever another tab saves while a link opens, it asks only about leaps th
   )
   Disk.rival = `{"route":[ROUTE]}`.replace("ROUTE", route)
   Disk.reads_left = each(0, 1)
-  tab = open_tab(on_able)
+  tab = open_tab(link_to_able)
   expect logged(tab).join(", ") == log and notice(tab) == said
   expect tab.address().contains("words") == (said == offer)
   expect not tab.screen().contains("another tab")
@@ -377,7 +374,7 @@ test "whenever another tab saves while a link opens, it asks only about leaps th
 test "a link doesn't save over a trip from an earlier build" {
   tab = open_blank_tab()
   tab.store(:local, "progress", `{"attempts":{"2027-03-01 hop":{"route":["crude"]}}}`)
-  tab.visit(on_able)
+  tab.visit(link_to_able)
   expect logged(tab) == ["RUDE → CRUDE"] and notice(tab) == offer
 }
 
@@ -398,12 +395,12 @@ test "a link ends another tab's chance to undo Back to par only if it moves the 
   tab.click("Back to par")
   (words, is_kept) = each(("rule", true), ("rule-able", false))
   _ = open_tab("/?words={words}")
-  expect tab.is_visible(offer_to_restore) == is_kept
+  expect tab.is_visible(undo_notice) == is_kept
 }
 
 test "a link opens even if nothing can be saved"
     with Disk = QuietDisk { can_read: false, can_write: false } {
-  tab = open_tab(on_able)
+  tab = open_tab(link_to_able)
   expect logged(tab) == two_leaps and notice(tab) == from_a_link
 }
 
@@ -434,7 +431,7 @@ test "two tabs agree with a plain model of links, and of what Undo brings back" 
   set_time_limit(2m)
   var rng = random.new(each(0..4)), model = Model {}, active = 0
   tabs = [open_tab("/"), open_tab("/")]
-  for tab in tabs { tab.set_frame_rate(2) }
+  for tab in tabs { skip_frames(tab, keeping_per_second: 2) }
   for _ in 0..60 {
     step = steps[rng.below(steps.size)]
     if step is :change_tabs { active = 1 - active }
@@ -505,7 +502,7 @@ fn Model.move(edit self, by: Int, route: [Text]) {
 fn expect_to_show(tab: BrowserTab, number: Int, model: Model) {
   expect logged(tab).map(leap => leap.words().list()[2].lower_ascii()) == model.route
   expect tab.is_visible("Home again!") == (model.route.size == 4)
-  expect tab.is_visible(offer_to_restore) == (model.chance?.0 == number)
+  expect tab.is_visible(undo_notice) == (model.chance?.0 == number)
   expect tab.is_visible("Use the link") == (model.asked[number] is not none)
   would_replace = model.asked[number] is some(link) and not link.starts_with(model.route)
   expect tab.screen().contains("replace") == would_replace

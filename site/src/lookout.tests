@@ -1,20 +1,25 @@
 import test_tabs { BrowserTab, css, open_tab, wait }
 import ./disk { Disk }
-import ./helpers { QuietDisk, leap_home, leap_to, logged, offer_to_restore, reported, stars }
+import ./helpers {
+  QuietDisk, finish, leap_home, leap_to, logged, pick, report_now, reported, skip_frames, stars,
+  undo_notice,
+}
 
 with test_tabs
 
-const at_par = "Par is in reach."
-const on_able = "Par is in reach. 108 words get home, and 6 of them are within par."
-const on_bull = "Home is in reach, but par isn't. 76 words get home, and none is within par."
+const par_in_reach = "Par is in reach."
+const report_on_able = "Par is in reach. 108 words get home, and 6 of them are within par."
+const report_on_bull = "Home is in reach, but par isn't. 76 words get home, and none is within par."
 const looking = "The lookout is looking…"
-
-fn shown(tab: BrowserTab) -> Text { tab.texts(css(".lookout [role=status] p")).join(" ").trim() }
 
 test "the report follows each leap, counts only for the last word, and costs no star" {
   tab = open_tab("/")
-  expect reported(tab) == at_par
-  for (word, expected) in [("rule", at_par), ("able", on_able), ("beg", at_par)] {
+  expect reported(tab) == par_in_reach
+  for (word, expected) in [
+    ("rule", par_in_reach),
+    ("able", report_on_able),
+    ("beg", par_in_reach),
+  ] {
     leap_to(tab, [word])
     expect reported(tab) == expected
   }
@@ -27,18 +32,18 @@ test "it says that it's looking until it knows, and typing and moves don't wait 
   tab = open_tab("/")
   leap_to(tab, ["rule", "able"])
   tab.click("Undo")
-  expect shown(tab) == looking
+  expect report_now(tab) == looking
   tab.type("Your word", "bull")
   tab.press("enter")
-  expect logged(tab) == ["RUDE → RULE", "RULE → BULL"] and shown(tab) == looking
-  expect reported(tab) == on_bull
+  expect logged(tab) == ["RUDE → RULE", "RULE → BULL"] and report_now(tab) == looking
+  expect reported(tab) == report_on_bull
 }
 
 test "it ignores what's being typed" {
   tab = open_tab("/")
   leap_to(tab, ["rule", "bull"])
   always(
-    () => shown(tab) == on_bull,
+    () => report_now(tab) == report_on_bull,
     () => {
       for word in ["mud", "bag", "zzz"] { tab.type("Your word", word) }
       wait(1s)
@@ -48,10 +53,10 @@ test "it ignores what's being typed" {
 
 // What's true of each trip that the next test visits, which it tells by the latest leap.
 table truth(latest_leap: Text) -> Text {
-  "RULE → ABLE" => on_able
-  "RULE → BULL" => on_bull
+  "RULE → ABLE" => report_on_able
+  "RULE → BULL" => report_on_bull
   "BULL → MUD"  => "Dead end! There's no way home."
-  else          => at_par
+  else          => par_in_reach
 }
 
 fn truth_for(tab: BrowserTab) -> Text { truth(logged(tab).last() else "") }
@@ -59,9 +64,9 @@ fn truth_for(tab: BrowserTab) -> Text { truth(logged(tab).last() else "") }
 test "it follows every move, tab, reload, day and course, and never shows an earlier report" {
   set_time_limit(2m)
   (tab, other) = (open_tab("/"), open_tab("/"))
-  for each_tab in [tab, other] { each_tab.set_frame_rate(4) }
+  for each_tab in [tab, other] { skip_frames(each_tab) }
   always(
-    () => ["", looking, truth_for(tab)].has(shown(tab)),
+    () => ["", looking, truth_for(tab)].has(report_now(tab)),
     () => {
       leap_to(tab, ["rule", "bull", "mud"])
       expect reported(tab) == truth("BULL → MUD") and tab.count(css(".lookout.dead_end")) == 1
@@ -71,19 +76,19 @@ test "it follows every move, tab, reload, day and course, and never shows an ear
       }
 
       for name in ["Vault", "Hop"] {
-        tab.click(css("[role=tab] b", text: name))
+        pick(tab, name)
         expect reported(tab) == truth_for(tab)
       }
 
-      expect reported(other) == on_bull
+      expect reported(other) == report_on_bull
       other.click("Undo")
       leap_to(other, ["able"])
-      expect reported(tab) == on_able
+      expect reported(tab) == report_on_able
     },
   )
 
   tab.reload()
-  expect reported(tab) == on_able
+  expect reported(tab) == report_on_able
 }
 
 test "it can be switched off, which is remembered and leaves the trip alone" {
@@ -94,7 +99,7 @@ test "it can be switched off, which is remembered and leaves the trip alone" {
   leap_to(tab, ["rule", "bull"])
   expect tab.attribute("Lookout", "aria-checked") == "false" and tab.count(css(".lookout")) == 0
   tab.click("Lookout")
-  expect reported(tab) == on_bull and logged(tab) == ["RUDE → RULE", "RULE → BULL"]
+  expect reported(tab) == report_on_bull and logged(tab) == ["RUDE → RULE", "RULE → BULL"]
 }
 
 test "hints, stars and the copied result are the same whether it's on or off" {
@@ -103,15 +108,14 @@ test "hints, stars and the copied result are the same whether it's on or off" {
   leap_to(tab, ["ride", "dime"])
   for _ in 0..4 { tab.click("Hint") }
   expect tab.is_visible("Try DOES.")
-  leap_to(tab, ["does"])
-  leap_home(tab)
+  finish(tab, ["does"])
   tab.click("Copy result")
   expect (tab.copied() else "").lines().get(5) == "★★☆ 7 letters, par 7"
 }
 
 fn gone_back_from(route: [Str]) -> BrowserTab {
   tab = open_tab("/")
-  tab.set_frame_rate(4)
+  skip_frames(tab)
   leap_to(tab, route)
   tab.click("Back to par")
   tab
@@ -120,7 +124,7 @@ fn gone_back_from(route: [Str]) -> BrowserTab {
 test "Back to par is offered just where par is known to be lost, while the lookout is on" {
   set_time_limit(2m)
   tab = open_tab("/")
-  tab.set_frame_rate(4)
+  skip_frames(tab)
   (route, offers) = each(("rule able beg", [0, 0, 0, 0]), ("rule bull bag", [0, 1, 1, 1]))
   for i, offered in offers {
     if route.words().list().get(i) is some(word) { leap_to(tab, [word]) } else { leap_home(tab) }
@@ -133,19 +137,18 @@ test "Back to par is offered just where par is known to be lost, while the looko
 
 test "Back to par from a result keeps its stars, can be undone, and is saved" {
   tab = open_tab("/")
-  leap_to(tab, ["rule", "bull", "bag"])
-  leap_home(tab)
+  finish(tab, ["rule", "bull", "bag"])
   expect tab.is_visible("9 letters spent, and par is 7") and stars(tab) == 2
   tab.click("Back to par")
   expect logged(tab) == ["RUDE → RULE"] and tab.is_visible("Spent 1 · Par 7") and stars(tab) == 2
-  expect tab.is_visible(offer_to_restore) and reported(tab) == at_par
+  expect tab.is_visible(undo_notice) and reported(tab) == par_in_reach
   tab.click("Undo")
   expect logged(tab).size == 4 and tab.is_visible("9 letters spent, and par is 7")
 
   // The lookout is still looking when this is pressed.
   tab.click("Back to par")
   tab.reload()
-  expect logged(tab) == ["RUDE → RULE"] and not tab.is_visible(offer_to_restore)
+  expect logged(tab) == ["RUDE → RULE"] and not tab.is_visible(undo_notice)
   tab.click("Undo")
   expect logged(tab).is_empty()
 }
@@ -153,9 +156,9 @@ test "Back to par from a result keeps its stars, can be undone, and is saved" {
 test "a dead end, its hint and Back to par cost no star" {
   set_time_limit(2m)
   tab = open_tab("/?course=moonshot")
-  tab.set_frame_rate(4)
+  skip_frames(tab)
   leap_to(tab, ["sound", "son"])
-  expect reported(tab) == at_par
+  expect reported(tab) == par_in_reach
   for word in ["mind", "model"] {
     leap_to(tab, [word])
     expect reported(tab).starts_with("Dead end! There's no way home.")
@@ -165,14 +168,13 @@ test "a dead end, its hint and Back to par cost no star" {
   expect tab.is_visible("There's no way home from here. Undo a leap.")
   tab.click("Back to par")
   expect logged(tab) == ["MOUND → SOUND", "SOUND → SON"] and tab.is_visible("Spent 1 · Par 14")
-  leap_to(tab, ["snap", "aid", "needle"])
-  leap_home(tab)
+  finish(tab, ["snap", "aid", "needle"])
   expect tab.is_visible("14 letters spent, and par is 14") and stars(tab) == 3
 }
 
 test "Back to par stops where par needs a less common word" {
   tab = open_tab("/?course=moonshot")
-  tab.set_frame_rate(4)
+  skip_frames(tab)
   leap_to(tab, ["sound", "son", "mole", "match"])
   tab.click("Back to par")
   expect logged(tab).last() == "SON → MOLE"
@@ -184,9 +186,9 @@ test "a hint or the switch doesn't end the chance to undo Back to par" {
   tab.click("Hint")
   tab.click("Lookout")
   open_tab("/").click("Hint")
-  expect tab.is_visible(offer_to_restore)
+  expect tab.is_visible(undo_notice)
   tab.click("Undo")
-  expect logged(tab).size == 3 and not tab.is_visible(offer_to_restore)
+  expect logged(tab).size == 3 and not tab.is_visible(undo_notice)
   tab.click("Undo")
   expect logged(tab).size == 2
 }
@@ -200,7 +202,7 @@ test "the chance to undo Back to par ends at a leap, or on opening another puzzl
     for label in ["The day before", "The day after"] { tab.click(label) }
   }
 
-  expect logged(tab) == ["RUDE → RULE"] and not tab.is_visible(offer_to_restore)
+  expect logged(tab) == ["RUDE → RULE"] and not tab.is_visible(undo_notice)
   tab.click("Undo")
   expect logged(tab).is_empty()
 }
@@ -226,7 +228,7 @@ test "Undo of Back to par in a tab that missed any change catches up, and saves 
   tab.click("Undo")
   expect logged(tab).join(", ") == log and reported(tab) == truth_for(tab)
   expect tab.is_visible("This trip had changed in another tab. Here's how it stands now.")
-  expect Disk.files == saved and not tab.is_visible(offer_to_restore)
+  expect Disk.files == saved and not tab.is_visible(undo_notice)
 }
 
 test "Back to par in a tab that's behind takes back none of the leaps that it missed"
@@ -236,8 +238,8 @@ test "Back to par in a tab that's behind takes back none of the leaps that it mi
   newer = `{"route":["rule","able"]}`
   Disk.files["2027-03-01 hop"] = newer
   tab.click("Back to par")
-  expect reported(tab) == on_able and Disk.files.get("2027-03-01 hop") == newer
-  expect not tab.is_visible(offer_to_restore)
+  expect reported(tab) == report_on_able and Disk.files.get("2027-03-01 hop") == newer
+  expect not tab.is_visible(undo_notice)
 }
 
 test "Back to par and its Undo work even if nothing can be saved"
@@ -252,7 +254,7 @@ test "the longest reports are in view with the word field, and don't move it whe
   set_time_limit(2m)
   tab = open_tab("/?course=moonshot")
   tab.resize(each(360, 900), 640)
-  tab.set_frame_rate(4)
+  skip_frames(tab)
   leap_to(tab, ["sound", "son"])
   for (third, fourth) in [("mole", "match"), ("mind", "model")] {
     leap_to(tab, [third, fourth])

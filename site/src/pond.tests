@@ -1,5 +1,5 @@
 import test_tabs { css, open_tab, wait }
-import ./helpers { leap_home, leap_to }
+import ./helpers { finish, leap_to }
 
 with test_tabs
 
@@ -14,8 +14,7 @@ test "the pads show the words so far, and the frog sits on the latest" {
   expect tab.attribute(css(".jumper"), "transform") == "translate(404.7 326.0)"
   expect tab.count(css(".trail")) == 2 and tab.count(css(".spark")) == 2
   expect tab.texts(css(".level.next text")) == ["3"]
-  leap_to(tab, ["soil"])
-  leap_home(tab)
+  finish(tab, ["soil"])
   expect tab.attribute(css(".jumper"), "transform") == "translate(66.0 326.0)"
 }
 

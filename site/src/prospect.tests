@@ -9,7 +9,7 @@ fn all_ways(trip: Trip, vocabulary: [Text]) -> List<Trip> {
   choices.filter_map(word => trip.after(word)).flat_map(further => all_ways(further, vocabulary))
 }
 
-// What the ticket says is true here.
+// What's really in reach, and whether everyday words are enough for it.
 fn plain_prospect(daily: Daily, trip: Trip) -> Text {
   (ways, everyday_ways) = (all_ways(trip, words.all), all_ways(trip, words.everyday))
   if everyday_ways.any(way => way.letters_spent() <= daily.par()) { return "par everyday" }

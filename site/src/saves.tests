@@ -1,6 +1,6 @@
 import test_tabs { BrowserTab, open_blank_tab, open_tab, role, wait }
 import ./disk { Disk }
-import ./helpers { QuietDisk, leap_home, leap_to, logged, prompt, stars }
+import ./helpers { QuietDisk, finish, leap_to, logged, par_route, prompt, skip_frames, stars }
 
 with test_tabs
 
@@ -9,9 +9,8 @@ const cannot_save = "The game can't save in this browser. You can still play, bu
 test "a damaged file opens as unplayed, can be saved again, and affects no other puzzle" {
   set_time_limit(2m)
   tab = open_tab("/")
-  tab.set_frame_rate(4)
-  leap_to(tab, ["rule", "able", "beg"])
-  leap_home(tab)
+  skip_frames(tab)
+  finish(tab, par_route)
   junk: List<u8> = each(
     `{"route":["same"],"best_stars":9}`.bytes,
     `{"route":["sa`.bytes,
@@ -45,8 +44,7 @@ test "a browser that refuses everything says so at once, and a whole trip can be
     with Disk = QuietDisk { can_read: false, can_write: false } {
   tab = open_tab("/")
   expect tab.is_visible(cannot_save)
-  leap_to(tab, ["rule", "able", "beg"])
-  leap_home(tab)
+  finish(tab, par_route)
   tab.click("The day before")
   tab.click("The day after")
   expect tab.is_visible("Home again!") and stars(tab) == 3 and tab.is_visible(cannot_save)
@@ -56,7 +54,7 @@ test "storage that answers at once is never said to be waited for, even if it re
     with Disk = QuietDisk {} {
   Disk.can_read = each(true, false)
   tab = open_tab("/?words=rule")
-  tab.set_frame_rate(4)
+  skip_frames(tab)
   always(
     () => not tab.screen().contains("waiting"),
     () => {
@@ -126,8 +124,7 @@ test "an earlier build's trips, hints and stars carry over, and never undo newer
   expect logged(tab).size == 4 and tab.is_visible("Without a hint") and stars(tab) == 3
   tab.click("The day before")
   expect logged(tab) == ["NAME → SAME"] and stars(tab) == 1
-  leap_to(tab, ["case", "sea"])
-  leap_home(tab)
+  finish(tab, ["case", "sea"])
   expect tab.is_visible("With a hint") and stars(tab) == 2
 
   tab.visit("/")
@@ -188,7 +185,6 @@ test "a save that the last build marked as started over still opens, with its hi
   )
   tab.reload()
   expect tab.is_visible("Leap 1 of 4") and stars(tab) == 1
-  leap_to(tab, ["rule", "able", "beg"])
-  leap_home(tab)
+  finish(tab, par_route)
   expect tab.is_visible("With a hint")
 }

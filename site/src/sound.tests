@@ -1,5 +1,5 @@
 import test_tabs { open_tab }
-import ./helpers { leap_home, leap_to }
+import ./helpers { finish, par_route }
 
 test "sound is off until it's asked for, is remembered, and doesn't get in a trip's way"
     with test_tabs {
@@ -9,7 +9,6 @@ test "sound is off until it's asked for, is remembered, and doesn't get in a tri
   tab.click("Sound")
   tab.reload()
   expect tab.attribute("Sound", "aria-pressed") == "true"
-  leap_to(tab, ["rule", "able", "beg"])
-  leap_home(tab)
+  finish(tab, par_route)
   expect tab.is_visible("Home again!")
 }
