@@ -1,6 +1,8 @@
 import test_tabs { BrowserTab, css, open_tab }
 import ./disk { Disk }
-import ./helpers { QuietDisk, finish, leap_home, leap_to, logged, par_route, skip_frames, stars }
+import ./helpers {
+  QuietDisk, finish, leap_home, leap_to, logged, par_route, pick, skip_frames, stars,
+}
 
 with test_tabs
 
@@ -21,6 +23,25 @@ test "each press gives one more letter, and the hint goes when the frog moves on
   expect hinted_word(tab) == "RULE"
   leap_to(tab, ["rule"])
   expect hint_shown(tab) == "" and not tab.is_disabled("Hint")
+}
+
+test "a hint comes back when the frog does, until a reload" {
+  two_letters = "Try a word of 4 letters that begins with RU."
+  tab = open_tab("/")
+  for _ in 0..2 { tab.click("Hint") }
+  expect hint_shown(tab) == two_letters
+  leap_to(tab, ["crude"])
+  expect hint_shown(tab) == ""
+  tab.click("Undo")
+  expect hint_shown(tab) == two_letters
+  pick(tab, "Vault")
+  expect hint_shown(tab) == ""
+  pick(tab, "Hop")
+  expect hint_shown(tab) == two_letters
+  tab.click("Hint")
+  expect hint_shown(tab) == "Try a word of 4 letters that begins with RUL."
+  tab.reload()
+  expect hint_shown(tab) == ""
 }
 
 test "hints lead home from a route of the player's own" {

@@ -1,5 +1,5 @@
 import test_tabs { BrowserTab, css, open_tab, role, wait }
-import ./helpers { finish, leap_to, logged, over_par_route, par_route, prompt }
+import ./helpers { finish, leap_to, logged, over_par_route, par_route, prompt, stars }
 
 with test_tabs
 
@@ -19,6 +19,16 @@ test "a trip at par with no hint earns three stars, once the frog has landed" {
   expect course_labels(tab) == ["★★★", "5 leaps", "6 leaps"]
   tab.click("See the route that set par")
   expect tab.texts(css(".par-route")) == ["RUDE → RULE → ABLE → BEG → RUDE"]
+}
+
+test "a trip that beats par earns three stars, and has no Back to par" {
+  tab = open_tab("/")
+  finish(tab, ["ride", "raid", "bird"])
+  expect tab.texts(css(".made small"))
+    == ["1 edit, paid I", "2 edits, paid A", "3 edits, paid B R", "4 edits, paid U E"]
+  expect earned(tab)
+    == ["4 leaps, each higher than the last", "6 letters spent, and par is 7", "Without a hint"]
+  expect stars(tab) == 3 and not tab.is_visible("Back to par")
 }
 
 test "a hint costs its star, even after a reload and a fresh start" {
@@ -61,6 +71,15 @@ test "the copied result has the trip's shape and a link, but not its words" {
     "★★☆ 10 letters, par 7",
   ]
   expect lines[6].ends_with("/?course=hop&day=2027-03-01")
+}
+
+test "the copied result marks added and dropped letters, and the page says that it was copied" {
+  tab = open_tab("/")
+  finish(tab, par_route)
+  tab.click("Copy result")
+  expect tab.is_visible("Copied. It doesn't give away your words.")
+  expect (tab.copied() else "").lines()[1..6]
+    == ["🟩🟩🟨🟩", "🟨🟨🟩🟩", "🟥🟩🟥🟩🟦", "🟨🟦🟦🟩🟥", "★★★ 7 letters, par 7"]
 }
 
 test "each finished course leads on to the next, and the last to the day before" {

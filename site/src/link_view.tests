@@ -256,6 +256,21 @@ test "after a link that was used without asking, Undo takes back a leap at a tim
   }
 }
 
+test "Back to par takes the place of the chance to undo a link" {
+  tab = open_tab("/")
+  leap_to(tab, ["crude"])
+  tab.visit("/?words=rule-bull")
+  tab.click("Use the link")
+  expect notice(tab) == from_a_link
+    and reported(tab).starts_with("Home is in reach, but par isn't.")
+  tab.click("Back to par")
+  expect logged(tab) == ["RUDE → RULE"]
+  tab.click("Undo")
+  expect logged(tab) == ["RUDE → RULE", "RULE → BULL"] and notice(tab) == ""
+  tab.click("Undo")
+  expect logged(tab) == ["RUDE → RULE"]
+}
+
 test "the chance to undo a link ends at a reload, on opening another puzzle, or at any tab's move" {
   set_time_limit(2m)
   tab = opened_over(["crude"])
@@ -305,6 +320,19 @@ test "Keep my trip turns a link down for good, and so does moving the frog" {
   expect logged(tab).join(", ") == log and notice(tab) == ""
 }
 
+test "the question outlasts a hint and a refused leap, and the hint still counts" {
+  tab = opened_over(["crude"])
+  tab.click("Hint")
+  expect notice(tab) == offer and tab.texts(css(".hint")) != [""]
+  leap_to(tab, ["zzzz"])
+  expect notice(tab) == offer and tab.value("Your word") == "zzzz"
+  tab.click("Use the link")
+  expect logged(tab) == two_leaps and tab.value("Your word") == ""
+  expect tab.texts(css(".hint")) == [""]
+  finish(tab, ["beg"])
+  expect tab.is_visible("With a hint") and stars(tab) == 2
+}
+
 test "Use the link in a tab that's behind shows the leaps that it missed, and asks again"
     with Disk = QuietDisk {} {
   tab = opened_over(["crude"])
@@ -327,6 +355,17 @@ test "the warning goes when another tab undoes the only leap that it was about" 
   expect logged(first).is_empty()
   second.click("Use the link")
   expect logged(first) == two_leaps and notice(second) == from_a_link
+}
+
+test "the warning comes back when another tab makes a leap that the link would replace" {
+  first = open_tab("/")
+  leap_to(first, ["crude"])
+  second = open_tab(link_to_able)
+  expect notice(second) == offer
+  first.click("Undo")
+  expect notice(second).ends_with("the link would now only add leaps.")
+  leap_to(first, ["ride"])
+  expect notice(second) == offer
 }
 
 test "the question goes when another tab uses the same link, which that tab can still undo" {

@@ -102,6 +102,14 @@ test "it can be switched off, which is remembered and leaves the trip alone" {
   expect reported(tab) == report_on_bull and logged(tab) == ["RUDE → RULE", "RULE → BULL"]
 }
 
+test "the switch is the same in every tab, without a reload" {
+  (hop, vault) = (open_tab("/"), open_tab("/?course=vault"))
+  hop.click("Lookout")
+  expect vault.attribute("Lookout", "aria-checked") == "false" and vault.count(css(".lookout")) == 0
+  vault.click("Lookout")
+  expect reported(hop) == par_in_reach and reported(vault) == par_in_reach
+}
+
 test "hints, stars and the copied result are the same whether it's on or off" {
   tab = open_tab("/")
   if each(false, true) { tab.click("Lookout") }

@@ -1,10 +1,27 @@
 import test_tabs { BrowserTab, open_blank_tab, open_tab, role, wait }
 import ./disk { Disk }
-import ./helpers { QuietDisk, finish, leap_to, logged, par_route, prompt, skip_frames, stars }
+import ./helpers {
+  QuietDisk, finish, leap_to, logged, over_par_route, par_route, prompt, skip_frames, stars,
+}
 
 with test_tabs
 
 const cannot_save = "The game can't save in this browser. You can still play, but new leaps will be lost when you leave."
+
+// Tabs on other builds read these files too.
+test "a save is written in just this form, with a mark while Undo can bring a trip back" {
+  tab = open_tab("/")
+  finish(tab, over_par_route)
+  tab.click("Back to par")
+  tab.click("Hint")
+  (before_name, rest) = saved_hop(tab).cut_text(`"name":"`)
+  expect before_name == `{"route":["rule"],"had_hint":true,"best_stars":2,"rewind":{`
+  expect (rest else "").cut('"').1 == `,"leaps_kept":1}}`
+  leap_to(tab, ["able"])
+  expect saved_hop(tab) == `{"route":["rule","able"],"had_hint":true,"best_stars":2}`
+}
+
+fn saved_hop(tab: BrowserTab) -> Text { tab.stored_file("progress/2027-03-01 hop")?.text() else "" }
 
 test "a damaged file opens as unplayed, can be saved again, and affects no other puzzle" {
   set_time_limit(2m)
