@@ -1,6 +1,8 @@
 import test_tabs { BrowserTab, css, open_tab }
 import ./disk { Disk }
-import ./helpers { QuietDisk, finish, leap_to, logged, par_route, pick, prompt, stars, two_leaps, undo_notice }
+import ./helpers {
+  QuietDisk, finish, leap_to, logged, par_route, pick, prompt, stars, two_leaps, undo_notice,
+}
 
 with test_tabs
 

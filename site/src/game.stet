@@ -9,7 +9,7 @@ import ./forecast { forecast }
 import ./hint { Hint, first_hint }
 import ./link { keeps_own_leaps, spot_for }
 import ./lookout
-import ./progress { Attempt, Discarded }
+import ./progress { Attempt, UndoChance }
 import ./prospect { leaps_to_keep }
 import ./saves
 import ./score { Score, StarCount }
@@ -71,8 +71,8 @@ pub live can_go_back_to_par = if @trip.is_complete() {
 }
 
 // What this tab's latest Start over, Play again, Back to par or Use the link took away.
-var discarded: Discarded? = none
-pub live can_restore = @discarded is some(discarded) and @attempt.restored(discarded) is not none
+var undo_chance: UndoChance? = none
+pub live can_restore = @undo_chance is some(chance) and @attempt.restored(chance) is not none
 
 // What became of the link that the page was opened by. It's only offered if it would have taken
 // away some of the player's own leaps as it opened.
@@ -124,7 +124,7 @@ pub fn open(date: Date, course: Course) {
   if (date, course) == (choice.date, choice.course) { return }
   flight.cut_short()
   set_draft("")
-  @discarded = none
+  @undo_chance = none
   @link_news = none
   @scene += 1
   choice.open(date, course)
@@ -169,7 +169,7 @@ action make(move: Move, pressed_in: Int) {
     // Otherwise a double press would also take the leap home, before this one had been seen.
     :leap if not flight.is_airborne => await take_leap()
     :hint if @can_hint => await give_hint()
-    :undo if @can_restore and @discarded is some(discarded) => await restore(discarded)
+    :undo if @can_restore and @undo_chance is some(chance) => await restore(chance)
     :undo if made > 0 and not @trip.is_complete() => await take_back()
     :start_over if made > 0 => await rewind_to(0)
     :back_to_par if @can_go_back_to_par => await rewind_to_par()
@@ -189,8 +189,8 @@ fn take_leap() {
   par = @puzzle_of_day.par()
   is_shown = await save_move(latest => {
     score = Score { spent: further.letters_spent(), par, had_hint: latest.had_hint }
-    stars = if further.is_complete() { score.stars() } else { 0 }
-    Attempt { ..latest, route: further.route(), best_stars: stars, rewind: none }
+    moved = latest.moved_to(further.route())
+    if further.is_complete() { moved.with_stars(score.stars()) } else { moved }
   })
 
   if is_shown { flight.play(further.leaps.size, further.is_complete()) }
@@ -200,14 +200,14 @@ fn give_hint() {
   given = @current_hint?.fuller() else first_hint(@puzzle_of_day, @trip)
 
   // A free hint is saved too, since that's how a tab finds that it's behind.
-  charge = Attempt { had_hint: given.costs_a_star() }
-  if await save(latest => latest.with_earnings_of(charge)) { @latest_hint = (@trip, given) }
+  is_shown = await save(latest => if given.costs_a_star() { latest.with_hint() } else { latest })
+  if is_shown { @latest_hint = (@trip, given) }
 }
 
 fn take_back() {
   flight.cut_short()
   route: List<Text> = @trip.route()[..@trip.leaps.size - 1]
-  _ = await save_move(latest => Attempt { ..latest, route, rewind: none })
+  _ = await save_move(latest => latest.moved_to(route))
 }
 
 fn rewind_to_par() {
@@ -223,12 +223,12 @@ fn use_link_to(spot: Trip) {
 // Undo can then bring back the whole trip. Returns whether the replacement is now on show.
 fn replace_trip(replacement: List<Text>) -> Bool {
   flight.cut_short()
-  taken = Discarded { name: page.uuid(), route: @trip.route(), replacement }
-  @discarded = taken
-  await save_move(latest => latest.replaced(taken))
+  chance = UndoChance { name: page.uuid(), discarded: @trip.route(), replacement }
+  @undo_chance = chance
+  await save_move(latest => latest.replaced(chance))
 }
 
-fn restore(discarded: Discarded) { _ = await save_move(latest => latest.restored(discarded)) }
+fn restore(chance: UndoChance) { _ = await save_move(latest => latest.restored(chance)) }
 
 fn open_link() {
   spot = @linked_spot else {
@@ -246,11 +246,8 @@ fn open_link() {
 fn go_to(spot: Trip) {
   // If the frog is already there, a tab whose Undo could bring a trip back still can.
   route = spot.route()
-  is_shown = await save_move(latest => if latest.route == route {
-    latest
-  } else {
-    Attempt { ..latest, route, rewind: none }
-  })
+  is_shown =
+    await save_move(latest => if latest.route == route { latest } else { latest.moved_to(route) })
 
   if is_shown { @link_news = :used(spot) }
 }

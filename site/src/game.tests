@@ -1,7 +1,9 @@
 import random
 import test_tabs { BrowserTab, css, open_blank_tab, open_tab, wait }
 import ./disk { Disk }
-import ./helpers { QuietDisk, finish, leap_home, leap_to, logged, skip_frames, undo_notice, verdict }
+import ./helpers {
+  QuietDisk, finish, leap_home, leap_to, logged, skip_frames, undo_notice, verdict,
+}
 
 with test_tabs
 

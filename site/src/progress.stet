@@ -5,25 +5,48 @@ import time { Date }
 import ./daily { Course }
 import ./score { StarCount }
 
-// Names a Start over, a Back to par or a Use the link, and says how many leaps it left.
-pub data Rewind { name: Text, leaps_kept: Int }
+// Start over, Play again, Back to par and Use the link each put another route in the trip's place.
+// The tab that did it holds this, so that its Undo can bring back the route that was discarded.
+pub data UndoChance { name: Text, discarded: List<Text>, replacement: List<Text> }
 
-pub Rewind is Json
+// What the save keeps of a chance. Any other move clears it, so the tab that holds the chance can
+// tell that there's been one, even in another tab, and even if it was then undone.
+pub data UndoMark { name: Text, replacement_size: Int }
 
-// `rewind` is there if that was the trip's latest change. Any other move has to clear it, so any
-// tab can tell that there's been one, even if it was then undone.
-pub data Attempt {
-  route: List<Text> = [],
-  had_hint: Bool = false,
-  best_stars: StarCount = 0,
-  rewind: Rewind? = none,
-} where rewind is none or rewind?.leaps_kept == route.size
+pub UndoMark is Json { replacement_size as "leaps_kept" }
 
-// The build before this would take a `restart` beside any leaps for damage, so that name is
-// retired.
+fn UndoChance.mark(self) -> UndoMark {
+  UndoMark { name: @name, replacement_size: @replacement.size }
+}
+
+// One puzzle's save. Other files can't write its fields, so no move can leave a mark behind.
+pub type Attempt {
+  pub readonly route: List<Text> = [],
+  pub readonly had_hint: Bool = false,
+  pub readonly best_stars: StarCount = 0,
+  undo_mark: UndoMark? = none,
+} where undo_mark is none or undo_mark?.replacement_size == route.size
+
+// The mark was once saved as "restart". A tab on such a build takes that name beside any leaps for
+// damage, so it can't be used again.
 pub Attempt is Json {
   is_saved = true
+  undo_mark as "rewind"
   removed = ["restart"]
+}
+
+pub fn Attempt.new() -> Attempt { Attempt {} }
+
+// Moving the frog ends any tab's chance to undo.
+pub fn Attempt.moved_to(self, route: [Text]) -> Attempt {
+  Attempt { ..self, route, undo_mark: none }
+}
+
+pub fn Attempt.with_hint(self) -> Attempt { Attempt { ..self, had_hint: true } }
+
+// Keeps the best stars, if they're better than these.
+pub fn Attempt.with_stars(self, stars: StarCount) -> Attempt {
+  Attempt { ..self, best_stars: max(@best_stars, stars) }
 }
 
 // This trip, with the best stars of the two, and a hint if either had one.
@@ -35,36 +58,25 @@ pub fn Attempt.with_earnings_of(self, other: Attempt) -> Attempt {
   }
 }
 
-// The route that a rewind took away, and the one that it left in its place.
-pub data Discarded { name: Text, route: List<Text>, replacement: List<Text> }
-
-fn Discarded.rewind(self) -> Rewind { Rewind { name: @name, leaps_kept: @replacement.size } }
-
 // Puts the replacement in the discarded trip's place.
-pub fn Attempt.replaced(self, discarded: Discarded) -> Attempt {
-  claim result.route == discarded.replacement
+pub fn Attempt.replaced(self, chance: UndoChance) -> Attempt {
+  claim result.route == chance.replacement
 
   // Undo can then bring back exactly what was taken away.
-  claim result.restored(discarded) == Attempt { ..self, route: discarded.route, rewind: none }
+  claim result.restored(chance) == Attempt { ..self, route: chance.discarded, undo_mark: none }
 
-  Attempt { ..self, route: discarded.replacement, rewind: discarded.rewind() }
+  Attempt { ..self, route: chance.replacement, undo_mark: chance.mark() }
 }
 
-// Brings back a discarded trip, or returns none if the frog has moved since.
-pub fn Attempt.restored(self, discarded: Discarded) -> Attempt? {
-  claim (result is not none)
-    == (@rewind?.name == discarded.name and @route == discarded.replacement)
+// Brings back the discarded trip, or returns none if the frog has moved since.
+pub fn Attempt.restored(self, chance: UndoChance) -> Attempt? {
+  claim (result is not none) == (@undo_mark?.name == chance.name and @route == chance.replacement)
   claim if result is some(back) {
-    back.route == discarded.route and back.had_hint == @had_hint and back.best_stars == @best_stars
+    back.route == chance.discarded and back.had_hint == @had_hint and back.best_stars == @best_stars
   }
 
-  // It never takes the place of any leaps, unless the rewind brought them, as a link does.
-  claim if result is some(back) and discarded.replacement.is_prefix_of(discarded.route) {
-    @route.is_prefix_of(back.route)
-  }
-
-  if @rewind != discarded.rewind() or @route != discarded.replacement { return none }
-  Attempt { ..self, route: discarded.route, rewind: none }
+  if @undo_mark != chance.mark() or @route != chance.replacement { return none }
+  @moved_to(chance.discarded)
 }
 
 // Other files can't write the attempts, so they can take away what was earned only by replacing the
@@ -146,7 +158,7 @@ pub fn Progress.record(
 
   claim if result {
     @attempt(date, course).route == attempt.route
-      and @attempt(date, course).rewind == attempt.rewind
+      and @attempt(date, course).undo_mark == attempt.undo_mark
       and @attempt(date, course).best_stars == max(earlier.best_stars, attempt.best_stars)
       and @attempt(date, course).had_hint == (earlier.had_hint or attempt.had_hint)
   }
@@ -165,20 +177,20 @@ pub fn Progress.take_in(edit self, date: Date, course: Course, known: Attempt, f
   spec earlier = (old self).attempt(date, course)
 
   // Another tab's move is shown. If there's been none, moves that couldn't be saved stay.
-  spec newest = if found.route == known.route and found.rewind == known.rewind {
+  spec newest = if found.route == known.route and found.undo_mark == known.undo_mark {
     earlier
   } else {
     found
   }
 
   claim @attempt(date, course).route == newest.route
-  claim @attempt(date, course).rewind == newest.rewind
+  claim @attempt(date, course).undo_mark == newest.undo_mark
   claim @attempt(date, course).best_stars == max(earlier.best_stars, found.best_stars)
   claim @attempt(date, course).had_hint == (earlier.had_hint or found.had_hint)
   claim leaves_others_alone(old self, self, date, course)
 
   own = @attempt(date, course)
-  has_moved = found.route != known.route or found.rewind != known.rewind
+  has_moved = found.route != known.route or found.undo_mark != known.undo_mark
   @attempts[label(date, course)] = if has_moved {
     found.with_earnings_of(own)
   } else {

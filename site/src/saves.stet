@@ -92,13 +92,13 @@ fn read(date: Date, course: Course) -> Bool {
   carried = @carried_over.attempt(date, course)
   found = match answer {
     :found(text) if json.try_decode<Attempt>(text) is some(sound) => sound.with_earnings_of(carried)
-    :found(_) => known else Attempt {}
+    :found(_) => known else Attempt()
     :missing => carried
     else => known else carried
   }
 
   shown = copy @progress.attempt(date, course).route
-  @progress.take_in(date, course, known else Attempt {}, found)
+  @progress.take_in(date, course, known else Attempt(), found)
   @stored[name] = found
 
   // The leap that's being shown may no longer be the latest.
