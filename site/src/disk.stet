@@ -3,7 +3,7 @@
 pub const folder = "progress/"
 
 pub port Disk {
-  read(name: Str) within forever -> found(Text) | missing | refused
+  read(name: Str) within forever -> found(Text) | damaged | missing | refused
 
   write(name: Str, text: Str) keeps within forever -> on_disk | refused
 }
@@ -22,7 +22,7 @@ pub BrowserDisk is Disk {
       }
     }
 
-    :found("")
+    :damaged
   }
 
   fn write(self, name: Str, text: Str) -> Disk.write {

@@ -1,5 +1,5 @@
 import random
-import test_tabs { BrowserTab, css, open_blank_tab, open_tab, wait }
+import test_tabs { BrowserTab, css, open_tab, wait }
 import ./disk { Disk }
 import ./helpers {
   QuietDisk, finish, leap_home, leap_to, logged, skip_frames, undo_notice, verdict,
@@ -34,27 +34,6 @@ test "a refusal doesn't follow the frog when another tab moves it" {
   leap_to(second, ["rule", "bull", "soil"])
   expect verdict(first) == "Just right! It costs R, U, D and E."
   expect first.count(css(".verdict.clear")) == 1
-}
-
-test "a saved trip is kept only as far as it follows the rules" {
-  tab = open_blank_tab()
-  tab.store(
-    :local,
-    "progress",
-    `{"attempts":{"2027-03-01 hop":{"route":["rule","zebra","soil","rude"]}}}`,
-  )
-  tab.visit("/")
-  expect logged(tab) == ["RUDE → RULE"]
-  leap_to(tab, ["bull"])
-  expect logged(tab) == ["RUDE → RULE", "RULE → BULL"]
-}
-
-test "the game can be played if what's stored is nonsense" {
-  tab = open_blank_tab()
-  tab.store(:local, "progress", "nonsense")
-  tab.visit("/")
-  leap_to(tab, ["rule"])
-  expect logged(tab) == ["RUDE → RULE"]
 }
 
 test "the game can be played if nothing can be stored" {

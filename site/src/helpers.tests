@@ -34,6 +34,7 @@ pub const over_par_route = ["rule", "bull", "soil"]
 
 pub const two_leaps: List<Text> = ["RUDE → RULE", "RULE → ABLE"]
 pub const undo_notice = "Undo will bring your trip back."
+pub const cannot_save = "The game can't save in this browser. You can still play, but new leaps will be lost when you leave."
 
 // A wait costs no time, but each frame of a leap still has to be drawn, at 60 a second. So a test
 // that makes many leaps, or that runs in Chromium, is much quicker with only a few of them.

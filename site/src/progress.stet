@@ -81,7 +81,7 @@ pub fn Attempt.restored(self, chance: UndoChance) -> Attempt? {
 
 // Other files can't write the attempts, so they can take away what was earned only by replacing the
 // whole value. That saves.stet never loses any that way is only tested.
-pub type Progress { attempts: Map<Text, Attempt> = Map() }
+pub type Progress { pub readonly attempts: Map<Text, Attempt> = Map() }
   claim every method { forgets_nothing(old self, self) }
 
 pub Progress is Json
@@ -105,26 +105,7 @@ spec fn leaves_others_alone(was: Progress, now: Progress, date: Date, course: Co
   }
 }
 
-pub fn Progress.new() -> Progress { Progress {} }
-
-// Reads a save that has every puzzle in one text, as earlier builds' did.
-pub fn Progress.from_text(text: Str) -> Progress? {
-  json.decode_saved<Progress>(text) catch _ { sound_entries(text) }
-}
-
-// Reads each entry by itself, so that a damaged one hides no other, even if the whole is no longer
-// JSON. An entry is `"label":{…}`, with no braces inside.
-fn sound_entries(text: Str) -> Progress? {
-  var attempts = Map<Text, Attempt>()
-  (closed, some(_)) = text.cut_last('}') else return none
-  for piece in closed.split('}') {
-    (head, some(fields)) = piece.cut_last('{') else continue
-    [.., name, _] = head.split('"').list() else continue
-    attempts[name] = json.try_decode<Attempt>("\{{fields}}") else continue
-  }
-
-  Progress { attempts }
-}
+pub fn Progress.new(take attempts: Map<Text, Attempt> = Map()) -> Progress { Progress { attempts } }
 
 // Adds the puzzles of an older save, but replaces no trip.
 pub fn Progress.add_older(edit self, older: Progress) {

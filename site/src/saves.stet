@@ -9,32 +9,15 @@ import time { Date }
 import ./choice
 import ./daily { Course }
 import ./disk { Disk }
+import ./earlier_saves
 import ./flight
 import ./progress { Attempt, Progress, label }
 
-// Earlier builds kept everything in one value, and moved that aside if any of it was damaged.
-// These are only ever read, and a puzzle's own file comes before them.
-live old_save = storage.slot(
-  "progress",
-  Progress(),
-  from_text: Progress.from_text,
-  on.outside_change: @outside_changes += 1,
-)
+var file_changes = 0
+live other_tabs = storage.watch(disk.folder, on.outside_change: @file_changes += 1)
 
-live older_save = storage.slot("progress.unread", Progress(), from_text: Progress.from_text)
-
-const backup_name = "earlier builds"
-var backup: Progress? = none
-
-live carried_over = {
-  var all = copy @old_save.value
-  if @backup is some(backup) { all.add_older(backup) }
-  all.add_older(@older_save.value)
-  all
-}
-
-pub var outside_changes = 0
-live other_tabs = storage.watch(disk.folder, on.outside_change: @outside_changes += 1)
+// This goes up whenever another tab may have saved.
+pub live outside_changes = @file_changes + earlier_saves.outside_changes
 
 // What this tab shows, and what the browser held when each puzzle was last read or written.
 pub var progress = Progress()
@@ -48,18 +31,18 @@ pub live has_read_open_day = Course.all.all(course => @stored.has(label(choice.d
 
 // Reads the day that's open and those that are one click away, and tries any failed saves again.
 pub fn catch_up() {
-  if @backup != @carried_over { await back_up_old_saves() }
+  await earlier_saves.back_up()
   for day in [
     some(choice.date),
     choice.date.plus_days(-1),
     choice.date.plus_days(1),
     some(choice.today),
   ] {
-    for course in Course.all { _ = await read(day else continue, course) }
+    for course in Course.all { _ = await refresh(day else continue, course) }
   }
 
   for (date, course) in copy @unsaved {
-    if await read(date, course) { await write(date, course, @progress.attempt(date, course)) }
+    if await refresh(date, course) { await write(date, course, @progress.attempt(date, course)) }
   }
 }
 
@@ -67,7 +50,7 @@ pub fn catch_up() {
 // is the route that the player was looking at. If that's no longer the route, or `change` gives
 // none, this tab was behind. It then catches up instead, and this returns false.
 pub fn save(date: Date, course: Course, seen: [Text], change: fn(Attempt) -> Attempt?) -> Bool {
-  was_read = await read(date, course)
+  was_read = await refresh(date, course)
   changed = change(@progress.attempt(date, course)) else return false
   var next = copy @progress
   if not next.record(date, course, seen, changed) { return false }
@@ -83,20 +66,12 @@ pub fn save(date: Date, course: Course, seen: [Text], change: fn(Attempt) -> Att
   true
 }
 
-// Returns false if the browser refused.
-fn read(date: Date, course: Course) -> Bool {
+// Takes in what the browser now holds for a puzzle. Returns false if its file was refused.
+fn refresh(date: Date, course: Course) -> Bool {
   name = label(date, course)
-  answer = await read_newest(name)
+  file = await read(name)
   known = copy @stored.get(name)
-  @old_save.read_again()
-  carried = @carried_over.attempt(date, course)
-  found = match answer {
-    :found(text) if json.try_decode<Attempt>(text) is some(sound) => sound.with_earnings_of(carried)
-    :found(_) => known else Attempt()
-    :missing => carried
-    else => known else carried
-  }
-
+  found = attempt_in(file, known, earlier_saves.read(date, course))
   shown = copy @progress.attempt(date, course).route
   @progress.take_in(date, course, known else Attempt(), found)
   @stored[name] = found
@@ -105,31 +80,31 @@ fn read(date: Date, course: Course) -> Bool {
   is_open = (date, course) == (choice.date, choice.course)
   if is_open and @progress.attempt(date, course).route != shown { flight.cut_short() }
 
-  @can_read = answer is :found(_) | :missing
-  @can_read
+  was_answered(file)
 }
+
+// `known` is what this tab last found. A puzzle's own file comes before an earlier build's trip,
+// even if it's damaged, so that a trip which it had replaced doesn't come back.
+fn attempt_in(file: Disk.read, known: Attempt?, earlier: Attempt) -> Attempt {
+  match file {
+    :found(text) if json.try_decode<Attempt>(text) is some(sound) => sound.with_earnings_of(earlier)
+    :found(_) | :damaged => known else Attempt()
+    :missing => earlier
+    else => known else earlier
+  }
+}
+
+fn was_answered(file: Disk.read) -> Bool { file is :found(_) | :damaged | :missing }
 
 // An answer may come late, so it's asked for again if another tab has saved meanwhile.
-fn read_newest(name: Str) -> Disk.read {
+fn read(name: Str) -> Disk.read {
   loop {
     changes_before = @outside_changes
-    answer = await Disk.read(name)
-    if @outside_changes == changes_before { return answer }
-  }
-}
-
-// A crash or a tab on an earlier build can still take entries out of the old saves, so they're
-// copied to disk. The copy has a file of its own, where it can't land on newer play.
-fn back_up_old_saves() {
-  @backup = match await Disk.read(backup_name) {
-    :found(text) => Progress.from_text(text) else Progress()
-    :missing => Progress()
-    else => return
-  }
-
-  latest = copy @carried_over
-  if latest == @backup or await Disk.write(backup_name, json.encode(latest)) is :on_disk {
-    @backup = latest
+    file = await Disk.read(name)
+    if @outside_changes == changes_before {
+      @can_read = was_answered(file)
+      return file
+    }
   }
 }
 

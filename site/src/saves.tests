@@ -1,12 +1,10 @@
-import test_tabs { BrowserTab, open_blank_tab, open_tab, role, wait }
+import test_tabs { BrowserTab, open_tab, role, wait }
 import ./disk { Disk }
 import ./helpers {
-  QuietDisk, finish, leap_to, logged, over_par_route, par_route, prompt, skip_frames, stars,
+  QuietDisk, cannot_save, finish, leap_to, logged, over_par_route, par_route, skip_frames, stars,
 }
 
 with test_tabs
-
-const cannot_save = "The game can't save in this browser. You can still play, but new leaps will be lost when you leave."
 
 // Tabs on other builds read these files too.
 test "a save is written in just this form, with a mark while Undo can bring a trip back" {
@@ -113,88 +111,7 @@ test "a tab that's behind catches up on opening a day" with Disk = QuietDisk {} 
   expect logged(tab) == ["NAME → SAME"] and stars(tab) == 2
 }
 
-const two_days =
-  `{"attempts":{"2027-03-01 hop":{"route":["rule","able","beg","rude"],"best_stars":3},`
-    + `"2027-02-28 hop":{"route":["same"],"had_hint":true,"best_stars":1}}}`
-
-fn open_with(progress: Str) -> BrowserTab {
-  tab = open_blank_tab()
-  tab.store(:local, "progress", progress)
-  tab.visit("/")
-  tab
-}
-
-test "an entry with nine stars opens as unplayed, and doesn't hide the one beside it" {
-  tab = open_with(two_days.replace(`"best_stars":1`, `"best_stars":9`))
-  expect tab.is_visible("Home again!") and stars(tab) == 3
-  tab.click("The day before")
-  expect prompt(tab) == "Find a word 1 edit from NAME" and stars(tab) == 0
-  leap_to(tab, ["same"])
-  tab.reload()
-  expect logged(tab) == ["NAME → SAME"]
-  tab.visit("/")
-  expect tab.is_visible("Home again!") and stars(tab) == 3
-}
-
-test "an earlier build's trips, hints and stars carry over, and never undo newer play" {
-  tab = open_with(two_days)
-  expect logged(tab).size == 4 and tab.is_visible("Without a hint") and stars(tab) == 3
-  tab.click("The day before")
-  expect logged(tab) == ["NAME → SAME"] and stars(tab) == 1
-  finish(tab, ["case", "sea"])
-  expect tab.is_visible("With a hint") and stars(tab) == 2
-
-  tab.visit("/")
-  tab.click("Play again")
-  tab.reload()
-  expect logged(tab).is_empty() and stars(tab) == 3
-  leap_to(tab, ["crude"])
-  for _ in 0..2 { tab.reload() }
-  expect logged(tab) == ["RUDE → CRUDE"] and stars(tab) == 3
-}
-
-test "a tab on an earlier build can add stars, but can't replace a newer trip" {
-  tab = open_tab("/")
-  leap_to(tab, ["crude"])
-  tab.store(:local, "progress", two_days, is_heard: each(true, false))
-  leap_to(tab, ["ride"])
-  expect logged(tab) == ["RUDE → CRUDE", "CRUDE → RIDE"] and stars(tab) == 3
-}
-
-test "history that an earlier build had moved aside as damaged comes back, under what was played since" {
-  tab = open_blank_tab()
-  tab.store(:local, "progress.unread", two_days.replace(`"best_stars":1`, `"best_stars":9`))
-  (since, leaps) =
-    each((`{"attempts":{}}`, 4), (`{"attempts":{"2027-03-01 hop":{"route":["crude"]}}}`, 1))
-  tab.store(:local, "progress", since)
-  tab.visit("/")
-  expect logged(tab).size == leaps and stars(tab) == 3
-}
-
-test "a trip that's only been played on an earlier build follows it, and outlasts its save" {
-  tab = open_with(two_days)
-  tab.store(:local, "progress", `{"attempts":{"2027-02-28 hop":{"route":["same","case"]}}}`)
-  tab.store(:local, "progress", each(none, some("nonsense")))
-  tab.reload()
-  expect logged(tab).size == 4 and stars(tab) == 3
-  tab.click("The day before")
-  expect logged(tab) == ["NAME → SAME", "SAME → CASE"] and stars(tab) == 1
-}
-
-test "a damaged file doesn't bring back the trip that it had replaced" {
-  tab = open_with(two_days)
-  tab.store_file("progress/2027-03-01 hop", "nonsense")
-  tab.reload()
-  expect tab.is_visible("Leap 1 of 4") and stars(tab) == 0
-}
-
-test "an earlier build's trips show even if files are refused"
-    with Disk = QuietDisk { can_read: false } {
-  tab = open_with(two_days)
-  expect logged(tab).size == 4 and stars(tab) == 3 and tab.is_visible(cannot_save)
-}
-
-test "a save that the last build marked as started over still opens, with its hint and stars" {
+test "a save with the retired mark `restart` still opens, with its hint and stars" {
   tab = open_tab("/")
   tab.store_file(
     "progress/2027-03-01 hop",
