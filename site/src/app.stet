@@ -1,5 +1,6 @@
 import widgets/tabs { Panel }
 import widgets/toasts { ToastList }
+import ./board
 import ./choice
 import ./controls { Controls }
 import ./disk { BrowserDisk, Disk }
@@ -36,14 +37,17 @@ view Page() {
 }
 
 view Board() {
-  <Pond course={choice.course} trip={game.trip} outcome={game.outcome} progress={flight.progress}/>
-  if game.trip.is_complete() { <Homecoming/> } else { <Controls/> }
-  <Logbook title="Your trip" trip={game.trip}/>
+  <Pond course={choice.course} trip={board.trip} outcome={game.outcome} progress={flight.progress}/>
+  if board.trip.is_complete() { <Homecoming/> } else { <Controls/> }
+  <Logbook title="Your trip" trip={board.trip}/>
 }
 
 // A letter goes into the word wherever the focus is, so nobody has to click the field again.
 fn type_anywhere(event: KeyEvent) {
-  if event.in_text_field or event.ctrl or event.alt or event.meta or not game.is_choosing { return }
+  if event.in_text_field or event.ctrl or event.alt or event.meta or not board.is_choosing {
+    return
+  }
+
   match event.key.lower_ascii().bytes {
     [letter] if letter is 'a'..='z' => game.type_letter(letter)
     _ if event.key == "Backspace" => game.erase_letter()

@@ -1,5 +1,6 @@
 // The panel in which a player picks the next word.
 import icons { Icon }
+import ./board
 import ./flight
 import ./forecast
 import ./game
@@ -22,12 +23,12 @@ pub view Controls() {
       if game.can_restore { <p>"Undo will bring your trip back."</p> }
     </div>
     <Actions/>
-    if not game.trip.leaps.is_empty() { <CopyLink/> }
+    if not board.trip.leaps.is_empty() { <CopyLink/> }
   </section>
 }
 
 view Actions() {
-  live is_at_start = game.trip.leaps.is_empty()
+  live is_at_start = board.trip.leaps.is_empty()
 
   <div class="actions">
     <button class="ghost" disabled={@is_at_start and not game.can_restore} on.click={game.undo()}>
@@ -48,19 +49,19 @@ view Actions() {
 }
 
 view Prompt() {
-  live height = game.trip.next_height()
-  live leap_count = game.trip.puzzle.leap_count
-  live home = capitals(game.trip.puzzle.home)
+  live height = board.trip.next_height()
+  live leap_count = board.trip.puzzle.leap_count
+  live home = capitals(board.trip.puzzle.home)
 
   <hgroup>
     <p class="eyebrow tally">
       <span>"Leap {@height} of {@leap_count}"</span>
-      <span>"Spent {game.current_score.spent} · Par {game.current_score.par}"</span>
+      <span>"Spent {board.current_score.spent} · Par {board.current_score.par}"</span>
     </p>
     <h2 aria-live="polite">
-      if game.trip.is_last_leap() { "Land on {@home}, " } else { "Find a word " }
+      if board.trip.is_last_leap() { "Land on {@home}, " } else { "Find a word " }
       <strong>{edit_count(@height)}</strong>
-      " from {capitals(game.trip.word())}"
+      " from {capitals(board.trip.word())}"
     </h2>
     if @height == 1 {
       <p class="muted">
@@ -75,7 +76,7 @@ view Prompt() {
 }
 
 view WordForm() {
-  live is_last = game.trip.is_last_leap()
+  live is_last = board.trip.is_last_leap()
 
   <form class.refused={game.was_refused} on.submit={game.leap()}>
     <input
@@ -108,7 +109,9 @@ view Verdict() {
     if not @outcome.script.is_empty() { <ScriptView script={@outcome.script}/> }
     <p id="verdict" role="status">
       {@outcome.message}
-      if game.trip.is_last_leap() and @outlook == :refused { " Undo a leap, and try another word." }
+      if board.trip.is_last_leap() and @outlook == :refused {
+        " Undo a leap, and try another word."
+      }
     </p>
   </div>
 }

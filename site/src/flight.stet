@@ -1,6 +1,8 @@
 // The clock of the leap that's being shown. The leap itself has already been made and saved.
+import ./board
 import ./motion
 import ./sound
+import ./trip { Trip }
 
 // How far the latest leap has played, or none if the frog is at rest.
 var played: F64? = none
@@ -11,15 +13,27 @@ pub live is_airborne = @played is some(so_far) and motion.flown(so_far) < 1.0
 var is_still = false
 pub live progress = @played.map(so_far => if @is_still { motion.still } else { so_far })
 
-pub action play(height: Int, is_homecoming: Bool) {
+// The route that the leap is the end of.
+var route: List<Text> = []
+
+task stop_if_another_tab_moves {
+  run while play.running and @route != board.attempt.route
+
+  cut_short()
+}
+
+// Shows the trip's latest leap.
+pub action play(trip: Trip) {
   restart if running
+
+  @route = trip.route()
 
   // On a small screen, the player may have scrolled down to the keys.
   Window.scroll_into_view("pond")
-  sound.spring(height)
+  sound.spring(trip.leaps.size)
   @is_still = Window.matches_media("(prefers-reduced-motion: reduce)")
   await run_frames(0.0, motion.landing)
-  if is_homecoming { sound.celebrate() }
+  if trip.is_complete() { sound.celebrate() }
   await run_frames(motion.landing, 1.0)
   @played = none
 }

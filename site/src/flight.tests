@@ -63,6 +63,17 @@ test "Undo in midair puts the frog back where it was" {
   expect tab.texts(css(".tile.resting .letter")) == ["R", "U", "L", "E"]
 }
 
+test "another tab's move ends the flight, but its hint doesn't" {
+  (tab, other) = (open_tab("/"), open_tab("/"))
+  leap_to(tab, ["rule"])
+  take_off(tab, "bull")
+  wait(700ms)
+  other.click("Hint")
+  expect tab.count(css(".tile.resting")) == 0
+  other.click("Undo")
+  expect tab.texts(css(".tile.resting .letter")) == ["R", "U", "L", "E"]
+}
+
 test "with reduced motion, the frog is already there and the letters' fates hold still" {
   tab = open_tab("/")
   tab.set_reduced_motion(true)

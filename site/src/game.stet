@@ -2,21 +2,19 @@
 import page
 import time { Date }
 import widgets/toasts
+import ./board
 import ./choice
-import ./daily { Course, daily }
+import ./daily { Course }
 import ./flight
 import ./forecast { forecast }
 import ./hint { Hint, first_hint }
 import ./link { keeps_own_leaps, spot_for }
 import ./lookout
 import ./progress { Attempt, UndoChance }
-import ./prospect { leaps_to_keep }
 import ./saves
-import ./score { Score, StarCount }
-import ./trip { Trip, replay }
+import ./score { Score }
+import ./trip { Trip }
 import ./words
-
-live attempt = saves.progress.attempt(choice.date, choice.course)
 
 // This stands aside for each move, and looks again after it.
 task keep_up_with_saves {
@@ -32,22 +30,15 @@ pub var draft = ""
 // The trip from which the player tried to leap to the draft, and was refused. Another tab may have
 // moved the frog since.
 var refused_at: Trip? = none
-pub live was_refused = @refused_at == @trip
+pub live was_refused = @refused_at == board.trip
 
-pub live puzzle_of_day = daily(choice.date, choice.course)
-pub live trip = replay(@puzzle_of_day.puzzle, @attempt.route)
-
-pub live current_score = Score {
-  spent: @trip.letters_spent(),
-  par: @puzzle_of_day.par(),
-  had_hint: @attempt.had_hint,
+pub live target: Text = if board.is_choosing {
+  @draft.trim().lower_ascii()
+} else {
+  board.trip.puzzle.home
 }
 
-// The last leap can only go home, so nobody has to type that.
-pub live is_choosing = @trip.next_height() < @trip.puzzle.leap_count
-pub live target: Text = if @is_choosing { @draft.trim().lower_ascii() } else { @trip.puzzle.home }
-
-pub live outcome = forecast(@trip, @target)
+pub live outcome = forecast(board.trip, @target)
 
 // The page never marks a leap as refused while the rules allow it.
 tested claim if @was_refused { @outcome.outlook is :waiting | :refused }
@@ -55,31 +46,26 @@ tested claim if @was_refused { @outcome.outlook is :waiting | :refused }
 // A hint is kept with the trip that it was for, and shows only while the frog is there.
 var latest_hint: (Trip, Hint)? = none
 
-pub live current_hint: Hint? = if @latest_hint is some((asked_at, given)) and asked_at == @trip {
+pub live current_hint: Hint? = if @latest_hint is some((asked_at, given))
+    and asked_at == board.trip {
   given
 } else {
   none
 }
 
-pub live can_hint = @is_choosing and (@current_hint is none or @current_hint?.fuller() is not none)
-
-// A result is known to be over par without waiting for the lookout.
-pub live can_go_back_to_par = if @trip.is_complete() {
-  lookout.is_on and not @current_score.is_within_par()
-} else {
-  lookout.current?.leaps_kept is not none
-}
+pub live can_hint =
+  board.is_choosing and (@current_hint is none or @current_hint?.fuller() is not none)
 
 // What this tab's latest Start over, Play again, Back to par or Use the link took away.
 var undo_chance: UndoChance? = none
-pub live can_restore = @undo_chance is some(chance) and @attempt.restored(chance) is not none
+pub live can_restore = @undo_chance is some(chance) and board.attempt.restored(chance) is not none
 
 // What became of the link that the page was opened by. It's only offered if it would have taken
 // away some of the player's own leaps as it opened.
 pub type LinkNews = used(Trip) | unusable | offered
 
 pub var link_news: LinkNews? = none
-live linked_spot = spot_for(@puzzle_of_day.puzzle, choice.link_words)
+live linked_spot = spot_for(board.puzzle_of_day.puzzle, choice.link_words)
 live is_opening_link = not choice.link_words.is_empty() and @link_news is none
 
 task watch_for_link {
@@ -90,14 +76,14 @@ task watch_for_link {
 
 // Another tab may change the trip while a link is on offer. The link isn't then used unasked, since
 // that would move the other tab's frog, and end its chance to undo Start over.
-pub live link_replaces_leaps = @linked_spot is some(spot) and not keeps_own_leaps(spot, @trip)
+pub live link_replaces_leaps = @linked_spot is some(spot) and not keeps_own_leaps(spot, board.trip)
 
 // There's nothing left to ask once another tab has put the frog on the link's spot.
 task settle_link {
-  run while @link_news is :offered and @linked_spot == @trip
+  run while @link_news is :offered and @linked_spot == board.trip
 
   choice.drop_link_words()
-  @link_news = :used(@trip)
+  @link_news = :used(board.trip)
 }
 
 pub live is_board_ready = saves.has_read_open_day and not @is_opening_link
@@ -113,11 +99,6 @@ task watch_for_stall {
   if not @is_waiting { return }
   await sleep(3s)
   @is_stalled = true
-}
-
-// The most stars that this course has earned on the day that's open.
-pub fn best_stars(course: Course) -> StarCount {
-  saves.progress.attempt(choice.date, course).best_stars
 }
 
 pub fn open(date: Date, course: Course) {
@@ -164,15 +145,15 @@ action make(move: Move, pressed_in: Int) {
   queue if running
 
   if pressed_in != @scene { return }
-  made = @trip.leaps.size
+  made = board.trip.leaps.size
   match move {
     // Otherwise a double press would also take the leap home, before this one had been seen.
     :leap if not flight.is_airborne => await take_leap()
     :hint if @can_hint => await give_hint()
     :undo if @can_restore and @undo_chance is some(chance) => await restore(chance)
-    :undo if made > 0 and not @trip.is_complete() => await take_back()
+    :undo if made > 0 and not board.trip.is_complete() => await take_back()
     :start_over if made > 0 => await rewind_to(0)
-    :back_to_par if @can_go_back_to_par => await rewind_to_par()
+    :back_to_par if lookout.can_go_back_to_par => await rewind_to(lookout.leaps_kept_for_par())
     :open_link => await open_link()
     :use_link if @linked_spot is some(spot) => await use_link_to(spot)
     else => {}
@@ -180,41 +161,39 @@ action make(move: Move, pressed_in: Int) {
 }
 
 fn take_leap() {
-  further = @trip.after(@target) else {
-    @refused_at = @trip
+  further = board.trip.after(@target) else {
+    @refused_at = board.trip
     return
   }
 
   // The stars are counted from the newest attempt, which has any hint that another tab has had.
-  par = @puzzle_of_day.par()
+  par = board.puzzle_of_day.par()
   is_shown = await save_move(latest => {
     score = Score { spent: further.letters_spent(), par, had_hint: latest.had_hint }
     moved = latest.moved_to(further.route())
     if further.is_complete() { moved.with_stars(score.stars()) } else { moved }
   })
 
-  if is_shown { flight.play(further.leaps.size, further.is_complete()) }
+  if is_shown { flight.play(further) }
 }
 
 fn give_hint() {
-  given = @current_hint?.fuller() else first_hint(@puzzle_of_day, @trip)
+  given = @current_hint?.fuller() else first_hint(board.puzzle_of_day, board.trip)
 
   // A free hint is saved too, since that's how a tab finds that it's behind.
   is_shown = await save(latest => if given.costs_a_star() { latest.with_hint() } else { latest })
-  if is_shown { @latest_hint = (@trip, given) }
+  if is_shown { @latest_hint = (board.trip, given) }
 }
 
 fn take_back() {
   flight.cut_short()
-  route: List<Text> = @trip.route()[..@trip.leaps.size - 1]
+  route: List<Text> = board.trip.route()[..board.trip.leaps.size - 1]
   _ = await save_move(latest => latest.moved_to(route))
 }
 
-fn rewind_to_par() {
-  await rewind_to(lookout.current?.leaps_kept else leaps_to_keep(@puzzle_of_day, @trip))
+fn rewind_to(leaps_kept: Int) {
+  _ = await replace_trip(copy board.trip.route()[..leaps_kept])
 }
-
-fn rewind_to(leaps_kept: Int) { _ = await replace_trip(copy @trip.route()[..leaps_kept]) }
 
 fn use_link_to(spot: Trip) {
   if await replace_trip(spot.route()) { @link_news = :used(spot) }
@@ -223,7 +202,7 @@ fn use_link_to(spot: Trip) {
 // Undo can then bring back the whole trip. Returns whether the replacement is now on show.
 fn replace_trip(replacement: List<Text>) -> Bool {
   flight.cut_short()
-  chance = UndoChance { name: page.uuid(), discarded: @trip.route(), replacement }
+  chance = UndoChance { name: page.uuid(), discarded: board.trip.route(), replacement }
   @undo_chance = chance
   await save_move(latest => latest.replaced(chance))
 }
@@ -273,7 +252,7 @@ fn save_move(change: fn(Attempt) -> Attempt?) -> Bool {
 // Returns whether the change is now on show. It isn't if this tab was behind and has caught up
 // instead, or if another puzzle has been opened meanwhile.
 fn save(change: fn(Attempt) -> Attempt?) -> Bool {
-  (begun_in, seen) = (@scene, copy @attempt.route)
+  (begun_in, seen) = (@scene, copy board.attempt.route)
   if not await saves.save(choice.date, choice.course, seen, change) {
     @scene += 1
 

@@ -1,10 +1,12 @@
 // What takes the controls' place once the trip is complete.
 import icons { Icon }
 import widgets/toasts
+import ./board
 import ./choice
 import ./daily { Course }
 import ./flight
 import ./game
+import ./lookout
 import ./lookout_view { BackToPar }
 import ./score { share_text }
 import ./wording { capitals }
@@ -16,13 +18,13 @@ pub view Homecoming() {
 }
 
 view Result() {
-  live score = game.current_score
-  live route = [game.trip.puzzle.home] + game.puzzle_of_day.route
+  live score = board.current_score
+  live route = [board.trip.puzzle.home] + board.puzzle_of_day.route
 
   // Only a landing moves the focus here, so that the keyboard can page through finished days.
   <h2 tabindex="-1" autofocus={flight.progress is not none}>"Home again!"</h2>
   <ul class="awards">
-    <Award is_earned={true}>"{game.trip.leaps.size} leaps, each higher than the last"</Award>
+    <Award is_earned={true}>"{board.trip.leaps.size} leaps, each higher than the last"</Award>
     <Award is_earned={@score.is_within_par()}>
       "{@score.spent} letters spent, and par is {@score.par}"
     </Award>
@@ -34,7 +36,7 @@ view Result() {
     <OnwardButton/>
     <button on.click={copy_result()}><Icon name={icons.share_2}/>"Copy result"</button>
     <button on.click={game.start_over()}><Icon name={icons.rotate_ccw}/>"Play again"</button>
-    if game.can_go_back_to_par { <BackToPar class="back"/> }
+    if lookout.can_go_back_to_par { <BackToPar class="back"/> }
   </div>
   <details>
     <summary>"See the route that set par"</summary>
@@ -57,7 +59,7 @@ view Award(is_earned: Bool, children: view()) {
 
 // Leads to a course that hasn't been finished on this day, or else to the day before.
 view OnwardButton() {
-  if Course.all.first_where(course => game.best_stars(course) == 0) is some(course) {
+  if Course.all.first_where(course => board.best_stars(course) == 0) is some(course) {
     <button class="primary" on.click={game.open(choice.date, course)}>
       "Try the {course.title}"<Icon name={icons.arrow_right}/>
     </button>
@@ -69,7 +71,7 @@ view OnwardButton() {
 action copy_result() {
   skip if running
 
-  summary = share_text(choice.date, choice.course, game.trip, game.current_score)
+  summary = share_text(choice.date, choice.course, board.trip, board.current_score)
   if await Clipboard.write("{summary}\n{choice.full_address()}") {
     toasts.show("Copied. It doesn't give away your words.", kind: :success)
   } else {

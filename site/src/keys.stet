@@ -2,24 +2,25 @@
 // leaves the pond in sight.
 import icons { Icon }
 import ./bag { copies }
+import ./board
 import ./game
 import ./wording { capitals }
 
 pub view Keys() {
-  live bag = game.trip.bag
+  live bag = board.trip.bag
   live due = game.outcome.bill
 
   <div class="keys" role="group" aria-label="Your word's letters">
     <p class="eyebrow">"Underfoot " <small>"free to keep in place"</small></p>
-    for i, letter in game.trip.word().bytes key i {
-      <Key disabled={not game.is_choosing} on.click={game.type_letter(letter)}>
+    for i, letter in board.trip.word().bytes key i {
+      <Key disabled={not board.is_choosing} on.click={game.type_letter(letter)}>
         {capitals([letter])}
       </Key>
     }
     <Key
       class="erase"
       aria-label="Erase a letter"
-      disabled={not game.is_choosing}
+      disabled={not board.is_choosing}
       on.click={game.erase_letter()}
     >
       <Icon name={icons.delete}/>
@@ -27,13 +28,13 @@ pub view Keys() {
   </div>
   <div class="keys bag" role="group" aria-label="The bag">
     <p class="eyebrow">"Bag " <small>"{@bag.size.with_noun("letter", "letters")} left"</small></p>
-    for letter in Set.of(game.trip.puzzle.bag) {
+    for letter in Set.of(board.trip.puzzle.bag) {
       left = copies(@bag, letter)
       <Key
         class.due={@due.has(letter)}
         class.spent={left == 0}
         aria-label="{capitals([letter])}, {left} in the bag"
-        disabled={left == 0 or not game.is_choosing}
+        disabled={left == 0 or not board.is_choosing}
         on.click={game.type_letter(letter)}
       >
         {capitals([letter])}

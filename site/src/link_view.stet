@@ -1,6 +1,7 @@
 // Sends a spot to a friend, and says what became of a link that was opened.
 import icons { Icon }
 import widgets/toasts
+import ./board
 import ./choice
 import ./game
 import ./link { words_for }
@@ -14,7 +15,7 @@ pub view CopyLink() {
 action copy_link() {
   skip if running
 
-  if await Clipboard.write("{choice.full_address()}&words={words_for(game.trip)}") {
+  if await Clipboard.write("{choice.full_address()}&words={words_for(board.trip)}") {
     toasts.show("Link copied. It gives away your words so far.", kind: :success)
   } else {
     toasts.show("This browser wouldn't copy the link.", kind: :error)
@@ -25,7 +26,7 @@ pub view LinkNotice() {
   <div class="link-notice" role="status" tabindex="-1">
     match game.link_news {
       // Another tab may have moved the frog since.
-      some(:used(spot)) if spot == game.trip => {
+      some(:used(spot)) if spot == board.trip => {
         count = spot.leaps.size
         <p>
           if count == 1 { "This leap" } else { "These {count} leaps" } " came from a link."

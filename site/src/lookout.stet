@@ -1,7 +1,8 @@
 // Keeps a report on the trip that's on the screen, unless the player has switched that off.
 import storage
 import worker
-import ./game
+import ./board
+import ./prospect { leaps_to_keep }
 import ./report { Report }
 import ./saves
 
@@ -20,7 +21,19 @@ pub live current: Report? = if @is_on and @latest is some(made) and is_up_to_dat
 }
 
 fn is_up_to_date(made: Report) -> Bool {
-  made.trip == game.trip and made.daily == game.puzzle_of_day
+  made.trip == board.trip and made.daily == board.puzzle_of_day
+}
+
+// A result is known to be over par without waiting for a report.
+pub live can_go_back_to_par = if board.trip.is_complete() {
+  @is_on and not board.current_score.is_within_par()
+} else {
+  @current?.leaps_kept is not none
+}
+
+// How many leaps Back to par keeps. If there's no report yet, the page searches for that.
+pub fn leaps_kept_for_par() -> Int {
+  @current?.leaps_kept else leaps_to_keep(board.puzzle_of_day, board.trip)
 }
 
 live is_watching = @is_on and saves.has_read_open_day
@@ -28,7 +41,7 @@ var is_worker_loading = false
 
 task keep_watch {
   run while @is_watching
-  restart on game.puzzle_of_day, game.trip
+  restart on board.puzzle_of_day, board.trip
 
   // An empty job comes first, to tell a stalled download from a long search.
   @is_worker_loading = true
@@ -36,7 +49,7 @@ task keep_watch {
   @is_worker_loading = false
 
   // If the worker can't be loaded, as when the network has gone, the page does the work itself.
-  (daily, trip) = (copy game.puzzle_of_day, copy game.trip)
+  (daily, trip) = (copy board.puzzle_of_day, copy board.trip)
   made = if has_worker { await worker.run(() => Report(daily, trip)) } else { none }
   @latest = made else Report(daily, trip)
 }
@@ -44,8 +57,8 @@ task keep_watch {
 // The page also does the work if the worker is late. The download goes on meanwhile.
 task stand_in_for_worker {
   run while @is_watching and @is_worker_loading
-  restart on game.puzzle_of_day, game.trip
+  restart on board.puzzle_of_day, board.trip
 
   await sleep(3s)
-  @latest = Report(game.puzzle_of_day, game.trip)
+  @latest = Report(board.puzzle_of_day, board.trip)
 }

@@ -40,7 +40,7 @@ pub view LookoutReport() {
         <p class="details">{details(report.prospect, report.counts)}</p>
       }
     </div>
-    if game.can_go_back_to_par { <BackToPar class="small"/> }
+    if lookout.can_go_back_to_par { <BackToPar class="small"/> }
 
     // On a phone, the same line beside Undo is out of sight from here.
     if game.can_restore {

@@ -2,6 +2,7 @@
 import icons { Icon }
 import locale
 import widgets/tabs { Tabs }
+import ./board
 import ./choice
 import ./daily { Course }
 import ./game
@@ -23,7 +24,7 @@ pub view Masthead() {
     >
       view label(course) {
         <b>{course.title}</b>
-        stars = game.best_stars(course)
+        stars = board.best_stars(course)
         if stars == 0 {
           <small>"{course.leap_count} leaps"</small>
         } else {

@@ -10,7 +10,6 @@ import ./choice
 import ./daily { Course }
 import ./disk { Disk }
 import ./earlier_saves
-import ./flight
 import ./progress { Attempt, Progress, label }
 
 var file_changes = 0
@@ -72,14 +71,8 @@ fn refresh(date: Date, course: Course) -> Bool {
   file = await read(name)
   known = copy @stored.get(name)
   found = attempt_in(file, known, earlier_saves.read(date, course))
-  shown = copy @progress.attempt(date, course).route
   @progress.take_in(date, course, known else Attempt(), found)
   @stored[name] = found
-
-  // The leap that's being shown may no longer be the latest.
-  is_open = (date, course) == (choice.date, choice.course)
-  if is_open and @progress.attempt(date, course).route != shown { flight.cut_short() }
-
   was_answered(file)
 }
 
