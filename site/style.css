@@ -34,11 +34,6 @@ html { overflow-y: scroll; }
 main { max-width: 72rem; margin: 0 auto; padding: 0.75rem 1.25rem 1.5rem; }
 .eyebrow { font-size: 0.78rem; font-weight: 700; letter-spacing: 0.1em; text-transform: uppercase; color: var(--muted-foreground); }
 
-.unsaved, .stalled { padding: 0.5rem 0.8rem; font-size: 0.9rem; font-weight: 600; color: var(--warning); background: var(--warning-soft); border-radius: var(--radius); }
-
-/* A player who's waiting for a move may have scrolled down to the keys. */
-.stalled { position: sticky; top: 0.4rem; z-index: 1; background: linear-gradient(var(--warning-soft) 0 0), var(--paper); }
-
 .board { display: grid; grid-template-columns: minmax(0, 1.5fr) minmax(23rem, 1fr); gap: 1rem 1.75rem; }
 
 @media (max-width: 54rem) {

@@ -11,23 +11,15 @@ import ./link_view { LinkNotice }
 import ./logbook { Logbook }
 import ./masthead { Masthead }
 import ./pond { Pond }
-import ./saves
+import ./storage_notices { StorageNotices }
+import ./word_field
 
 with Disk = BrowserDisk {}
 
 view Page() {
   <main on.keydown={type_anywhere(event)}>
     <Masthead/>
-    if saves.has_failed {
-      <p class="unsaved" role="alert">
-        "The game can't save in this browser. You can still play, but new leaps will be lost when you leave."
-      </p>
-    }
-    if game.is_stalled {
-      <p class="stalled" role="alert">
-        "The game is waiting for the browser's storage. A reload may help."
-      </p>
-    }
+    <StorageNotices/>
     <LinkNotice/>
     <Panel id="courses" class="board">
       if game.is_board_ready { <Board/> }
@@ -37,7 +29,12 @@ view Page() {
 }
 
 view Board() {
-  <Pond course={choice.course} trip={board.trip} outcome={game.outcome} progress={flight.progress}/>
+  <Pond
+    course={choice.course}
+    trip={board.trip}
+    outcome={word_field.outcome}
+    progress={flight.progress}
+  />
   if board.trip.is_complete() { <Homecoming/> } else { <Controls/> }
   <Logbook title="Your trip" trip={board.trip}/>
 }
@@ -49,8 +46,8 @@ fn type_anywhere(event: KeyEvent) {
   }
 
   match event.key.lower_ascii().bytes {
-    [letter] if letter is 'a'..='z' => game.type_letter(letter)
-    _ if event.key == "Backspace" => game.erase_letter()
+    [letter] if letter is 'a'..='z' => word_field.type_letter(letter)
+    _ if event.key == "Backspace" => word_field.erase_letter()
     else => return
   }
 

@@ -39,26 +39,6 @@ test "a word at the wrong height shows its edits, and marks nothing in the bag" 
   expect tab.count(css(".key.due")) == 0
 }
 
-test "a refused word stays in the field, and costs nothing" {
-  tab = open_tab("/")
-  (word, reason) = each(
-    ("rude", "Too low. RUDE is 0 edits from RUDE, and this leap has to be 1."),
-    ("role", "Too high. ROLE is 2 edits from RUDE, and this leap has to be 1."),
-    ("rune", "Right height, but the bag is short of N."),
-    ("rudo", "RUDO isn't in the word list."),
-  )
-  leap_to(tab, [word])
-  expect verdict(tab) == reason and tab.count(css(".verdict.refused")) == 1
-  expect tab.value("Your word") == word and logged(tab).is_empty()
-}
-
-test "capitals and stray spaces don't matter, and Enter leaps" {
-  tab = open_tab("/")
-  tab.type("Your word", " Rule ")
-  tab.press("enter")
-  expect logged(tab) == ["RUDE → RULE"] and tab.value("Your word") == ""
-}
-
 test "a jumper that's too near home is warned, then stuck, and Undo frees it" {
   tab = open_tab("/")
   leap_to(tab, ["rule", "bull"])

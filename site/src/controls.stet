@@ -9,6 +9,7 @@ import ./link_view { CopyLink }
 import ./lookout
 import ./lookout_view { LookoutReport }
 import ./script_view { ScriptView }
+import ./word_field
 import ./wording { capitals, edit_count }
 
 pub view Controls() {
@@ -78,7 +79,7 @@ view Prompt() {
 view WordForm() {
   live is_last = board.trip.is_last_leap()
 
-  <form class.refused={game.was_refused} on.submit={game.leap()}>
+  <form class.refused={word_field.was_refused} on.submit={game.leap()}>
     <input
       id="word"
       aria-label="Your word"
@@ -90,8 +91,8 @@ view WordForm() {
       spellcheck="false"
       enterkeyhint="go"
       readonly={@is_last}
-      value={if @is_last { game.target } else { game.draft }}
-      on.input={game.set_draft(value)}
+      value={if @is_last { word_field.target } else { word_field.draft }}
+      on.input={word_field.set_draft(value)}
     />
     <button class="primary" aria-disabled={flight.is_airborne}>
       if @is_last { "Leap home" } else { "Leap" }
@@ -100,10 +101,10 @@ view WordForm() {
 }
 
 view Verdict() {
-  live outcome = game.outcome
+  live outcome = word_field.outcome
 
   // A word that's half typed isn't a mistake until the player tries to leap to it.
-  live outlook = if game.was_refused { forecast.Outlook.refused } else { @outcome.outlook }
+  live outlook = if word_field.was_refused { forecast.Outlook.refused } else { @outcome.outlook }
 
   <div class="verdict {@outlook.name}">
     if not @outcome.script.is_empty() { <ScriptView script={@outcome.script}/> }

@@ -6,7 +6,6 @@ import ./board
 import ./choice
 import ./daily { Course }
 import ./flight
-import ./forecast { forecast }
 import ./hint { Hint, first_hint }
 import ./link { keeps_own_leaps, spot_for }
 import ./lookout
@@ -14,7 +13,7 @@ import ./progress { Attempt, UndoChance }
 import ./saves
 import ./score { Score }
 import ./trip { Trip }
-import ./words
+import ./word_field
 
 // This stands aside for each move, and looks again after it.
 task keep_up_with_saves {
@@ -23,25 +22,6 @@ task keep_up_with_saves {
 
   await saves.catch_up()
 }
-
-// What's in the word field.
-pub var draft = ""
-
-// The trip from which the player tried to leap to the draft, and was refused. Another tab may have
-// moved the frog since.
-var refused_at: Trip? = none
-pub live was_refused = @refused_at == board.trip
-
-pub live target: Text = if board.is_choosing {
-  @draft.trim().lower_ascii()
-} else {
-  board.trip.puzzle.home
-}
-
-pub live outcome = forecast(board.trip, @target)
-
-// The page never marks a leap as refused while the rules allow it.
-tested claim if @was_refused { @outcome.outlook is :waiting | :refused }
 
 // A hint is kept with the trip that it was for, and shows only while the frog is there.
 var latest_hint: (Trip, Hint)? = none
@@ -89,38 +69,17 @@ task settle_link {
 pub live is_board_ready = saves.has_read_open_day and not @is_opening_link
 
 // Storage is all that the board or a move ever waits for.
-live is_waiting = not @is_board_ready or make.running
-pub var is_stalled = false
-
-task watch_for_stall {
-  restart on @is_waiting
-
-  @is_stalled = false
-  if not @is_waiting { return }
-  await sleep(3s)
-  @is_stalled = true
-}
+pub live is_waiting = not @is_board_ready or make.running
 
 pub fn open(date: Date, course: Course) {
   if (date, course) == (choice.date, choice.course) { return }
   flight.cut_short()
-  set_draft("")
+  word_field.set_draft("")
   @undo_chance = none
   @link_news = none
   @scene += 1
   choice.open(date, course)
 }
-
-pub fn set_draft(text: Str) {
-  @draft = text
-  @refused_at = none
-}
-
-pub fn type_letter(letter: u8) {
-  if @draft.size < words.longest { set_draft("{@draft}{Char(letter)}") }
-}
-
-pub fn erase_letter() { set_draft(@draft.first_bytes(max(@draft.size - 1, 0))) }
 
 type Move = leap | hint | undo | start_over | back_to_par | open_link | use_link
 
@@ -161,8 +120,8 @@ action make(move: Move, pressed_in: Int) {
 }
 
 fn take_leap() {
-  further = board.trip.after(@target) else {
-    @refused_at = board.trip
+  further = board.trip.after(word_field.target) else {
+    word_field.mark_refused()
     return
   }
 
@@ -239,11 +198,11 @@ pub fn dismiss_link() {
 // Moving the frog dismisses any link, and empties the word field, except for what was typed while
 // that was being saved.
 fn save_move(change: fn(Attempt) -> Attempt?) -> Bool {
-  typed = copy @draft
+  typed = copy word_field.draft
   is_shown = await save(change)
   if is_shown {
     dismiss_link()
-    set_draft(@draft.strip_prefix(typed) else @draft)
+    word_field.clear(typed)
   }
 
   is_shown

@@ -1,9 +1,7 @@
 import random
 import test_tabs { BrowserTab, css, open_tab, wait }
 import ./disk { Disk }
-import ./helpers {
-  QuietDisk, finish, leap_home, leap_to, logged, skip_frames, undo_notice, verdict,
-}
+import ./helpers { QuietDisk, finish, leap_home, leap_to, logged, skip_frames, undo_notice }
 
 with test_tabs
 
@@ -26,14 +24,6 @@ test "two tabs share one trip" {
   first.click("Undo")
   expect logged(second) == ["RUDE → RULE"]
   expect second.attribute(css(".jumper"), "transform") == "translate(235.3 326.0)"
-}
-
-test "a refusal doesn't follow the frog when another tab moves it" {
-  (first, second) = (open_tab("/"), open_tab("/"))
-  leap_to(first, ["bull"])
-  leap_to(second, ["rule", "bull", "soil"])
-  expect verdict(first) == "Just right! It costs R, U, D and E."
-  expect first.count(css(".verdict.clear")) == 1
 }
 
 test "the game can be played if nothing can be stored" {

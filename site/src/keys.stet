@@ -4,16 +4,17 @@ import icons { Icon }
 import ./bag { copies }
 import ./board
 import ./game
+import ./word_field
 import ./wording { capitals }
 
 pub view Keys() {
   live bag = board.trip.bag
-  live due = game.outcome.bill
+  live due = word_field.outcome.bill
 
   <div class="keys" role="group" aria-label="Your word's letters">
     <p class="eyebrow">"Underfoot " <small>"free to keep in place"</small></p>
     for i, letter in board.trip.word().bytes key i {
-      <Key disabled={not board.is_choosing} on.click={game.type_letter(letter)}>
+      <Key disabled={not board.is_choosing} on.click={word_field.type_letter(letter)}>
         {capitals([letter])}
       </Key>
     }
@@ -21,7 +22,7 @@ pub view Keys() {
       class="erase"
       aria-label="Erase a letter"
       disabled={not board.is_choosing}
-      on.click={game.erase_letter()}
+      on.click={word_field.erase_letter()}
     >
       <Icon name={icons.delete}/>
     </Key>
@@ -35,7 +36,7 @@ pub view Keys() {
         class.spent={left == 0}
         aria-label="{capitals([letter])}, {left} in the bag"
         disabled={left == 0 or not board.is_choosing}
-        on.click={game.type_letter(letter)}
+        on.click={word_field.type_letter(letter)}
       >
         {capitals([letter])}
         if left > 1 { <span class="copies">{left}</span> }

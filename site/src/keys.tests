@@ -1,5 +1,5 @@
 import test_tabs { BrowserTab, css, open_tab }
-import ./helpers { leap_to, logged, prompt }
+import ./helpers { leap_to, logged }
 
 with test_tabs
 
@@ -29,24 +29,6 @@ test "a word can be tapped out, and a slip erased" {
   expect tab.value("Your word") == "rule"
   tab.click("Leap")
   expect logged(tab) == ["RUDE → RULE"]
-}
-
-test "the field takes six tapped letters, and keeps them through a hint but not through Undo" {
-  tab = open_tab("/")
-  leap_to(tab, ["rule"])
-  for _ in 0..7 { tab.click("U") }
-  expect tab.value("Your word") == "uuuuuu"
-  tab.click("Hint")
-  expect tab.value("Your word") == "uuuuuu"
-  tab.click("Undo")
-  expect prompt(tab) == "Find a word 1 edit from RUDE" and tab.value("Your word") == ""
-}
-
-test "erasing takes a whole character, even one that isn't English" {
-  tab = open_tab("/")
-  tab.type("Your word", "café")
-  tab.click("Erase a letter")
-  expect tab.value("Your word") == "caf"
 }
 
 test "typing goes into the word wherever the focus is, but a shortcut doesn't" {
