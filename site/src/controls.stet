@@ -4,11 +4,13 @@ import ./board
 import ./flight
 import ./forecast
 import ./game
+import ./hinting
 import ./keys { Keys }
 import ./link_view { CopyLink }
 import ./lookout
 import ./lookout_view { LookoutReport }
 import ./script_view { ScriptView }
+import ./undo
 import ./word_field
 import ./wording { capitals, edit_count }
 
@@ -20,8 +22,8 @@ pub view Controls() {
     <Verdict/>
     <Keys/>
     <div class="advice" role="status">
-      <p class="hint">{game.current_hint?.message() else ""}</p>
-      if game.can_restore { <p>"Undo will bring your trip back."</p> }
+      <p class="hint">{hinting.current?.message() else ""}</p>
+      if undo.can_restore { <p>"Undo will bring your trip back."</p> }
     </div>
     <Actions/>
     if not board.trip.leaps.is_empty() { <CopyLink/> }
@@ -32,18 +34,18 @@ view Actions() {
   live is_at_start = board.trip.leaps.is_empty()
 
   <div class="actions">
-    <button class="ghost" disabled={@is_at_start and not game.can_restore} on.click={game.undo()}>
+    <button class="ghost" disabled={not undo.is_possible} on.click={game.press(:undo)}>
       <Icon name={icons.undo_2}/>"Undo"
     </button>
     <button
       class="ghost"
       title="A hint costs one of the three stars"
-      disabled={not game.can_hint}
-      on.click={game.ask_for_hint()}
+      disabled={not hinting.can_give}
+      on.click={game.press(:hint)}
     >
       <Icon name={icons.lightbulb}/>"Hint"
     </button>
-    <button class="ghost" disabled={@is_at_start} on.click={game.start_over()}>
+    <button class="ghost" disabled={@is_at_start} on.click={game.press(:start_over)}>
       <Icon name={icons.rotate_ccw}/>"Start over"
     </button>
   </div>
@@ -79,7 +81,7 @@ view Prompt() {
 view WordForm() {
   live is_last = board.trip.is_last_leap()
 
-  <form class.refused={word_field.was_refused} on.submit={game.leap()}>
+  <form class.refused={word_field.was_refused} on.submit={game.press(:leap)}>
     <input
       id="word"
       aria-label="Your word"

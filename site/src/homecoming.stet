@@ -35,7 +35,7 @@ view Result() {
   <div class="choices">
     <OnwardButton/>
     <button on.click={copy_result()}><Icon name={icons.share_2}/>"Copy result"</button>
-    <button on.click={game.start_over()}><Icon name={icons.rotate_ccw}/>"Play again"</button>
+    <button on.click={game.press(:start_over)}><Icon name={icons.rotate_ccw}/>"Play again"</button>
     if lookout.can_go_back_to_par { <BackToPar class="back"/> }
   </div>
   <details>

@@ -54,7 +54,7 @@ view Key(children: view(), ...button) {
     if not @was_clicked { return }
     event.prevent_default()
     Window.focus("word")
-    game.leap()
+    game.press(:leap)
   }
 
   <button

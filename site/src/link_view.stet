@@ -49,7 +49,7 @@ view Offer() {
         "Your trip has changed in another tab, so the link would now only add leaps."
       }
     </p>
-    <button on.click={game.use_link()}>"Use the link"</button>
+    <button on.click={game.press(:use_link)}>"Use the link"</button>
     <button on.click={game.dismiss_link()}>"Keep my trip"</button>
   </div>
 }

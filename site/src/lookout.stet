@@ -31,9 +31,10 @@ pub live can_go_back_to_par = if board.trip.is_complete() {
   @current?.leaps_kept is not none
 }
 
-// How many leaps Back to par keeps. If there's no report yet, the page searches for that.
-pub fn leaps_kept_for_par() -> Int {
-  @current?.leaps_kept else leaps_to_keep(board.puzzle_of_day, board.trip)
+// What Back to par keeps of the trip. If there's no report yet, the page searches for that.
+pub fn route_back_to_par() -> List<Text> {
+  kept = @current?.leaps_kept else leaps_to_keep(board.puzzle_of_day, board.trip)
+  board.trip.route()[..kept]
 }
 
 live is_watching = @is_on and saves.has_read_open_day

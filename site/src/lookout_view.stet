@@ -3,6 +3,7 @@ import icons { Icon }
 import ./game
 import ./lookout
 import ./report { Report, details, headline }
+import ./undo
 
 // Each kind of report has its own icon and border, so that none relies on its color.
 table Signal | icon: icons.Drawing {
@@ -43,14 +44,14 @@ pub view LookoutReport() {
     if lookout.can_go_back_to_par { <BackToPar class="small"/> }
 
     // On a phone, the same line beside Undo is out of sight from here.
-    if game.can_restore {
+    if undo.can_restore {
       <p class="offer narrow-only" aria-hidden="true">"Undo will bring your trip back."</p>
     }
   </div>
 }
 
 pub view BackToPar(...button) {
-  <button title="Take back the leaps that lost par" on.click={game.go_back_to_par()} ...>
+  <button title="Take back the leaps that lost par" on.click={game.press(:back_to_par)} ...>
     <Icon name={icons.rewind}/>"Back to par"
   </button>
 }
