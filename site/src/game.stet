@@ -1,4 +1,4 @@
-// The state of the game, and the things that a player can do to it.
+// Takes the player's presses in turn, and opens other puzzles.
 import time { Date }
 import widgets/toasts
 import ./board
@@ -6,11 +6,10 @@ import ./choice
 import ./daily { Course }
 import ./flight
 import ./hinting
-import ./link { keeps_own_leaps, spot_for }
 import ./lookout
+import ./opened_link
 import ./saves
 import ./score { Score }
-import ./trip { Trip }
 import ./turn
 import ./undo
 import ./word_field
@@ -23,33 +22,13 @@ task keep_up_with_saves {
   await saves.catch_up()
 }
 
-// What became of the link that the page was opened by. It's only offered if it would have taken
-// away some of the player's own leaps as it opened.
-pub type LinkNews = used(Trip) | unusable | offered
-
-pub var link_news: LinkNews? = none
-live linked_spot = spot_for(board.puzzle_of_day.puzzle, choice.link_words)
-live is_opening_link = not choice.link_words.is_empty() and @link_news is none
-
-task watch_for_link {
-  run while @is_opening_link and saves.has_read_open_day
+task give_link_its_turn {
+  run while opened_link.stage is :opening and saves.has_read_open_day
 
   press(:open_link)
 }
 
-// Another tab may change the trip while a link is on offer. The link isn't then used unasked, since
-// that would move the other tab's frog, and end its chance to undo Start over.
-pub live link_replaces_leaps = @linked_spot is some(spot) and not keeps_own_leaps(spot, board.trip)
-
-// There's nothing left to ask once another tab has put the frog on the link's spot.
-task settle_link {
-  run while @link_news is :offered and @linked_spot == board.trip
-
-  choice.drop_link_words()
-  @link_news = :used(board.trip)
-}
-
-pub live is_board_ready = saves.has_read_open_day and not @is_opening_link
+pub live is_board_ready = saves.has_read_open_day and opened_link.stage is not :opening
 
 // Storage is all that the board or a move ever waits for.
 pub live is_waiting = not @is_board_ready or take_turn.running
@@ -59,7 +38,7 @@ pub fn open(date: Date, course: Course) {
   flight.cut_short()
   word_field.set_draft("")
   undo.end_chance()
-  @link_news = none
+  opened_link.dismiss()
   turn.cancel_waiting_presses()
   choice.open(date, course)
 }
@@ -85,9 +64,9 @@ action take_turn(pressed: Press, cancellations_then: Int) {
 fn carry_out(pressed: Press) {
   match pressed {
     :hint => if hinting.can_give { await hinting.give() }
-    :open_link => await open_link()
-    :use_link => if @linked_spot is some(spot) { await use_link_to(spot) }
-    else => if await play(pressed) { dismiss_link() }
+    :open_link => await opened_link.open()
+    :use_link => await opened_link.accept()
+    else => if await play(pressed) { opened_link.dismiss() }
   }
 }
 
@@ -123,46 +102,4 @@ fn take_leap() -> Bool {
 
   flight.play(further)
   true
-}
-
-fn use_link_to(spot: Trip) {
-  await undo.replace_trip(spot.route())
-  choice.drop_link_words()
-  @link_news = :used(spot)
-}
-
-fn open_link() {
-  spot = @linked_spot else {
-    choice.drop_link_words()
-    @link_news = :unusable
-    return
-  }
-
-  // The player hasn't been shown their own trip yet, so none of its leaps may be saved over. If
-  // another tab saves first, this one catches up, and looks again.
-  while @is_opening_link and not @link_replaces_leaps {
-    await go_to(spot) catch overtaken {
-      if not @is_opening_link { fail overtaken }
-    }
-  }
-
-  if @is_opening_link { @link_news = :offered }
-}
-
-fn go_to(spot: Trip) {
-  // If the frog is already there, a tab whose Undo could bring a trip back still can.
-  route = spot.route()
-  await turn.move_frog(newest => if newest.route == route {
-    newest
-  } else {
-    newest.moved_to(route)
-  })
-
-  choice.drop_link_words()
-  @link_news = :used(spot)
-}
-
-pub fn dismiss_link() {
-  choice.drop_link_words()
-  @link_news = none
 }

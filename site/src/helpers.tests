@@ -1,7 +1,7 @@
 // A test's clock starts on 1 March 2027. That day's Hop starts from RUDE, its bag has
 // A B C D E G I L L M O R S U, and its par of 7 is set by RULE, ABLE, BEG, RUDE.
 import random
-import test_tabs { BrowserTab, css, wait }
+import test_tabs { BrowserTab, css, open_tab, wait }
 import time { Date }
 import ./bag { can_pay }
 import ./daily { Course, Daily }
@@ -33,6 +33,8 @@ pub const par_route = ["rule", "able", "beg"]
 pub const over_par_route = ["rule", "bull", "soil"]
 
 pub const two_leaps: List<Text> = ["RUDE → RULE", "RULE → ABLE"]
+pub const link_to_able = "/?course=hop&day=2027-03-01&words=rule-able"
+pub const from_a_link = "These 2 leaps came from a link."
 pub const undo_notice = "Undo will bring your trip back."
 pub const cannot_save = "The game can't save in this browser. You can still play, but new leaps will be lost when you leave."
 
@@ -63,6 +65,14 @@ pub fn finish(tab: BrowserTab, route: [Str]) {
   leap_home(tab)
 }
 
+// A tab that has made these leaps, and then opened the link to ABLE.
+pub fn opened_over(route: [Str]) -> BrowserTab {
+  tab = open_tab("/")
+  leap_to(tab, route)
+  tab.visit(link_to_able)
+  tab
+}
+
 pub fn verdict(tab: BrowserTab) -> Text { tab.texts(css("#verdict")).join("") }
 
 pub fn prompt(tab: BrowserTab) -> Text { tab.texts(css(".controls h2")).join("") }
@@ -78,6 +88,8 @@ pub fn reported(tab: BrowserTab) -> Text {
 }
 
 pub fn logged(tab: BrowserTab) -> List<Text> { tab.texts(css(".made b")) }
+
+pub fn link_notice(tab: BrowserTab) -> Text { tab.texts(css(".link-notice p")).join("") }
 
 // The best stars of the course that's open.
 pub fn stars(tab: BrowserTab) -> Int {

@@ -5,6 +5,7 @@ import ./board
 import ./choice
 import ./game
 import ./link { words_for }
+import ./opened_link
 
 pub view CopyLink() {
   <button class="ghost copy" title="Send a friend this spot" on.click={copy_link()}>
@@ -24,16 +25,16 @@ action copy_link() {
 
 pub view LinkNotice() {
   <div class="link-notice" role="status" tabindex="-1">
-    match game.link_news {
+    match opened_link.stage {
       // Another tab may have moved the frog since.
-      some(:used(spot)) if spot == board.trip => {
+      :used(spot) if spot == board.trip => {
         count = spot.leaps.size
         <p>
           if count == 1 { "This leap" } else { "These {count} leaps" } " came from a link."
         </p>
       }
-      some(:unusable) => <p class="unusable">"The link's words couldn't be used."</p>
-      some(:offered) => <Offer/>
+      :unusable => <p class="unusable">"The link's words couldn't be used."</p>
+      :offered => <Offer/>
       else => {}
     }
   </div>
@@ -42,7 +43,7 @@ pub view LinkNotice() {
 view Offer() {
   <div class="offer">
     <p>
-      if game.link_replaces_leaps {
+      if opened_link.replaces_leaps {
         "You already have a trip here, shown below. Using the link would replace its leaps."
         " Undo can bring your trip back until you leap."
       } else {
@@ -50,6 +51,6 @@ view Offer() {
       }
     </p>
     <button on.click={game.press(:use_link)}>"Use the link"</button>
-    <button on.click={game.dismiss_link()}>"Keep my trip"</button>
+    <button on.click={opened_link.dismiss()}>"Keep my trip"</button>
   </div>
 }
