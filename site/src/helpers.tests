@@ -87,6 +87,22 @@ pub fn reported(tab: BrowserTab) -> Text {
   report_now(tab)
 }
 
+pub const par_in_reach = "Par is in reach."
+pub const report_on_able = "Par is in reach. 108 words get home, and 6 of them are within par."
+
+pub const report_on_bull =
+  "Home is in reach, but par isn't. 76 words get home, and none is within par."
+
+// What the lookout should say on the trips that tests take, going by the latest leap.
+table true_report_after(latest_leap: Text) -> Text {
+  "RULE → ABLE" => report_on_able
+  "RULE → BULL" => report_on_bull
+  "BULL → MUD"  => "Dead end! There's no way home."
+  else          => par_in_reach
+}
+
+pub fn true_report(tab: BrowserTab) -> Text { true_report_after(logged(tab).last() else "") }
+
 pub fn logged(tab: BrowserTab) -> List<Text> { tab.texts(css(".made b")) }
 
 pub fn link_notice(tab: BrowserTab) -> Text { tab.texts(css(".link-notice p")).join("") }

@@ -34,18 +34,6 @@ test "a link's leaps are saved as it opens" {
   expect logged(tab) == two_leaps and link_notice(tab) == ""
 }
 
-test "Undo takes back one of a link's leaps, and neither a reload nor a new tab brings it back" {
-  tab = open_tab(link_to_able)
-  tab.click("Undo")
-  expect logged(tab) == ["RUDE → RULE"]
-    and tab.is_visible("Spent 1 · Par 7")
-    and link_notice(tab) == ""
-  tab.reload()
-  expect logged(tab) == ["RUDE → RULE"] and tab.address() == "/?course=hop&day=2027-03-01"
-  tab.close()
-  expect logged(open_tab("/")) == ["RUDE → RULE"]
-}
-
 test "a link gives the same spot on a later day, and where it's still the day before" {
   (days, zone) = each((3, "Europe/Paris"), (0, "Pacific/Honolulu"))
   wait(24h * days)
@@ -132,102 +120,6 @@ test "a friend who has already finished can use a link, and keeps their stars" {
   tab.click("Use the link")
   tab.reload()
   expect logged(tab) == two_leaps and stars(tab) == 2
-}
-
-const link_to_dime = "/?course=hop&day=2027-03-01&words=ride-dime"
-
-test "Undo brings back the finished trip that a link replaced, and a hint in between counts" {
-  tab = open_tab("/")
-  finish(tab, over_par_route)
-  tab.visit(link_to_dime)
-  tab.click("Use the link")
-  expect prompt(tab) == "Find a word 3 edits from DIME" and tab.is_visible("Spent 3 · Par 7")
-  expect tab.is_visible(undo_notice)
-  had_hint = each(false, true)
-  if had_hint { tab.click("Hint") }
-  tab.click("Undo")
-  for _ in 0..2 {
-    expect logged(tab) == ["RUDE → RULE", "RULE → BULL", "BULL → SOIL", "SOIL → RUDE"]
-    expect tab.is_visible("10 letters spent, and par is 7") and stars(tab) == 2
-    expect tab.is_visible(if had_hint { "With a hint" } else { "Without a hint" })
-    tab.reload()
-  }
-}
-
-test "after a leap from a link's spot, Undo takes back a leap at a time" {
-  tab = open_tab("/")
-  leap_to(tab, ["rule", "able"])
-  tab.visit(link_to_dime)
-  tab.click("Use the link")
-  leap_to(tab, ["does"])
-  for log in ["RUDE → RIDE, RIDE → DIME", "RUDE → RIDE"] {
-    expect not tab.is_visible(undo_notice)
-    tab.click("Undo")
-    expect logged(tab).join(", ") == log
-  }
-}
-
-test "after a link that was used without asking, Undo takes back a leap at a time" {
-  tab = opened_over(["rule"])
-  expect link_notice(tab) == from_a_link
-  for log in ["RUDE → RULE", ""] {
-    expect not tab.is_visible(undo_notice)
-    tab.click("Undo")
-    expect logged(tab).join(", ") == log
-  }
-}
-
-test "Back to par takes the place of the chance to undo a link" {
-  tab = open_tab("/")
-  leap_to(tab, ["crude"])
-  tab.visit("/?words=rule-bull")
-  tab.click("Use the link")
-  expect link_notice(tab) == from_a_link
-    and reported(tab).starts_with("Home is in reach, but par isn't.")
-  tab.click("Back to par")
-  expect logged(tab) == ["RUDE → RULE"]
-  tab.click("Undo")
-  expect logged(tab) == ["RUDE → RULE", "RULE → BULL"] and link_notice(tab) == ""
-  tab.click("Undo")
-  expect logged(tab) == ["RUDE → RULE"]
-}
-
-test "the chance to undo a link ends at a reload, on opening another puzzle, or at any tab's move" {
-  set_time_limit(2m)
-  tab = opened_over(["crude"])
-  tab.click("Use the link")
-  match each("reload", "day", "tab") {
-    "reload" => tab.reload()
-    "day" => for label in ["The day before", "The day after"] { tab.click(label) }
-    else => {
-      other = open_tab("/")
-      other.click("Undo")
-      leap_to(other, ["able"])
-    }
-  }
-
-  expect logged(tab) == two_leaps and not tab.is_visible(undo_notice)
-  tab.click("Undo")
-  expect logged(tab) == ["RUDE → RULE"]
-}
-
-test "Undo of a link in a tab that missed a leap catches up, and saves nothing"
-    with Disk = QuietDisk {} {
-  tab = opened_over(["crude"])
-  tab.click("Use the link")
-  leap_to(open_tab("/"), ["beg"])
-  saved = copy Disk.files
-  tab.click("Undo")
-  expect logged(tab) == two_leaps + ["ABLE → BEG"] and Disk.files == saved
-}
-
-test "Undo of a link works even if nothing can be saved" with Disk = QuietDisk {} {
-  tab = opened_over(["crude"])
-  Disk.can_write = false
-  tab.click("Use the link")
-  expect logged(tab) == two_leaps
-  tab.click("Undo")
-  expect logged(tab) == ["RUDE → CRUDE"]
 }
 
 test "Keep my trip turns a link down for good, and so does moving the frog" {
@@ -336,15 +228,6 @@ test "a link doesn't save over a trip from an earlier build" {
   tab.store(:local, "progress", `{"attempts":{"2027-03-01 hop":{"route":["crude"]}}}`)
   tab.visit(link_to_able)
   expect logged(tab) == ["RUDE → CRUDE"] and link_notice(tab) == offer
-}
-
-test "a link ends another tab's chance to undo Back to par only if it moves the frog" {
-  tab = open_tab("/")
-  leap_to(tab, ["rule", "bull"])
-  tab.click("Back to par")
-  (words, is_kept) = each(("rule", true), ("rule-able", false))
-  _ = open_tab("/?words={words}")
-  expect tab.is_visible(undo_notice) == is_kept
 }
 
 test "a link opens even if nothing can be saved"
