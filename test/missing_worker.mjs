@@ -33,6 +33,16 @@ await test("it reports within five seconds of a landing while its worker's downl
   await tab.expect(".headline", ["Par is in reach."])
 })
 
+await test("a late worker goes on loading while the page stands in for it", async browser => {
+  hold_worker()
+  const tab = await browser.open("2027-03-01", "hop", () => {
+    Worker.prototype.terminate = () => (window.was_stopped = true)
+  })
+  await tab.expect(".headline", ["Par is in reach."])
+  await sleep(500)
+  assert.equal(await tab.run(() => window.was_stopped), undefined)
+})
+
 // The Hop's reports, by the latest leap.
 const truths = {
   "": "Par is in reach.",

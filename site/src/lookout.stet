@@ -38,28 +38,26 @@ pub fn route_back_to_par() -> List<Text> {
 }
 
 live is_watching = @is_on and saves.has_read_open_day
-var is_worker_loading = false
 
 task keep_watch {
   run while @is_watching
   restart on board.puzzle_of_day, board.trip
 
-  // An empty job comes first, to tell a stalled download from a long search.
-  @is_worker_loading = true
+  // An empty job comes first, to tell a stalled download from a long search. It isn't raced against
+  // the clock, since losing would stop the download.
+  stand_in(after: 3s)
   has_worker = await worker.run(() => true) else false
-  @is_worker_loading = false
+  stand_in.stop()
 
-  // If the worker can't be loaded, as when the network has gone, the page does the work itself.
   (daily, trip) = (copy board.puzzle_of_day, copy board.trip)
   made = if has_worker { await worker.run(() => Report(daily, trip)) } else { none }
-  @latest = made else Report(daily, trip)
+  if made is none { stand_in(after: 0s) } else { @latest = made }
 }
 
-// The page also does the work if the worker is late. The download goes on meanwhile.
-task stand_in_for_worker {
-  run while @is_watching and @is_worker_loading
-  restart on board.puzzle_of_day, board.trip
+// The page does the job of a worker that's late or can't be loaded, and may pause for it.
+action stand_in(after: Duration) {
+  restart if running
 
-  await sleep(3s)
-  @latest = Report(board.puzzle_of_day, board.trip)
+  await sleep(after)
+  if @is_watching { @latest = Report(board.puzzle_of_day, board.trip) }
 }
