@@ -12,7 +12,7 @@ import ./lookout_view { LookoutReport }
 import ./script_view { ScriptView }
 import ./undo
 import ./word_field
-import ./wording { capitals, edit_count }
+import ./wording { capitals, edit_count, undo_promise }
 
 pub view Controls() {
   <section class="controls" aria-label="Your next leap">
@@ -23,7 +23,7 @@ pub view Controls() {
     <Keys/>
     <div class="advice" role="status">
       <p class="hint">{hinting.current?.message() else ""}</p>
-      if undo.can_restore { <p>"Undo will bring your trip back."</p> }
+      if undo.can_restore { <p>{undo_promise}</p> }
     </div>
     <Actions/>
     if not board.trip.leaps.is_empty() { <CopyLink/> }

@@ -1,8 +1,8 @@
 // What takes the controls' place once the trip is complete.
 import icons { Icon }
-import widgets/toasts
 import ./board
 import ./choice
+import ./clipboard
 import ./daily { Course }
 import ./flight
 import ./game
@@ -68,13 +68,7 @@ view OnwardButton() {
   }
 }
 
-action copy_result() {
-  skip if running
-
+fn copy_result() {
   summary = share_text(choice.date, choice.course, board.trip, board.current_score)
-  if await Clipboard.write("{summary}\n{choice.full_address()}") {
-    toasts.show("Copied. It doesn't give away your words.", kind: :success)
-  } else {
-    toasts.show("This browser wouldn't copy it.", kind: :error)
-  }
+  clipboard.write(:result, "{summary}\n{choice.full_address()}")
 }

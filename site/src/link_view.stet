@@ -1,8 +1,8 @@
 // Sends a spot to a friend, and says what became of a link that was opened.
 import icons { Icon }
-import widgets/toasts
 import ./board
 import ./choice
+import ./clipboard
 import ./game
 import ./link { words_for }
 import ./opened_link
@@ -13,14 +13,8 @@ pub view CopyLink() {
   </button>
 }
 
-action copy_link() {
-  skip if running
-
-  if await Clipboard.write("{choice.full_address()}&words={words_for(board.trip)}") {
-    toasts.show("Link copied. It gives away your words so far.", kind: :success)
-  } else {
-    toasts.show("This browser wouldn't copy the link.", kind: :error)
-  }
+fn copy_link() {
+  clipboard.write(:link, "{choice.full_address()}&words={words_for(board.trip)}")
 }
 
 pub view LinkNotice() {

@@ -17,7 +17,7 @@
 .report { display: grid; grid-area: 1 / 1 / 3 / 3; grid-template: subgrid / subgrid; align-items: center; }
 .headline { display: flex; grid-column: 1 / -1; gap: 0.4rem; align-items: center; font-size: 1rem; font-weight: 700; }
 .headline :global(svg) { flex: none; }
-.offer { grid-column: 1 / -1; font-weight: 600; color: var(--primary-text); }
+.undo-promise { grid-column: 1 / -1; font-weight: 600; color: var(--primary-text); }
 
 .lookout :global(button) { grid-area: 2 / 2; padding-inline: 0.55rem; font-size: inherit; font-weight: 700; color: var(--tile-ink); background: var(--tile); border: 1px solid var(--tile-edge); }
 .lookout :global(button svg) { display: none; }

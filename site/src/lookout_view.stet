@@ -4,6 +4,7 @@ import ./game
 import ./lookout
 import ./report { Report, details, headline }
 import ./undo
+import ./wording { undo_promise }
 
 // Each kind of report has its own icon and border, so that none relies on its color.
 table Signal | icon: icons.Drawing {
@@ -45,7 +46,7 @@ pub view LookoutReport() {
 
     // On a phone, the same line beside Undo is out of sight from here.
     if undo.can_restore {
-      <p class="offer narrow-only" aria-hidden="true">"Undo will bring your trip back."</p>
+      <p class="undo-promise narrow-only" aria-hidden="true">{undo_promise}</p>
     }
   </div>
 }

@@ -1,5 +1,7 @@
 // Small pieces of English that several views share.
 
+pub const undo_promise = "Undo will bring your trip back."
+
 pub fn capitals(letters: [u8]) -> Text { letters.upper_ascii().utf8_lossy() }
 
 pub fn edit_count(count: Int) -> Text { count.with_noun("edit", "edits") }
