@@ -1,9 +1,8 @@
 // What would happen if the jumper leapt to the word that's being typed.
-import ./bag { affords_only_what_it_can_spell, bill_for, nearest_script, shortfall }
+import ./bag { affords_only_what_it_can_spell, bill_for, minus, nearest_script, shortfall }
 import ./distance { distance, fewest_edits }
 import ./edits { Edit, is_shortest }
-import ./search { lost_letters }
-import ./trip { Leap, Refusal, Trip }
+import ./trip { Leap, Refusal, Trip, is_spelled_from_reach }
 import ./wording { capitals, edit_count, letter_list }
 import ./words
 
@@ -98,6 +97,27 @@ fn trouble_in(trip: Trip) -> Trouble? {
 
   missing = if trip.is_last_leap() { shortfall(word, home, trip.bag) } else { lost_letters(trip) }
   if missing.is_empty() { none } else { :short_of(missing) }
+}
+
+// The letters of home that are no longer in the bag or underfoot. No leap can bring one back.
+fn lost_letters(trip: Trip) -> List<u8> {
+  claim every letter: u8 {
+    in_reach = trip.bag.count_of(letter) + trip.word().bytes.count_of(letter)
+    result.count_of(letter) == max(trip.puzzle.home.bytes.count_of(letter) - in_reach, 0)
+  }
+
+  claim if not result.is_empty() { trip.is_stranded() }
+
+  proof home_is_in_reach(trip)
+  minus(trip.puzzle.home, trip.letters_in_reach())
+}
+
+proof fn home_is_in_reach(trip: Trip) {
+  claim every whole: Trip {
+    if trip.could_end_as(whole) { trip.has_letters_for(trip.puzzle.home) }
+  } by {
+    if not trip.is_complete() { is_spelled_from_reach(trip, whole, whole.leaps.size - 1) }
+  }
 }
 
 fn Trouble.warning(self) -> Text {

@@ -37,6 +37,12 @@ test "a warning names each copy of a letter that would be lost, and none that's 
   expect forecast(trip, "tail").message == message
 }
 
+test "a letter of home is lost once it's neither in the bag nor underfoot" {
+  puzzle = Puzzle { home: "cat", leap_count: 3, bag: "adgo".bytes }
+  expect lost_letters(replay(puzzle, ["cot"])) == ""
+  expect lost_letters(replay(puzzle, ["cot", "dog"])) == "ct"
+}
+
 test "a letter that's underfoot but out of place is no help for the leap home" {
   expect forecast(trip_from_cat(3, "acopt", ["cap"]), "top").message
     == "It costs T and O, but you'd be short of T for getting home."

@@ -1,13 +1,8 @@
 // Looks for a way home from the middle of a trip.
-import ./bag { minus }
 import ./distance { distance }
 import ./stops { Stops }
-import ./trip {
-  Trip, letters_only_dwindle, same_word_same_leap, ways_home_start_fairly, words_decide_the_trip,
-}
+import ./trip { Trip, same_word_same_leap, ways_home_start_fairly, words_decide_the_trip }
 import ./words
-
-part proofs/search
 
 // Whether everyday words are enough. It's `unsure` if the search among them gave up.
 pub type Rarity = everyday | less_common | unsure
@@ -128,17 +123,4 @@ fn finish(trip: Trip, stops: Stops, limit: Int, edit looks_left: Int) -> Trip? {
   }
 
   none
-}
-
-// The letters of home that are no longer in the bag or underfoot. No leap can bring one back.
-pub fn lost_letters(trip: Trip) -> List<u8> {
-  claim every letter: u8 {
-    in_reach = trip.bag.count_of(letter) + trip.word().bytes.count_of(letter)
-    result.count_of(letter) == max(trip.puzzle.home.bytes.count_of(letter) - in_reach, 0)
-  }
-
-  claim if not result.is_empty() { trip.is_stranded() }
-
-  proof home_is_in_reach(trip)
-  minus(trip.puzzle.home, trip.letters_in_reach())
 }

@@ -1,7 +1,7 @@
 import ./bag { can_pay }
 import ./daily { Course }
 import ./helpers { daily_on, wandered }
-import ./trip { Puzzle, replay }
+import ./trip { replay }
 
 // Tries every word at every turn, with none of the real search's shortcuts.
 fn can_finish(trip: Trip, vocabulary: [Text]) -> Bool {
@@ -87,10 +87,4 @@ test "a search finds a way that costs just its limit, and none if the limit is o
   }
 
   expect ways > 3
-}
-
-test "a letter of home is lost once it's neither in the bag nor underfoot" {
-  puzzle = Puzzle { home: "cat", leap_count: 3, bag: "adgo".bytes }
-  expect lost_letters(replay(puzzle, ["cot"])) == ""
-  expect lost_letters(replay(puzzle, ["cot", "dog"])) == "ct"
 }

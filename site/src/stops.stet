@@ -3,7 +3,7 @@ import ./bag { bill_for, can_pay, drops_only_what_it_has }
 import ./distance { distance, fewest_edits }
 import ./edits { Edit, is_shortest, shortest_scripts }
 import ./sketch { Sketch, covers_what_can_be_paid }
-import ./trip { Puzzle, Trip, leaves_enough_for_the_last_leap, letters_only_dwindle }
+import ./trip { Puzzle, Trip, leaves_enough_for_the_last_leap, is_spelled_from_reach }
 
 part proofs/stops
 
@@ -68,7 +68,7 @@ pub fn Stops.new(trip: Trip, vocabulary: [Text]) -> Stops {
     prove every at in trip.leaps.size..whole.leaps.size - 1 {
       in_reach.has(whole.leaps[at].to)
     } by {
-      way_home_is_in_reach(trip, whole, at)
+      is_spelled_from_reach(trip, whole, at)
     }
   }
 

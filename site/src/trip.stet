@@ -191,6 +191,13 @@ pub spec fn Trip.keeps_to(self, whole: Trip, vocabulary: [Text]) -> Bool {
   every at in @leaps.size..whole.leaps.size - 1 { vocabulary.has(whole.leaps[at].to) }
 }
 
+// Whether each of the word's letters is now in the bag or underfoot.
+pub spec fn Trip.has_letters_for(self, word: [u8]) -> Bool {
+  every letter: u8 {
+    word.count_of(letter) <= @bag.count_of(letter) + @word().bytes.count_of(letter)
+  }
+}
+
 // Whether leaping to each of these words in turn would get the jumper home.
 pub spec fn Trip.is_finished_by(self, rest: [Text]) -> Bool {
   any whole: Trip {
@@ -274,7 +281,19 @@ pub proof fn ways_home_are_played(trip: Trip, rest: [Text], route: [Text]) {
 }
 
 // Every word that's still to come is made of letters that are now in the bag or underfoot.
-pub proof fn letters_only_dwindle(trip: Trip, later: Trip, at: Int, letter: u8) {
+pub proof fn is_spelled_from_reach(trip: Trip, later: Trip, at: Int) {
+  require trip.leads_to(later) and trip.leaps.size <= at < later.leaps.size
+  claim trip.has_letters_for(later.leaps[at].to)
+
+  prove every letter: u8 {
+    later.leaps[at].to.bytes.count_of(letter)
+      <= trip.bag.count_of(letter) + trip.word().bytes.count_of(letter)
+  } by {
+    letters_only_dwindle(trip, later, at, letter)
+  }
+}
+
+proof fn letters_only_dwindle(trip: Trip, later: Trip, at: Int, letter: u8) {
   require trip.leads_to(later) and trip.leaps.size <= at < later.leaps.size
   claim later.leaps[at].to.bytes.count_of(letter)
     <= trip.bag.count_of(letter) + trip.word().bytes.count_of(letter)

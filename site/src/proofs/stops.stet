@@ -1,15 +1,6 @@
 // Why no stop that a way home needs is ever left out.
 part of stops
 
-proof fn way_home_is_in_reach(trip: Trip, whole: Trip, at: Int) {
-  require trip.leads_to(whole) and trip.leaps.size <= at < whole.leaps.size
-  claim every letter: u8 {
-    whole.leaps[at].to.bytes.count_of(letter) <= (trip.bag + trip.word().bytes).count_of(letter)
-  } by {
-    letters_only_dwindle(trip, whole, at, letter)
-  }
-}
-
 proof fn midway_stops_stay(
   trip: Trip,
   all: [Frozen<Stop>],
@@ -46,7 +37,7 @@ proof fn midway_stop_stays(trip: Trip, whole: Trip, at: Int, stop: Stop, in_reac
   require in_reach.depicts(trip.bag + trip.word().bytes)
   claim in_reach.might_cover(stop.total_sketch)
 
-  way_home_is_in_reach(trip, whole, at)
+  is_spelled_from_reach(trip, whole, at)
   covers_what_can_be_paid(
     in_reach,
     trip.bag + trip.word().bytes,
